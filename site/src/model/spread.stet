@@ -1,0 +1,129 @@
+// When a fire reaches each cell, and by which route. This is Dijkstra's search for shortest paths.
+import ./grid { Cell, Direction, cell_count, neighbor }
+import ./land { Fuel, Land }
+import ./step { Seconds, step_time, unreached }
+import ./wind { Wind }
+
+// The fire's last step into a cell.
+pub data Approach { from: Cell, heading: Direction }
+
+pub data Fire { origin: Cell, times: List<Seconds>, approaches: List<Approach?> }
+  where times.size == cell_count and approaches.size == cell_count
+
+// This step wouldn't get anywhere sooner than the fire does.
+pub spec fn is_no_shortcut(
+  land: Land,
+  fuel: Fuel,
+  wind: Wind,
+  fire: Fire,
+  from: Cell,
+  heading: Direction,
+) -> Bool {
+  to = neighbor(from, heading) else return true
+  fire.times[to] <= fire.times[from] + step_time(land, fuel, wind, from, to, heading)
+}
+
+pub spec fn has_no_shortcut(land: Land, fuel: Fuel, wind: Wind, fire: Fire, from: Cell) -> Bool {
+  every heading: Direction { is_no_shortcut(land, fuel, wind, fire, from, heading) }
+}
+
+// The fire began in this cell, or never came, or had the time to step here from a neighbor.
+pub spec fn is_explained(land: Land, fuel: Fuel, wind: Wind, fire: Fire, to: Cell) -> Bool {
+  match fire.approaches[to] {
+    none => to == fire.origin or fire.times[to] == unreached
+    some(last) => neighbor(last.from, last.heading) == some(to)
+      and fire.times[to] < unreached
+      and fire.times[to]
+        >= fire.times[last.from] + step_time(land, fuel, wind, last.from, to, last.heading)
+  }
+}
+
+// Together these make each time that of the fastest route from the origin.
+pub spec fn is_fastest(land: Land, fuel: Fuel, wind: Wind, fire: Fire) -> Bool {
+  fire.times[fire.origin] == 0
+    and (every cell: Cell { has_no_shortcut(land, fuel, wind, fire, cell) })
+    and (every cell: Cell { is_explained(land, fuel, wind, fire, cell) })
+}
+
+data Lit { time: Seconds, cell: Cell }
+
+fn is_sooner(a: Lit, b: Lit) -> Bool { a.time < b.time }
+
+pub fn spread(land: Land, fuel: Fuel, wind: Wind, origin: Cell) -> Fire {
+  claim result.origin == origin and is_fastest(land, fuel, wind, result)
+
+  var fire = Fire {
+    origin,
+    times: List.filled(cell_count, unreached),
+    approaches: List.filled(cell_count, none),
+  }
+
+  var front = Heap<Lit>()
+  fire.times[origin] = 0
+  front.push(Lit { time: 0, cell: origin }, is_sooner)
+
+  while front.pop(is_sooner) is some(lit) {
+    invariant fire.origin == origin and fire.times[origin] == 0
+    invariant every cell: Cell { is_explained(land, fuel, wind, fire, cell) }
+    invariant every cell: Cell {
+      is_queued(fire, front, cell) or has_no_shortcut(land, fuel, wind, fire, cell)
+    }
+
+    // A cell is queued again whenever a faster way to it is found, which outdates its other entry.
+    if lit.time != fire.times[lit.cell] { continue }
+    for done, heading in Direction.all {
+      invariant fire.origin == origin
+        and fire.times[origin] == 0
+        and fire.times[lit.cell] == lit.time
+      invariant every cell: Cell { is_explained(land, fuel, wind, fire, cell) }
+      invariant every cell: Cell {
+        cell == lit.cell
+          or is_queued(fire, front, cell)
+          or has_no_shortcut(land, fuel, wind, fire, cell)
+      }
+
+      invariant every tried in Direction.all[..done] {
+        is_no_shortcut(land, fuel, wind, fire, lit.cell, tried)
+      }
+
+      try_step(land, fuel, wind, lit.cell, heading, edit fire, edit front)
+    }
+  }
+
+  fire
+}
+
+spec fn is_queued(fire: Fire, front: Heap<Lit>, cell: Cell) -> Bool {
+  front.items().has(Lit { time: fire.times[cell], cell })
+}
+
+fn try_step(
+  land: Land,
+  fuel: Fuel,
+  wind: Wind,
+  from: Cell,
+  heading: Direction,
+  edit fire: Fire,
+  edit front: Heap<Lit>,
+) {
+  to = neighbor(from, heading) else return
+  time = fire.times[from] + step_time(land, fuel, wind, from, to, heading)
+  if time < fire.times[to] {
+    fire.times[to] = time
+    fire.approaches[to] = Approach { from, heading }
+    front.push(Lit { time, cell: to }, is_sooner)
+  }
+}
+
+// The cells that the fire crosses on its way to this one, starting with its origin. It's empty if
+// the fire doesn't get there.
+pub fn Fire.route_to(self, goal: Cell) -> List<Cell> {
+  if @times[goal] == unreached { return [] }
+  var route: List<Cell> = [goal], cell = goal
+  while @approaches[cell] is some(last) {
+    cell = last.from
+    route.push(cell)
+  }
+
+  route.reversed()
+}
