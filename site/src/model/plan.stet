@@ -1,0 +1,73 @@
+// The work that the district means to do in each of the next ten years.
+import json { Json }
+import ./grid { Cell }
+import ./treatment { Treatment }
+
+pub const year_count = 10
+pub const yearly_budget = 80_000
+
+// The first year is 0.
+pub type Year = Int where 0 <= it < year_count
+
+// One year's work. A cell has at most one entry in the map, so it can only be charged once.
+pub type Season { pub readonly work: Map<Cell, Treatment> = Map() }
+  claim @work.values().sum(treatment => treatment.price) <= yearly_budget
+
+pub fn Season.cost(self) -> Int { @work.values().sum(treatment => treatment.price) }
+
+pub fn Season.price_of(self, cell: Cell) -> Int { @work.get(cell)?.price else 0 }
+
+// Whether the cell gets this treatment or a stronger one.
+pub fn Season.has_at_least(self, cell: Cell, treatment: Treatment) -> Bool {
+  @work.get(cell) is some(planned) and planned.is_at_least(treatment)
+}
+
+pub spec fn Season.includes(self, other: Season) -> Bool {
+  every cell, treatment in other.work { @has_at_least(cell, treatment) }
+}
+
+// A stronger treatment takes the place of a weaker one, and only the difference is charged. A
+// weaker one changes nothing. Returns false if the budget won't stretch to it.
+pub fn Season.treat(edit self, cell: Cell, treatment: Treatment) -> Bool {
+  spec extra = max(treatment.price - old @price_of(cell), 0)
+  claim result == (old @cost() + extra <= yearly_budget)
+  claim if result {
+    @has_at_least(cell, treatment) and @cost() == old @cost() + extra
+  }
+
+  claim if not result or old @has_at_least(cell, treatment) { identical(self, old self) }
+  claim every other: Cell { other == cell or @work.get(other) == (old @work).get(other) }
+  claim @includes(old self)
+
+  if @has_at_least(cell, treatment) { return true }
+  if @cost() - @price_of(cell) + treatment.price > yearly_budget { return false }
+  @work[cell] = treatment
+  true
+}
+
+pub fn Season.erase(edit self, cell: Cell) {
+  claim not @work.has(cell) and @cost() == old @cost() - old @price_of(cell)
+  claim every other: Cell { other == cell or @work.get(other) == (old @work).get(other) }
+
+  @work.swap_remove(cell)
+}
+
+pub data Plan { seasons: List<Season> } where seasons.size == year_count
+
+Season is Json
+Plan is Json
+
+pub fn Plan.empty() -> Plan {
+  claim every season in result.seasons { season.work.is_empty() }
+
+  Plan { seasons: List.filled(year_count, Season {}) }
+}
+
+pub fn Plan.is_empty(self) -> Bool { @seasons.all(season => season.work.is_empty()) }
+
+pub fn Plan.cost(self) -> Int { @seasons.sum(season => season.cost()) }
+
+// Whether this plan does all that the other does, or better, in the same years.
+pub spec fn Plan.includes(self, other: Plan) -> Bool {
+  every year: Year { @seasons[year].includes(other.seasons[year]) }
+}

@@ -1,0 +1,18 @@
+test treated_pace {
+  :grass, :graze, 0  => 600
+  :grass, :graze, 1  => 300
+  :grass, :graze, 2  => 200
+  :brush, :thin, 0   => 1200
+  :brush, :thin, 2   => 840
+  :timber, :thin, 9  => 520
+  :timber, :clear, 0 => fireproof
+  :timber, :clear, 1 => 2600
+  :grass, :clear, 4  => 200
+}
+
+test "a treatment lasts for as many years as it's said to" {
+  (cover, treatment) = (each(Cover.grass, :brush, :timber), each(Treatment.graze, :thin, :clear))
+  years = years_lasting(cover, treatment)
+  expect treated_pace(cover, treatment, years - 1) > cover.pace
+  expect treated_pace(cover, treatment, years) == cover.pace
+}
