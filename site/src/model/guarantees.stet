@@ -1,0 +1,199 @@
+// The model's promises about whole fires. Nothing here runs: it's all for `stet prove`.
+import ./grid { Cell, Direction, cell_count, neighbor }
+import ./land { Fuel, Land, fireproof }
+import ./plan { Plan, Year }
+import ./regrowth { fuel_in, pace_in, pace_left }
+import ./spread { Fire, has_no_shortcut, is_explained, is_fastest, is_no_shortcut, spread }
+import ./step { step_time, unreached }
+import ./treatment { stronger_is_slower }
+import ./wind { Wind }
+
+// Adding work to a plan never brings a fire anywhere sooner, in any year or any wind.
+pub proof fn more_work_never_hastens_fire(
+  land: Land,
+  less: Plan,
+  more: Plan,
+  year: Year,
+  wind: Wind,
+  strike: Cell,
+  cell: Cell,
+) {
+  require more.includes(less)
+  claim spread(land, fuel_in(land, more, year), wind, strike).times[cell]
+    >= spread(land, fuel_in(land, less, year), wind, strike).times[cell]
+
+  (slow, quick) = (fuel_in(land, more, year), fuel_in(land, less, year))
+  prove every other: Cell { slow[other] >= quick[other] } by {
+    more_work_is_slower(land, less, more, year, other)
+  }
+
+  slower_fuel_burns_later(
+    land,
+    quick,
+    slow,
+    wind,
+    spread(land, quick, wind, strike),
+    spread(land, slow, wind, strike),
+    cell,
+  )
+}
+
+// No plan brings a fire anywhere sooner than it would come with no treatment at all.
+pub proof fn no_plan_hastens_fire(
+  land: Land,
+  plan: Plan,
+  year: Year,
+  wind: Wind,
+  strike: Cell,
+  cell: Cell,
+) {
+  claim spread(land, fuel_in(land, plan, year), wind, strike).times[cell]
+    >= spread(land, land.wild_fuel(), wind, strike).times[cell]
+
+  (treated, wild) = (fuel_in(land, plan, year), land.wild_fuel())
+  slower_fuel_burns_later(
+    land,
+    wild,
+    treated,
+    wind,
+    spread(land, wild, wind, strike),
+    spread(land, treated, wind, strike),
+    cell,
+  )
+}
+
+proof fn more_work_is_slower(land: Land, less: Plan, more: Plan, now: Year, cell: Cell) {
+  require more.includes(less)
+  claim pace_in(land.covers[cell], more, cell, now) >= pace_in(land.covers[cell], less, cell, now)
+
+  cover = land.covers[cell]
+  prove every done: Year {
+    pace_left(cover, more, cell, done, now) >= pace_left(cover, less, cell, done, now)
+  }
+}
+
+// This is by induction, back along the route that the later fire took.
+proof fn slower_fuel_burns_later(
+  land: Land,
+  quick: Fuel,
+  slow: Fuel,
+  wind: Wind,
+  early: Fire,
+  late: Fire,
+  cell: Cell,
+) {
+  require every other: Cell { slow[other] >= quick[other] }
+  require is_fastest(land, quick, wind, early) and is_fastest(land, slow, wind, late)
+  require early.origin == late.origin
+  claim late.times[cell] >= early.times[cell]
+  decreases late.times[cell]
+
+  prove is_explained(land, slow, wind, late, cell)
+
+  if late.approaches[cell] is some(last) {
+    slower_fuel_burns_later(land, quick, slow, wind, early, late, last.from)
+    prove is_no_shortcut(land, quick, wind, early, last.from, last.heading)
+    prove step_time(land, slow, wind, last.from, cell, last.heading)
+      >= step_time(land, quick, wind, last.from, cell, last.heading)
+  }
+}
+
+// Whether someone walking north, south, east and west from the cells marked `inside` would have to
+// cross this year's cleared strips, or water, to get out. Strips whose cells touch only at their
+// corners are enough for that.
+spec fn is_fenced(land: Land, plan: Plan, year: Year, inside: [Bool]) -> Bool {
+  inside.size == cell_count and every from: Cell {
+    every heading: Direction {
+      if inside[from] and not heading.is_diagonal() and neighbor(from, heading) is some(to) {
+        inside[to] or plan.seasons[year].work.get(to) == :clear or land.covers[to] == :water
+      }
+    }
+  }
+}
+
+// A fire never gets past a continuous cleared strip, diagonally or otherwise.
+pub proof fn fire_never_crosses_a_strip(
+  land: Land,
+  plan: Plan,
+  year: Year,
+  wind: Wind,
+  strike: Cell,
+  inside: [Bool],
+  cell: Cell,
+) {
+  require is_fenced(land, plan, year, inside) and inside[strike] and not inside[cell]
+  claim spread(land, fuel_in(land, plan, year), wind, strike).times[cell] == unreached
+
+  fuel = fuel_in(land, plan, year)
+  prove every bare: Cell {
+    if plan.seasons[year].work.get(bare) == :clear or land.covers[bare] == :water {
+      fuel[bare] == fireproof
+    }
+  } by {
+    prove pace_in(land.covers[bare], plan, bare, year)
+      >= pace_left(land.covers[bare], plan, bare, year, year)
+  }
+
+  fire_stays_inside(land, fuel, wind, spread(land, fuel, wind, strike), inside, cell)
+}
+
+spec fn holds_at(fuel: Fuel, inside: [Bool], from: Cell, heading: Direction) -> Bool {
+  to = neighbor(from, heading) else return true
+  inside.size == cell_count and (not inside[from] or inside[to] or fuel[to] == fireproof)
+}
+
+proof fn fire_stays_inside(
+  land: Land,
+  fuel: Fuel,
+  wind: Wind,
+  fire: Fire,
+  inside: [Bool],
+  cell: Cell,
+) {
+  require inside.size == cell_count and inside[fire.origin] and is_fastest(land, fuel, wind, fire)
+  require every from: Cell {
+    every heading: Direction {
+      heading.is_diagonal() or holds_at(fuel, inside, from, heading)
+    }
+  }
+
+  claim inside[cell] or fire.times[cell] == unreached
+  decreases fire.times[cell]
+
+  prove is_explained(land, fuel, wind, fire, cell)
+
+  if fire.approaches[cell] is some(last) {
+    fire_stays_inside(land, fuel, wind, fire, inside, last.from)
+    step_stays_inside(land, fuel, wind, inside, last.from, cell, last.heading)
+  }
+}
+
+// A diagonal step is two straight ones by way of either flank, and the fence stops one of each two.
+proof fn step_stays_inside(
+  land: Land,
+  fuel: Fuel,
+  wind: Wind,
+  inside: [Bool],
+  from: Cell,
+  to: Cell,
+  heading: Direction,
+) {
+  require inside.size == cell_count and inside[from] and neighbor(from, heading) == some(to)
+  require every cell: Cell {
+    every way: Direction { way.is_diagonal() or holds_at(fuel, inside, cell, way) }
+  }
+
+  claim inside[to] or step_time(land, fuel, wind, from, to, heading) == unreached
+
+  if heading.is_diagonal() {
+    across = if heading.east_by > 0 { Direction.east } else { Direction.west }
+    down = if heading.south_by > 0 { Direction.south } else { Direction.north }
+    (beside, below) = step.flanks(from, to)
+    prove neighbor(from, across) == some(beside) and neighbor(beside, down) == some(to)
+    prove neighbor(from, down) == some(below) and neighbor(below, across) == some(to)
+    prove holds_at(fuel, inside, from, across) and holds_at(fuel, inside, beside, down)
+    prove holds_at(fuel, inside, from, down) and holds_at(fuel, inside, below, across)
+  } else {
+    prove holds_at(fuel, inside, from, heading)
+  }
+}

@@ -1,0 +1,31 @@
+// The fuel that a plan leaves standing in a given year.
+import ./grid { Cell, cell_count }
+import ./land { Cover, Fuel, Land, Pace }
+import ./plan { Plan, Year }
+import ./treatment { treated_pace }
+
+// What's left in `now` of the work that was done on a cell in the year `done`.
+pub fn pace_left(cover: Cover, plan: Plan, cell: Cell, done: Year, now: Year) -> Pace {
+  if done > now { return cover.pace }
+  treatment = plan.seasons[done].work.get(cell) else return cover.pace
+  treated_pace(cover, treatment, now - done)
+}
+
+// Treatments don't add up, and a later one doesn't wipe out an earlier. The best of them counts.
+pub fn pace_in(cover: Cover, plan: Plan, cell: Cell, now: Year) -> Pace {
+  claim every done: Year { result >= pace_left(cover, plan, cell, done, now) }
+  claim any done: Year { result == pace_left(cover, plan, cell, done, now) }
+
+  var slowest = pace_left(cover, plan, cell, now, now)
+  for done in 0..now {
+    slowest = max(slowest, pace_left(cover, plan, cell, done, now))
+  }
+
+  slowest
+}
+
+pub fn fuel_in(land: Land, plan: Plan, now: Year) -> Fuel {
+  claim every cell: Cell { result[cell] == pace_in(land.covers[cell], plan, cell, now) }
+
+  List.filled_by(cell_count, cell => pace_in(land.covers[cell], plan, cell, now))
+}

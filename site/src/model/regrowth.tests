@@ -1,0 +1,18 @@
+import ./land { fireproof }
+import ./samples { level }
+
+test "a strip does nothing before it's cut, stops fire that year, and then grows back" {
+  var plan = Plan.empty()
+  expect plan.seasons[2].treat(7, :clear)
+  paces = List.filled_by(8, year => Int(fuel_in(level(:grass), plan, year)[7]))
+  expect paces == [200, 200, fireproof, 1100, 800, 500, 200, 200]
+  expect fuel_in(level(:grass), plan, 2)[8] == 200
+}
+
+test "grazing an old strip doesn't undo it, and counts once the strip has faded" {
+  var plan = Plan.empty()
+  expect plan.seasons[0].treat(7, :clear)
+  expect plan.seasons[1].treat(7, :graze) and plan.seasons[3].treat(7, :graze)
+  expect pace_in(:grass, plan, 7, 1) == 1100
+  expect pace_in(:grass, plan, 7, 3) == 600
+}
