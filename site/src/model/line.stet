@@ -1,0 +1,53 @@
+// The cells under a straight line, for roads and for strokes of the brush.
+import ./grid { Cell, cell_at, column_of, row_of }
+
+// Whether two cells share a side or a corner, or are the same cell.
+pub fn are_touching(a: Cell, b: Cell) -> Bool {
+  (column_of(a) - column_of(b)).abs() <= 1 and (row_of(a) - row_of(b)).abs() <= 1
+}
+
+// However fast the pointer moves, the line that it leaves has no gap for a fire to get through.
+pub fn line(from: Cell, to: Cell) -> List<Cell> {
+  claim result.first() == from and result.last() == to
+  claim every i in 1..result.size { are_touching(result[i - 1], result[i]) }
+
+  var cells: List<Cell> = [from], cell = from
+  while cell != to {
+    invariant cells.first() == from and cells.last() == cell
+
+    cell = next_toward(cell, from, to)
+    cells.push(cell)
+  }
+
+  cells
+}
+
+// Of the steps that bring `cell` closer to `to`, this takes the one that strays least from the
+// line.
+fn next_toward(cell: Cell, from: Cell, to: Cell) -> Cell {
+  claim are_touching(cell, result)
+
+  column = column_of(cell) + (column_of(to) - column_of(cell)).clamp(-1, 1)
+  row = row_of(cell) + (row_of(to) - row_of(cell)).clamp(-1, 1)
+  diagonal = cell_at(column, row)
+  is_flat = (column_of(to) - column_of(from)).abs() > (row_of(to) - row_of(from)).abs()
+  straight = if is_flat { cell_at(column, row_of(cell)) } else { cell_at(column_of(cell), row) }
+  if straight != cell and straying(straight, from, to) < straying(diagonal, from, to) {
+    straight
+  } else {
+    diagonal
+  }
+}
+
+// This is proportional to the cell's distance from the line.
+fn straying(cell: Cell, from: Cell, to: Cell) -> Int {
+  (across, down) = (column_of(to) - column_of(from), row_of(to) - row_of(from))
+  ((column_of(cell) - column_of(from)) * down - (row_of(cell) - row_of(from)) * across).abs()
+}
+
+// The cells under a line that joins these ones in turn. A cell may come more than once.
+pub fn through(corners: [Cell]) -> List<Cell> {
+  var cells = List<Cell>()
+  for i, corner in corners { cells.append(line(corners[max(i - 1, 0)], corner)) }
+  cells
+}
