@@ -1,4 +1,6 @@
 // The model's promises about whole fires. Nothing here runs: it's all for `stet prove`.
+import ./forecast { Forecast, Scenario, headline, is_fire_for }
+import ./places { Area }
 import ./grid { Cell, Direction, cell_count, neighbor }
 import ./land { Fuel, Land, fireproof }
 import ./plan { Plan, Year }
@@ -60,6 +62,79 @@ pub proof fn no_plan_hastens_fire(
     spread(land, treated, wind, strike),
     cell,
   )
+}
+
+// Adding work to a plan never takes a minute from anyone's headline, even if it changes which case
+// is their worst.
+pub proof fn more_work_never_lowers_a_headline(
+  land: Land,
+  less: Plan,
+  more: Plan,
+  year: Year,
+  before: Forecast,
+  after: Forecast,
+  wild: Forecast,
+  area: Area,
+) {
+  require more.includes(less)
+  require before.is_for(land, fuel_in(land, less, year))
+    and after.is_for(land, fuel_in(land, more, year))
+  claim headline(after, wild, area).delay.planned >= headline(before, wild, area).delay.planned
+
+  (slow, quick) = (fuel_in(land, more, year), fuel_in(land, less, year))
+  prove every cell: Cell { slow[cell] >= quick[cell] } by {
+    more_work_is_slower(land, less, more, year, cell)
+  }
+
+  slower_fuel_gains_time(land, quick, slow, before, after, area)
+}
+
+// The minutes gained in a headline are never negative.
+pub proof fn no_headline_is_a_loss(
+  land: Land,
+  plan: Plan,
+  year: Year,
+  planned: Forecast,
+  wild: Forecast,
+  area: Area,
+) {
+  require planned.is_for(land, fuel_in(land, plan, year)) and wild.is_for(land, land.wild_fuel())
+  claim headline(planned, wild, area).delay.minutes_gained() >= 0
+
+  slower_fuel_gains_time(land, land.wild_fuel(), fuel_in(land, plan, year), wild, planned, area)
+}
+
+proof fn slower_fuel_gains_time(
+  land: Land,
+  quick: Fuel,
+  slow: Fuel,
+  early: Forecast,
+  late: Forecast,
+  area: Area,
+) {
+  require every cell: Cell { slow[cell] >= quick[cell] }
+  require early.is_for(land, quick) and late.is_for(land, slow)
+  claim every scenario: Scenario {
+    every cell in area {
+      late.fire(scenario).times[cell] >= early.fire(scenario).times[cell]
+    }
+  }
+
+  prove every scenario: Scenario {
+    every cell in area {
+      late.fire(scenario).times[cell] >= early.fire(scenario).times[cell]
+    }
+  } by {
+    slower_fuel_burns_later(
+      land,
+      quick,
+      slow,
+      scenario.wind,
+      early.fire(scenario),
+      late.fire(scenario),
+      cell,
+    )
+  }
 }
 
 proof fn more_work_is_slower(land: Land, less: Plan, more: Plan, now: Year, cell: Cell) {
