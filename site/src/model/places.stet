@@ -49,7 +49,7 @@ pub fn Place.bends(self) -> List<Cell> {
 
 fn is_in_neighborhood(cell: Cell, place: Place) -> Bool {
   (across, down) = (column_of(cell) - place.column, row_of(cell) - place.row)
-  2 * across * across + 3 * down * down + across * down <= 28
+  2 * across * across + 3 * down * down + across * down <= 52
 }
 
 pub type Area = List<Cell> where it.size > 0

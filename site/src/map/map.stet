@@ -1,0 +1,17 @@
+// The map, with all of its layers.
+import ./paths
+import ./terrain { Settlements, Terrain }
+
+pub view ValleyMap() {
+  <div class="map">
+    <Terrain/>
+    <svg
+      class="overlay"
+      viewBox="0 0 {paths.width} {paths.height}"
+      role="img"
+      aria-label="Map of the valley"
+    >
+      <Settlements/>
+    </svg>
+  </div>
+}
