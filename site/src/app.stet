@@ -1,12 +1,20 @@
-// A planner for fuel breaks. The rules are in model/, and the map's layers are in map/.
+// A planner for fuel breaks. The rules are in model/, and what the page remembers is in state/.
+import icons { Icon }
 import site
 import ./map/map { ValleyMap }
+import ./panels/fire_controls { FireControls }
 
 const config = site.Config { base: "./", render: :in_browser }
 
 view Page() {
-  <main>
-    <h1>"Fuel Break Planner"</h1>
-    <ValleyMap/>
-  </main>
+  <div class="planner">
+    <header class="masthead">
+      <h1><Icon name={icons.flame}/>"Fuel Break Planner"</h1>
+      <p>"Paint treatments on the hills, and see how many minutes they buy."</p>
+    </header>
+    <main>
+      <div class="workbench"><ValleyMap/></div>
+      <div class="sidebar"><FireControls/></div>
+    </main>
+  </div>
 }

@@ -1,4 +1,7 @@
 // The map, with all of its layers.
+import ../state/results
+import ./burn { Burn }
+import ./markers { ScaleBar, Strikes, WindVane }
 import ./paths
 import ./terrain { Settlements, Terrain }
 
@@ -11,7 +14,11 @@ pub view ValleyMap() {
       role="img"
       aria-label="Map of the valley"
     >
+      <Burn fire={results.wild_fire}/>
       <Settlements/>
+      <Strikes/>
+      <WindVane/>
+      <ScaleBar/>
     </svg>
   </div>
 }
