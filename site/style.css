@@ -14,9 +14,13 @@
   --timber: #8fb083;
   --water: #9ccbdc;
   --flame: #d9380f;
+  --graze: #6b3a99;
+  --thin: #0d6b70;
+  --clear: #33241d;
 }
 
-.planner { max-width: 1700px; margin-inline: auto; padding: 0 1.25rem 3rem; }
+/* The page is as wide as it can be with the whole map, and the years under it, in the window. */
+.planner { max-width: calc(max(52rem, (100vh - 15rem) * 1.5) + 28.5rem); margin-inline: auto; padding: 0 1.25rem 3rem; }
 
 .masthead { display: flex; flex-wrap: wrap; align-items: center; gap: 0.25rem 1rem; padding-block: 0.7rem; }
 .masthead h1 { display: flex; align-items: center; gap: 0.4rem; margin: 0; font-size: 1.4rem; }
@@ -31,6 +35,11 @@
   background: var(--card); border: 1px solid var(--border); border-radius: var(--radius);
 }
 .panel h2 { margin: 0; font-size: 1.05rem; }
+
+.swatch { display: inline-block; flex: none; width: 0.95rem; height: 0.95rem; border: 1px solid #8888; border-radius: 3px; }
+.swatch.graze { background: radial-gradient(var(--graze) 28%, #c9a6e8 32%) 0 0 / 5px 5px; }
+.swatch.thin { background: repeating-linear-gradient(135deg, var(--thin) 0 1.5px, #7fd6d0 0 4px); }
+.swatch.clear { background: var(--clear); }
 
 @media (max-width: 960px) {
   .planner { padding-inline: 0.6rem; }

@@ -1,6 +1,7 @@
 // A planner for fuel breaks. The rules are in model/, and what the page remembers is in state/.
 import icons { Icon }
 import site
+import ./panels/toolbar { Toolbar }
 import ./map/map { ValleyMap }
 import ./panels/fire_controls { FireControls }
 
@@ -13,7 +14,10 @@ view Page() {
       <p>"Paint treatments on the hills, and see how many minutes they buy."</p>
     </header>
     <main>
-      <div class="workbench"><ValleyMap/></div>
+      <div class="workbench">
+        <Toolbar/>
+        <ValleyMap/>
+      </div>
       <div class="sidebar"><FireControls/></div>
     </main>
   </div>

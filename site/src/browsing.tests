@@ -13,3 +13,33 @@ pub fn bounds_of(tab: BrowserTab, selector: Str) -> (Int, Int, Int, Int) {
   rows = List.filled_by(cells.size / 2, i => cells[2 * i + 1]).sorted()
   (columns[0], rows[0], columns[columns.size - 1], rows[rows.size - 1])
 }
+
+pub const surface = css(".surface")
+
+pub fn point_to(tab: BrowserTab, column: Int, row: Int) {
+  tab.point_at(surface, F64(10 * column + 5), F64(10 * row + 5))
+}
+
+// Drags the brush through these cells.
+pub fn draw(tab: BrowserTab, corners: [(Int, Int)]) {
+  for i, (column, row) in corners {
+    point_to(tab, column, row)
+    if i == 0 { tab.pointer_down() }
+  }
+
+  tab.pointer_up()
+}
+
+// The cells that a path of squares covers, in reading order.
+pub fn cells_in(tab: BrowserTab, selector: Str) -> List<(Int, Int)> {
+  path = tab.attribute(css(selector), "d") else panic("{selector} isn't a path")
+  var cells = List<(Int, Int)>()
+  for square in path.split('M') {
+    (some(x), some(rest)) = (square.cut(' ').0.to_int(), square.cut(' ').1) else continue
+    cells.push((x / 10, (rest.cut('h').0.to_int() else panic("a square has a top")) / 10))
+  }
+
+  cells.sorted_by(((column, row)) => (row, column))
+}
+
+pub fn cleared(tab: BrowserTab) -> List<(Int, Int)> { cells_in(tab, ".fresh.clear .fill") }

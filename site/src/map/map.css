@@ -1,2 +1,2 @@
-.map { position: relative; width: 100%; }
-.overlay { position: absolute; inset: 0; width: 100%; will-change: transform; }
+.frame { container-type: inline-size; overflow: hidden; border: 1px solid var(--border); border-radius: var(--radius); }
+.map { position: relative; width: 100cqw; }

@@ -1,24 +1,29 @@
 // The map, with all of its layers.
+import extra/zoomable { Zoomable }
 import ../state/results
-import ./burn { Burn }
+import ./burn { Burn, WildFront }
 import ./markers { ScaleBar, Strikes, WindVane }
-import ./paths
+import ./surface { Surface }
 import ./terrain { Settlements, Terrain }
+import ./work { Brush, FreshWork, Hatching }
 
 pub view ValleyMap() {
-  <div class="map">
-    <Terrain/>
-    <svg
-      class="overlay"
-      viewBox="0 0 {paths.width} {paths.height}"
-      role="img"
-      aria-label="Map of the valley"
-    >
-      <Burn fire={results.wild_fire}/>
-      <Settlements/>
-      <Strikes/>
-      <WindVane/>
-      <ScaleBar/>
-    </svg>
+  <div class="frame">
+    <Zoomable label="Map" most={4.0}>
+      <div class="map">
+        <Terrain/>
+        <Surface>
+          <Hatching/>
+          <WildFront fire={results.wild_fire}/>
+          <Burn fire={results.fire}/>
+          <FreshWork/>
+          <Settlements/>
+          <Strikes/>
+          <WindVane/>
+          <ScaleBar/>
+          <Brush/>
+        </Surface>
+      </div>
+    </Zoomable>
   </div>
 }

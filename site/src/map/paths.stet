@@ -43,3 +43,12 @@ pub fn blob(points: [Point]) -> Text {
 fn bend(corner: Point, next: Point) -> Text {
   "Q{corner.written()} {corner.toward(next, 0.5).written()}"
 }
+
+// A square for each cell.
+pub fn squares(cells: [Cell]) -> Text {
+  cells
+    .map(
+      cell => "M{column_of(cell) * cell_size} {row_of(cell) * cell_size}h{cell_size}v{cell_size}h-{cell_size}z"
+    )
+    .join("")
+}

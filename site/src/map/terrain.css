@@ -1,4 +1,4 @@
-.terrain { display: block; width: 100%; }
+.terrain { display: block; width: 100%; will-change: transform; }
 
 .grass { fill: var(--grass); }
 .brush { fill: var(--brush); }

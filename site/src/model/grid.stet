@@ -4,6 +4,7 @@ pub const columns = 96
 pub const rows = 64
 pub const cell_count = columns * rows
 pub const cell_meters = 50
+pub const cells_a_hectare = 10_000 / (cell_meters * cell_meters)
 
 pub type Column = Int where 0 <= it < columns
 pub type Row = Int where 0 <= it < rows

@@ -1,0 +1,92 @@
+// The part of the map that takes the pointer and the keys.
+import ../model/grid { Cell, cell_at, columns, rows, shifted }
+import ../state/editing
+import ./paths
+
+const middle = cell_at(columns / 2, rows / 2)
+
+// A drag that strays off the map carries on along its edge.
+fn cell_under(event: PointerEvent) -> Cell {
+  column = (event.x / event.width * columns).floor().to_int_clamped(0, columns - 1)
+  row = (event.y / event.height * rows).floor().to_int_clamped(0, rows - 1)
+  cell_at(column, row)
+}
+
+table arrow(key: Str) -> (Int, Int)? {
+  "ArrowUp"    => (0, -1)
+  "ArrowRight" => (1, 0)
+  "ArrowDown"  => (0, 1)
+  "ArrowLeft"  => (-1, 0)
+  else         => none
+}
+
+fn take_key(event: KeyEvent) {
+  if event.ctrl or event.meta or event.alt { return }
+  cell = editing.cursor else middle
+  if arrow(event.key) is some((across, down)) {
+    stride = if event.shift { 5 } else { 1 }
+    editing.move_cursor(shifted(cell, across * stride, down * stride) else cell)
+  } else if event.key is " " | "Enter" {
+    if event.repeat {
+      event.prevent_default()
+      return
+    }
+
+    if editing.stroke is none { editing.begin_stroke(cell) } else { editing.finish_stroke() }
+  } else if event.key == "Escape" {
+    editing.abandon_stroke()
+  } else {
+    return
+  }
+
+  event.prevent_default()
+  event.stop_propagation()
+}
+
+pub view Surface(children: view()) {
+  // The pointer that's painting. A second finger doesn't steer its stroke.
+  var painter: Int? = none
+
+  fn press(event: PointerEvent) {
+    if editing.tool == :look {
+      editing.move_cursor(cell_under(event))
+      return
+    }
+
+    // Otherwise the frame around the map would take the drag, and pan.
+    event.stop_propagation()
+    if event.button != 0 or @painter is not none and editing.stroke is not none { return }
+    @painter = event.id
+    editing.begin_stroke(cell_under(event))
+  }
+
+  fn follow(event: PointerEvent) {
+    if editing.stroke is none or @painter == event.id { editing.move_cursor(cell_under(event)) }
+  }
+
+  fn release(event: PointerEvent, is_finished: Bool) {
+    if @painter != event.id { return }
+    @painter = none
+    if is_finished { editing.finish_stroke() } else { editing.abandon_stroke() }
+  }
+
+  <svg
+    class="surface"
+    class.painting={editing.tool != :look}
+    viewBox="0 0 {paths.width} {paths.height}"
+    role="application"
+    aria-label="Map of the valley"
+    aria-description="The arrow keys move the brush. Space starts a stroke and finishes it."
+    tabindex="0"
+    on.pointerdown={press(event)}
+    on.pointermove={follow(event)}
+    on.pointerup={release(event, true)}
+    on.pointercancel={release(event, false)}
+    on.pointerleave={if editing.stroke is none { editing.move_cursor(none) }}
+    on.dblclick={if editing.tool != :look { event.stop_propagation() }}
+    on.keydown={take_key(event)}
+    on.blur={if editing.stroke is not none { editing.abandon_stroke() }}
+  >
+    children()
+  </svg>
+}

@@ -1,0 +1,81 @@
+import test_tabs { css, open_blank_tab, open_tab, role }
+import ./browsing { bounds_of, cells_in, cleared, draw, point_to, surface }
+
+with test_tabs
+
+test "a quick drag leaves an unbroken strip under the pointer" {
+  tab = open_tab("/")
+  draw(tab, [(30, 28), (33, 31)])
+  expect cleared(tab) == [(30, 28), (31, 29), (32, 30), (33, 31)]
+}
+
+test "a tool has its own usual width, which can be changed" {
+  tab = open_tab("/")
+  tab.click("Graze")
+  draw(tab, [(41, 28)])
+  expect cells_in(tab, ".fresh.graze .fill").size == 21
+  tab.click("Erase")
+  tab.click("50 m")
+  draw(tab, [(39, 28), (43, 28)])
+  expect cells_in(tab, ".fresh.graze .fill").size == 16
+  draw(tab, [(41, 28)])
+  expect tab.has_text(css(".advice"), "There's no Year 1 work there.")
+}
+
+test "the page says why part of a stroke was skipped" {
+  tab = open_tab("/")
+  draw(tab, [(51, 29)])
+  expect tab.texts(css(".notice")) == ["Homes and water can't be cleared, so they were skipped."]
+  draw(tab, [(11, 22)])
+  expect tab.has_text(css(".notice"), "roadless")
+  draw(tab, [(0, 36), (50, 36)])
+  expect tab.has_text(css(".notice"), "budget ran out") and cleared(tab).size == 40
+  tab.click("Thin")
+  expect tab.count(css(".notice")) == 0
+}
+
+test "the fire on the map is held by a strip while it's still being drawn, and Escape takes it back" {
+  tab = open_tab("/")
+  wild = bounds_of(tab, ".front")
+  point_to(tab, 55, 12)
+  tab.pointer_down()
+  point_to(tab, 66, 32)
+  expect bounds_of(tab, ".front").0 > wild.0 and bounds_of(tab, ".wild-front") == wild
+  tab.press("escape")
+  point_to(tab, 60, 40)
+  tab.pointer_up()
+  expect cleared(tab) == [] and bounds_of(tab, ".front") == wild
+}
+
+test "the keyboard can paint" {
+  tab = open_tab("/")
+  tab.focus(surface)
+  for key in ["shift+down", "space", "left", "left", "space", "left"] { tab.press(key) }
+  expect cleared(tab) == [(46, 37), (47, 37), (48, 37)]
+}
+
+test "a second finger doesn't steer a stroke, and a touch that's canceled paints nothing" {
+  tab = open_blank_tab()
+  tab.add_touch_screen()
+  tab.visit("/")
+  tab.finger_down(surface, 305.0, 285.0)
+  tab.finger_down(surface, 405.0, 205.0, finger: 2)
+  tab.finger_move(surface, 445.0, 205.0, finger: 2)
+  tab.finger_up(finger: 2)
+  tab.finger_move(surface, 335.0, 285.0)
+  expect cleared(tab) == [(30, 28), (31, 28), (32, 28), (33, 28)]
+  tab.cancel_touch()
+  expect cleared(tab) == []
+}
+
+test "when the map is zoomed in, the brush still paints under the pointer, and Look only pans" {
+  tab = open_tab("/")
+  tab.click("Zoom in")
+  test_tabs.wait(1s)
+  zoomed = tab.bounding_box(surface)
+  draw(tab, [(40, 30), (42, 30)])
+  expect cleared(tab) == [(40, 30), (41, 30), (42, 30)] and tab.bounding_box(surface) == zoomed
+  tab.click("Look")
+  draw(tab, [(40, 34), (43, 34), (46, 34)])
+  expect cleared(tab).size == 3 and tab.bounding_box(surface).x > zoomed.x
+}

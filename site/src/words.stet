@@ -1,0 +1,16 @@
+// How the page writes its figures.
+import ./model/painting { Obstacle }
+import ./model/plan { Year }
+import ./model/treatment { Treatment }
+
+pub fn dollars(amount: Int) -> Text { "${amount.with_commas()}" }
+
+pub fn year_name(year: Year) -> Text { "Year {year + 1}" }
+
+pub table skipped(obstacle: Obstacle, treatment: Treatment) -> Str {
+  :over_budget | _      => "This year's budget ran out. Erase something, or move on to another year."
+  :roadless    | _      => "Crews can't reach the roadless ground around a strike, so it was skipped."
+  :unsuited    | :graze => "Goats only graze grass and brush, so the rest was skipped."
+  :unsuited    | :thin  => "Only brush and timber can be thinned, so the rest was skipped."
+  :unsuited    | :clear => "Homes and water can't be cleared, so they were skipped."
+}
