@@ -1,6 +1,7 @@
 // A planner for fuel breaks. The rules are in model/, and what the page remembers is in state/.
 import icons { Icon }
 import site
+import ./panels/years { Years }
 import ./panels/toolbar { Toolbar }
 import ./map/map { ValleyMap }
 import ./panels/fire_controls { FireControls }
@@ -17,6 +18,7 @@ view Page() {
       <div class="workbench">
         <Toolbar/>
         <ValleyMap/>
+        <Years/>
       </div>
       <div class="sidebar"><FireControls/></div>
     </main>

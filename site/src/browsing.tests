@@ -43,3 +43,5 @@ pub fn cells_in(tab: BrowserTab, selector: Str) -> List<(Int, Int)> {
 }
 
 pub fn cleared(tab: BrowserTab) -> List<(Int, Int)> { cells_in(tab, ".fresh.clear .fill") }
+
+pub fn go_to_year(tab: BrowserTab, year: Int) { tab.type("Year to show and paint", "{year}") }

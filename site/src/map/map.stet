@@ -5,7 +5,7 @@ import ./burn { Burn, WildFront }
 import ./markers { ScaleBar, Strikes, WindVane }
 import ./surface { Surface }
 import ./terrain { Settlements, Terrain }
-import ./work { Brush, FreshWork, Hatching }
+import ./work { Brush, FreshWork, Hatching, OldWork }
 
 pub view ValleyMap() {
   <div class="frame">
@@ -16,6 +16,7 @@ pub view ValleyMap() {
           <Hatching/>
           <WildFront fire={results.wild_fire}/>
           <Burn fire={results.fire}/>
+          <OldWork/>
           <FreshWork/>
           <Settlements/>
           <Strikes/>

@@ -1,4 +1,8 @@
 // The treatments, as the map shows them.
+import ../model/grid { Cell }
+import ../model/plan { Plan, Year }
+import ../model/regrowth { remnant }
+import ../model/valley { valley }
 import ../model/stroke { footprint }
 import ../model/treatment { Treatment }
 import ../state/editing
@@ -23,11 +27,36 @@ pub view Hatching() {
   </defs>
 }
 
-pub view FreshWork() {
-  live work = editing.draft.seasons[editing.year].work
+// Older work is drawn fainter as the vegetation comes back, in this many steps.
+const fade_steps = 4
 
+// The cells where earlier years' work still counts, by its treatment and how much of it is left.
+fn regrowing(plan: Plan, year: Year) -> Map<(Treatment, Int), List<Cell>> {
+  var groups = Map<(Treatment, Int), List<Cell>>()
+  for cell in Set.of(plan.seasons[..year].flat_map(season => season.work.keys())) {
+    left = remnant(valley.covers[cell], plan, cell, year) else continue
+    if left.done == year { continue }
+    life = left.years_left + year - left.done
+    groups.get_or_insert((left.treatment, (fade_steps * left.years_left).ceil_div(life)), [])
+      .push(cell)
+  }
+
+  groups
+}
+
+pub view OldWork() {
+  for (treatment, strength), cells in regrowing(editing.plan, editing.year) {
+    <path
+      class="old fill {treatment.name}"
+      opacity={0.1 + 0.13 * F64(strength)}
+      d={paths.squares(cells)}
+    />
+  }
+}
+
+pub view FreshWork() {
   for treatment in Treatment.all {
-    shape = paths.squares(@work.keys().filter(cell => @work.get(cell) == treatment))
+    shape = paths.squares(editing.draft.seasons[editing.year].cells_with(treatment))
 
     // The edge is drawn first, so that the fill hides all of it but the outside.
     <g class="fresh {treatment.name}">

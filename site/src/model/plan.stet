@@ -17,6 +17,10 @@ pub fn Season.cost(self) -> Int { @work.values().sum(treatment => treatment.pric
 
 pub fn Season.price_of(self, cell: Cell) -> Int { @work.get(cell)?.price else 0 }
 
+pub fn Season.cells_with(self, treatment: Treatment) -> List<Cell> {
+  @work.keys().filter(cell => @work.get(cell) == treatment)
+}
+
 // Whether the cell gets this treatment or a stronger one.
 pub fn Season.has_at_least(self, cell: Cell, treatment: Treatment) -> Bool {
   @work.get(cell) is some(planned) and planned.is_at_least(treatment)

@@ -2,7 +2,7 @@
 import ./grid { Cell, cell_count }
 import ./land { Cover, Fuel, Land, Pace }
 import ./plan { Plan, Year }
-import ./treatment { treated_pace }
+import ./treatment { Treatment, treated_pace, years_lasting }
 
 // What's left in `now` of the work that was done on a cell in the year `done`.
 pub fn pace_left(cover: Cover, plan: Plan, cell: Cell, done: Year, now: Year) -> Pace {
@@ -28,4 +28,20 @@ pub fn fuel_in(land: Land, plan: Plan, now: Year) -> Fuel {
   claim every cell: Cell { result[cell] == pace_in(land.covers[cell], plan, cell, now) }
 
   List.filled_by(cell_count, cell => pace_in(land.covers[cell], plan, cell, now))
+}
+
+// The work that still sets a cell's pace, and how many more years it will have any effect for.
+pub data Remnant { treatment: Treatment, done: Year, years_left: Int }
+
+pub fn remnant(cover: Cover, plan: Plan, cell: Cell, now: Year) -> Remnant? {
+  pace = pace_in(cover, plan, cell, now)
+  if pace == cover.pace { return none }
+  for done in reverse 0..=now {
+    treatment = plan.seasons[done].work.get(cell) else continue
+    if pace_left(cover, plan, cell, done, now) == pace {
+      return Remnant { treatment, done, years_left: done + years_lasting(cover, treatment) - now }
+    }
+  }
+
+  panic("some year's work set the pace")
 }

@@ -16,3 +16,11 @@ test "grazing an old strip doesn't undo it, and counts once the strip has faded"
   expect pace_in(:grass, plan, 7, 1) == 1100
   expect pace_in(:grass, plan, 7, 3) == 600
 }
+
+test "a cell's remnant is the work that slows fire the most" {
+  var plan = Plan.empty()
+  expect plan.seasons[1].treat(7, :thin) and plan.seasons[2].treat(7, :graze)
+  expect remnant(:brush, plan, 7, 0) is none
+  expect remnant(:brush, plan, 7, 2) == Remnant { treatment: :thin, done: 1, years_left: 4 }
+  expect remnant(:brush, plan, 7, 6) is none
+}

@@ -29,6 +29,11 @@ pub live draft = if @stroke is some(stroke) { stroke.applied_to(@plan, valley).p
 // Why some of the last stroke was skipped.
 pub var notice: Text? = none
 
+pub fn choose_year(chosen: Year) {
+  abandon_stroke()
+  @year = chosen
+}
+
 pub fn choose_tool(chosen: Tool) {
   abandon_stroke()
   (@tool, @width) = (chosen, chosen.usual_width)
