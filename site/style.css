@@ -14,6 +14,7 @@
   --timber: #8fb083;
   --water: #9ccbdc;
   --flame: #d9380f;
+  --route: #8c0f1b;
   --graze: #6b3a99;
   --thin: #0d6b70;
   --clear: #33241d;

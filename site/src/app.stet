@@ -1,6 +1,7 @@
 // A planner for fuel breaks. The rules are in model/, and what the page remembers is in state/.
 import icons { Icon }
 import site
+import ./panels/headlines { Headlines }
 import ./panels/years { Years }
 import ./panels/toolbar { Toolbar }
 import ./map/map { ValleyMap }
@@ -20,7 +21,10 @@ view Page() {
         <ValleyMap/>
         <Years/>
       </div>
-      <div class="sidebar"><FireControls/></div>
+      <div class="sidebar">
+        <Headlines/>
+        <FireControls/>
+      </div>
     </main>
   </div>
 }

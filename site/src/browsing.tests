@@ -1,16 +1,19 @@
 // What the page tests share.
 import test_tabs { BrowserTab, css }
 
-// The smallest box around the points of an SVG path, in cells, as (west, north, east, south).
-pub fn bounds_of(tab: BrowserTab, selector: Str) -> (Int, Int, Int, Int) {
+// The column and the row of each point of an SVG path.
+pub fn points_of(tab: BrowserTab, selector: Str) -> List<(Int, Int)> {
   var path = tab.attribute(css(selector), "d") else panic("{selector} isn't a path")
   for command in ["M", "Q", "L", "Z"] { path = path.replace(command, " ") }
-  cells = path.words()
-    .list()
-    .filter_map(word => word.to_float())
-    .map(at => (at / 10.0).floor().to_int_clamped(-9, 99))
-  columns = List.filled_by(cells.size / 2, i => cells[2 * i]).sorted()
-  rows = List.filled_by(cells.size / 2, i => cells[2 * i + 1]).sorted()
+  numbers = path.words().list().filter_map(word => word.to_float())
+  cells = numbers.map(at => (at / 10.0).floor().to_int_clamped(-9, 99))
+  List.filled_by(cells.size / 2, i => (cells[2 * i], cells[2 * i + 1]))
+}
+
+// The smallest box around a path, in cells, as (west, north, east, south).
+pub fn bounds_of(tab: BrowserTab, selector: Str) -> (Int, Int, Int, Int) {
+  points = points_of(tab, selector)
+  (columns, rows) = (points.map(point => point.0).sorted(), points.map(point => point.1).sorted())
   (columns[0], rows[0], columns[columns.size - 1], rows[rows.size - 1])
 }
 
@@ -45,3 +48,9 @@ pub fn cells_in(tab: BrowserTab, selector: Str) -> List<(Int, Int)> {
 pub fn cleared(tab: BrowserTab) -> List<(Int, Int)> { cells_in(tab, ".fresh.clear .fill") }
 
 pub fn go_to_year(tab: BrowserTab, year: Int) { tab.type("Year to show and paint", "{year}") }
+
+// The cells at the two ends of a route.
+pub fn ends_of(tab: BrowserTab, selector: Str) -> ((Int, Int), (Int, Int)) {
+  points = points_of(tab, selector)
+  (points[0], points[points.size - 1])
+}

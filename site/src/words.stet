@@ -1,4 +1,6 @@
 // How the page writes its figures.
+import ./model/forecast { Delay, Scenario, minutes }
+import ./model/step { Seconds, unreached }
 import ./model/painting { Obstacle }
 import ./model/plan { Year }
 import ./model/treatment { Treatment }
@@ -6,6 +8,19 @@ import ./model/treatment { Treatment }
 pub fn dollars(amount: Int) -> Text { "${amount.with_commas()}" }
 
 pub fn year_name(year: Year) -> Text { "Year {year + 1}" }
+
+pub fn arrival(time: Seconds) -> Text {
+  if time == unreached { "Not reached" } else { "{minutes(time).with_commas()} min" }
+}
+
+pub fn gain(delay: Delay) -> Text {
+  if delay.minutes_gained() == 0 { return "No gain" }
+  if delay.is_held_off() { "Held off" } else { "+{delay.minutes_gained().with_commas()} min" }
+}
+
+pub fn scenario(shown: Scenario) -> Text {
+  "{shown.strike.label}, {shown.wind.label.lower_ascii()}"
+}
 
 pub table skipped(obstacle: Obstacle, treatment: Treatment) -> Str {
   :over_budget | _      => "This year's budget ran out. Erase something, or move on to another year."

@@ -3,6 +3,8 @@ import extra/zoomable { Zoomable }
 import ../state/results
 import ./burn { Burn, WildFront }
 import ./markers { ScaleBar, Strikes, WindVane }
+import ./labels { Labels }
+import ./routes { Routes }
 import ./surface { Surface }
 import ./terrain { Settlements, Terrain }
 import ./work { Brush, FreshWork, Hatching, OldWork }
@@ -14,11 +16,13 @@ pub view ValleyMap() {
         <Terrain/>
         <Surface>
           <Hatching/>
-          <WildFront fire={results.wild_fire}/>
-          <Burn fire={results.fire}/>
           <OldWork/>
           <FreshWork/>
+          <WildFront fire={results.wild_fire}/>
+          <Burn fire={results.fire}/>
           <Settlements/>
+          <Labels/>
+          <Routes/>
           <Strikes/>
           <WindVane/>
           <ScaleBar/>

@@ -33,7 +33,7 @@ pub view WindVane() {
 }
 
 pub view ScaleBar() {
-  <g class="scale" transform="translate(840 622)">
+  <g class="scale" transform="translate(20 624)">
     <path d="M0 -5V0H100V-5"/>
     <text x="50" y="-5">"500 m"</text>
   </g>

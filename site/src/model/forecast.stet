@@ -56,9 +56,10 @@ pub fn first_reached(fire: Fire, area: Area) -> Cell {
   area.min_by(cell => fire.times[cell]) else panic("an area has a cell")
 }
 
+pub fn arrival(fire: Fire, area: Area) -> Seconds { fire.times[first_reached(fire, area)] }
+
 pub fn Forecast.arrival(self, scenario: Scenario, area: Area) -> Seconds {
-  fire = @fire(scenario)
-  fire.times[first_reached(fire, area)]
+  arrival(@fire(scenario), area)
 }
 
 // The scenario that leaves an area the least time. Of several that tie, it's the first.

@@ -1,5 +1,6 @@
 // What the model says about the plan.
-import ../model/forecast { Forecast }
+import ../model/forecast { Forecast, headline }
+import ../model/places { Place }
 import ../model/regrowth { fuel_in }
 import ../model/spread { spread }
 import ../model/valley { valley }
@@ -8,6 +9,10 @@ import ./viewing
 
 pub live wild = Forecast(valley, valley.wild_fuel())
 pub live wild_fire = @wild.fire(viewing.scenario)
+
+// Twelve fires are too slow to run at each move of the brush, so these wait for a stroke to end.
+pub live planned = Forecast(valley, fuel_in(valley, editing.plan, editing.year))
+pub live headlines = Place.all.map(place => headline(@planned, @wild, place.cells()))
 
 // The fire on the map follows a stroke as it's drawn.
 pub live draft_fuel = fuel_in(valley, editing.draft, editing.year)

@@ -1,6 +1,6 @@
 // Which fire the map shows, and how far it has burned.
-import ../model/forecast { Scenario }
-import ../model/places { Strike }
+import ../model/forecast { Headline, Scenario, minutes }
+import ../model/places { Place, Strike }
 import ../model/wind { Wind }
 
 pub const last_minute = 240
@@ -10,6 +10,17 @@ pub var scenario = Scenario { strike: :raven, wind: :northeast }
 
 // The minutes since the lightning struck.
 pub var clock = 60.0
+
+// The place that the fire's route is drawn to.
+pub var place: Place? = none
+
+// Shows the fire that gets to a place soonest, just as it arrives.
+pub fn show_worst_case(chosen: Place, headline: Headline) {
+  @place = chosen
+  if headline.delay.is_held_off() { return }
+  @scenario = headline.worst
+  set_clock(min(minutes(headline.delay.planned) + 1, last_minute))
+}
 
 pub fn show_strike(strike: Strike) { @scenario.strike = strike }
 pub fn show_wind(wind: Wind) { @scenario.wind = wind }

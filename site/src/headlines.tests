@@ -1,0 +1,63 @@
+import test_tabs { css, open_tab }
+import ./browsing { cells_in, cleared, draw, ends_of, go_to_year }
+import ./model/places { Place }
+import ./reference { Work }
+
+with test_tabs
+
+test "with no treatment, every place has its worst case and no gain" {
+  expect open_tab("/").texts(css(".place")) == reference.headlines([])
+}
+
+test "the headlines agree with the second model, as the work is done and as it grows back" {
+  set_time_limit(120s)
+  tab = open_tab("/")
+  draw(tab, [(53, 20), (60, 26), (65, 32)])
+  tab.click("Graze")
+  draw(tab, [(44, 38), (56, 37), (61, 36)])
+  tab.click("Thin")
+  draw(tab, [(28, 9), (27, 17)])
+  painted = ["graze", "thin", "clear"].map(name => (name, cells_in(tab, ".fresh.{name} .fill")))
+  for age in [0, 1, 3] {
+    go_to_year(tab, age + 1)
+    expect tab.texts(css(".place"))
+      == reference.headlines(painted.map(((name, cells)) => Work { name, age, cells }))
+    expect age == 3 or tab.count(css(".place .gain.some")) >= 2
+  }
+}
+
+test "choosing a place shows its worst fire as it arrives, and the route that it takes" {
+  tab = open_tab("/")
+  tab.click(css(".place.lakeside"))
+  expect tab.texts(css(".place.lakeside .cause")) == ["Coyote Knob, west breeze"]
+  expect tab.texts(css(".sidebar .segmented [aria-pressed=true]")) == ["Coyote Knob", "West breeze"]
+  expect tab.texts(css(".label.lakeside .when")) == ["58 min"]
+    and tab.texts(css(".minute")) == ["59 min"]
+  (start, (column, row)) = ends_of(tab, ".to-place .route")
+  expect start == (58, 53) and Place.lakeside.cells().has(96 * row + column)
+}
+
+test "the map's labels are for the fire that's shown, and not for the worst" {
+  tab = open_tab("/")
+  draw(tab, [(53, 20), (60, 26), (65, 32)])
+  planned = reference.arrivals([Work { name: "clear", age: 0, cells: cleared(tab) }])[0]
+  wild = reference.arrivals([])[0]
+  expect tab.texts(css(".label .when")) == List.filled_by(7, i => {
+    gain = planned[i] / 60 - wild[i] / 60
+    "{planned[i] / 60} min" + if gain > 0 { " +{gain}" } else { "" }
+  })
+
+  expect planned[0] > wild[0] + 600
+}
+
+test "a diamond of cleared cells holds every fire off a neighborhood, for one year" {
+  tab = open_tab("/")
+  draw(tab, [(51, 21), (59, 29), (51, 37), (43, 29), (51, 21)])
+  expect cleared(tab).size == 32
+  expect tab.texts(css(".place.alder_flat"))
+    == ["Alder Flat Not reached Held off No tested fire gets here 48 min untreated"]
+  tab.click(css(".place.alder_flat"))
+  expect tab.attribute(css(".to-place .route"), "d") == ""
+  go_to_year(tab, 2)
+  expect not tab.has_text(css(".place.alder_flat"), "Not reached")
+}

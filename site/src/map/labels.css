@@ -1,0 +1,4 @@
+rect { fill: var(--paper); fill-opacity: 0.93; stroke: var(--ink); stroke-opacity: 0.5; stroke-width: 0.8; }
+text { fill: var(--ink); font-size: 11px; text-anchor: middle; }
+.name { font-size: 12px; font-weight: 700; }
+tspan { fill: #0b6b5d; font-weight: 700; }
