@@ -1,0 +1,44 @@
+import ./grid { cell_at, rows }
+import ./land { Pace, fireproof }
+import ./line { line }
+import ./samples { level }
+import ./spread { spread }
+
+// A fire at (10, 10) on level grass in still air meets one break, which has this pace.
+fn passage_past(from: Cell, to: Cell, pace: Pace) -> Passage {
+  land = level(:grass)
+  var fuel = land.wild_fuel()
+  for cell in line(from, to) { fuel[cell] = pace }
+  [cells] = breaks_in(land, fuel) else panic("a line is one break")
+  origin = cell_at(10, 10)
+  passage(cells, spread(land, fuel, :calm, origin), spread(land, land.wild_fuel(), :calm, origin))
+}
+
+test "fire goes around a short strip, and is latest right behind its middle" {
+  :by(detour) = passage_past(cell_at(15, 7), cell_at(15, 13), fireproof) else panic("it has ends")
+  expect not detour.goes_through
+  expect detour.route.first() == cell_at(10, 10) and detour.route.last() == cell_at(16, 10)
+
+  // That's four diagonals and a straight step to the end, a diagonal round it, and three steps
+  // back.
+  expect detour.delay == Delay { planned: 5 * 282 + 4 * 200, wild: 6 * 200 }
+}
+
+test "fire burns through a long, weak break, even one whose cells touch only at their corners" {
+  :by(straight) = passage_past(cell_at(15, 0), cell_at(15, rows - 1), 600) else panic("it burns")
+  expect straight.goes_through and straight.delay.planned - straight.delay.wild >= 400
+  :by(slanted) = passage_past(cell_at(0, 31), cell_at(31, 0), 210) else panic("it burns")
+  expect slanted.goes_through
+}
+
+test "a strip from edge to edge holds" {
+  expect passage_past(cell_at(0, 31), cell_at(31, 0), fireproof) == :holds
+}
+
+test "a strip in the far corner shelters nothing" {
+  expect passage_past(cell_at(95, 63), cell_at(95, 63), fireproof) == :shelters_nothing
+}
+
+test "water isn't a break" {
+  expect breaks_in(level(:water), level(:water).wild_fuel()) == []
+}
