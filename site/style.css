@@ -37,6 +37,13 @@
 }
 .panel h2 { margin: 0; font-size: 1.05rem; }
 
+.caption { margin: 0; color: var(--muted-foreground); font-size: 0.8rem; }
+.cards { margin: 0 -0.5rem; padding: 0; list-style: none; }
+
+/* Both tabs are as tall, so that the controls under them stay put. */
+.findings { padding-top: 0.3rem; }
+.findings [role="tabpanel"] { height: 32.5rem; margin: 0 -0.5rem; padding: 0 0.5rem; overflow-y: auto; }
+
 .swatch { display: inline-block; flex: none; width: 0.95rem; height: 0.95rem; border: 1px solid #8888; border-radius: 3px; }
 .swatch.graze { background: radial-gradient(var(--graze) 28%, #c9a6e8 32%) 0 0 / 5px 5px; }
 .swatch.thin { background: repeating-linear-gradient(135deg, var(--thin) 0 1.5px, #7fd6d0 0 4px); }

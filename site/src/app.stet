@@ -1,7 +1,7 @@
 // A planner for fuel breaks. The rules are in model/, and what the page remembers is in state/.
 import icons { Icon }
 import site
-import ./panels/headlines { Headlines }
+import ./panels/findings { Findings }
 import ./panels/years { Years }
 import ./panels/toolbar { Toolbar }
 import ./map/map { ValleyMap }
@@ -22,7 +22,7 @@ view Page() {
         <Years/>
       </div>
       <div class="sidebar">
-        <Headlines/>
+        <Findings/>
         <FireControls/>
       </div>
     </main>

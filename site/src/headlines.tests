@@ -28,8 +28,8 @@ test "the headlines agree with the second model, as the work is done and as it g
 
 test "choosing a place shows its worst fire as it arrives, and the route that it takes" {
   tab = open_tab("/")
-  tab.click(css(".place.lakeside"))
-  expect tab.texts(css(".place.lakeside .cause")) == ["Coyote Knob, west breeze"]
+  tab.click(css(".place.lakeside button"))
+  expect tab.texts(css(".place.lakeside .detail")) == ["Coyote Knob, west breeze"]
   expect tab.texts(css(".sidebar .segmented [aria-pressed=true]")) == ["Coyote Knob", "West breeze"]
   expect tab.texts(css(".label.lakeside .when")) == ["58 min"]
     and tab.texts(css(".minute")) == ["59 min"]
@@ -56,7 +56,7 @@ test "a diamond of cleared cells holds every fire off a neighborhood, for one ye
   expect cleared(tab).size == 32
   expect tab.texts(css(".place.alder_flat"))
     == ["Alder Flat Not reached Held off No tested fire gets here 48 min untreated"]
-  tab.click(css(".place.alder_flat"))
+  tab.click(css(".place.alder_flat button"))
   expect tab.attribute(css(".to-place .route"), "d") == ""
   go_to_year(tab, 2)
   expect not tab.has_text(css(".place.alder_flat"), "Not reached")

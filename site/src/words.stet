@@ -1,6 +1,8 @@
 // How the page writes its figures.
 import ./model/forecast { Delay, Scenario, minutes }
 import ./model/step { Seconds, unreached }
+import ./model/grid { Cell }
+import ./model/patches { bearing_of }
 import ./model/painting { Obstacle }
 import ./model/plan { Year }
 import ./model/treatment { Treatment }
@@ -20,6 +22,19 @@ pub fn gain(delay: Delay) -> Text {
 
 pub fn scenario(shown: Scenario) -> Text {
   "{shown.strike.label}, {shown.wind.label.lower_ascii()}"
+}
+
+// Breaks are lettered as a spreadsheet's columns are.
+pub fn letter(index: Int) -> Text {
+  last = "{Char(u8(65 + index % 26))}"
+  if index < 26 { last } else { letter(index / 26 - 1) + last }
+}
+
+expect [0, 25, 26, 27, 702].map(letter) == ["A", "Z", "AA", "AB", "AAA"]
+
+pub fn whereabouts(cell: Cell) -> Text {
+  bearing = bearing_of(cell)
+  "{bearing.meters.with_commas()} m {bearing.direction.name} of {bearing.from.label}"
 }
 
 pub table skipped(obstacle: Obstacle, treatment: Treatment) -> Str {

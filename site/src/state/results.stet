@@ -1,6 +1,10 @@
 // What the model says about the plan.
 import ../model/forecast { Forecast, headline }
-import ../model/places { Place }
+import ../model/breaks { Passage, breaks_in, passage }
+import ../model/grid { Cell }
+import ../model/patches { middle_of }
+import ../model/places { Area, Place }
+import ../words
 import ../model/regrowth { fuel_in }
 import ../model/spread { spread }
 import ../model/valley { valley }
@@ -17,3 +21,17 @@ pub live headlines = Place.all.map(place => headline(@planned, @wild, place.cell
 // The fire on the map follows a stroke as it's drawn.
 pub live draft_fuel = fuel_in(valley, editing.draft, editing.year)
 pub live fire = spread(valley, @draft_fuel, viewing.scenario.wind, viewing.scenario.strike.cell())
+
+pub data Break { letter: Text, cells: Area, middle: Cell, passage: Passage }
+
+live standing = breaks_in(valley, @draft_fuel)
+
+pub live breaks = List.filled_by(@standing.size, i => {
+  cells = @standing[i]
+  Break {
+    letter: words.letter(i),
+    middle: middle_of(cells),
+    passage: passage(cells, @fire, @wild_fire),
+    cells,
+  }
+})

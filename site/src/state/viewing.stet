@@ -1,5 +1,6 @@
 // Which fire the map shows, and how far it has burned.
-import ../model/forecast { Headline, Scenario, minutes }
+import ../model/forecast { Delay, Headline, Scenario, minutes }
+import ../model/grid { Cell }
 import ../model/places { Place, Strike }
 import ../model/wind { Wind }
 
@@ -11,16 +12,27 @@ pub var scenario = Scenario { strike: :raven, wind: :northeast }
 // The minutes since the lightning struck.
 pub var clock = 60.0
 
-// The place that the fire's route is drawn to.
-pub var place: Place? = none
+// What the fire's whole route is drawn to. A break is known by one of its cells, since its letter
+// may change with the plan.
+pub type Subject = nothing_chosen | place(Place) | break_at(Cell)
+pub var subject = Subject.nothing_chosen
+
+pub fn is_on_break(cells: [Cell]) -> Bool { @subject is :break_at(cell) and cells.has(cell) }
 
 // Shows the fire that gets to a place soonest, just as it arrives.
-pub fn show_worst_case(chosen: Place, headline: Headline) {
-  @place = chosen
+pub fn show_worst_case(place: Place, headline: Headline) {
+  @subject = :place(place)
   if headline.delay.is_held_off() { return }
   @scenario = headline.worst
-  set_clock(min(minutes(headline.delay.planned) + 1, last_minute))
+  show_arrival(headline.delay)
 }
+
+pub fn show_break(cell: Cell, delay: Delay?) {
+  @subject = :break_at(cell)
+  if delay is some(known) { show_arrival(known) }
+}
+
+fn show_arrival(delay: Delay) { set_clock(min(minutes(delay.planned) + 1, last_minute)) }
 
 pub fn show_strike(strike: Strike) { @scenario.strike = strike }
 pub fn show_wind(wind: Wind) { @scenario.wind = wind }

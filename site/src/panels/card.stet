@@ -1,0 +1,19 @@
+// A row about a place or a break, with when fire gets there.
+import ../model/forecast { Delay }
+import ../words
+
+pub view Card(title: Str, detail: Str, delay: Delay?, is_chosen: Bool, on.choose, ...li) {
+  <li ...>
+    <button class="plain" aria-pressed={is_chosen} on.click={on.choose()}>
+      <span class="name">{title}</span>
+      if delay is some(known) {
+        <strong class="time">{words.arrival(known.planned)}</strong>
+        <span class="gain" class.some={known.minutes_gained() > 0}>{words.gain(known)}</span>
+      }
+      <span class="detail">{detail}</span>
+      if delay is some(known) {
+        <span class="wild">"{words.arrival(known.wild)} untreated"</span>
+      }
+    </button>
+  </li>
+}
