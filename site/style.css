@@ -26,6 +26,7 @@
 .masthead { display: flex; flex-wrap: wrap; align-items: center; gap: 0.25rem 1rem; padding-block: 0.7rem; }
 .masthead h1 { display: flex; align-items: center; gap: 0.4rem; margin: 0; font-size: 1.4rem; }
 .masthead h1 svg { color: var(--flame); }
+.masthead .actions { display: flex; gap: 0.25rem; margin-inline-start: auto; }
 .masthead p { margin: 0; color: var(--muted-foreground); }
 
 .planner main { display: grid; grid-template-columns: minmax(0, 1fr) 25rem; gap: 1rem; align-items: start; }

@@ -1,6 +1,9 @@
 // A planner for fuel breaks. The rules are in model/, and what the page remembers is in state/.
 import icons { Icon }
 import site
+import widgets/tooltips
+import ./state/document
+import ./state/editing
 import ./panels/findings { Findings }
 import ./panels/years { Years }
 import ./panels/toolbar { Toolbar }
@@ -14,6 +17,15 @@ view Page() {
     <header class="masthead">
       <h1><Icon name={icons.flame}/>"Fuel Break Planner"</h1>
       <p>"Paint treatments on the hills, and see how many minutes they buy."</p>
+      <div class="actions">
+        <button
+          class="ghost small"
+          disabled={document.plan.is_empty()}
+          on.click={editing.start_over()}
+        >
+          "Start over"
+        </button>
+      </div>
     </header>
     <main>
       <div class="workbench">
@@ -26,5 +38,6 @@ view Page() {
         <FireControls/>
       </div>
     </main>
+    <tooltips.Tooltips/>
   </div>
 }

@@ -5,6 +5,7 @@ import ../model/regrowth { remnant }
 import ../model/valley { valley }
 import ../model/stroke { footprint }
 import ../model/treatment { Treatment }
+import ../state/document
 import ../state/editing
 import ./paths
 
@@ -45,7 +46,7 @@ fn regrowing(plan: Plan, year: Year) -> Map<(Treatment, Int), List<Cell>> {
 }
 
 pub view OldWork() {
-  for (treatment, strength), cells in regrowing(editing.plan, editing.year) {
+  for (treatment, strength), cells in regrowing(document.plan, editing.year) {
     <path
       class="old fill {treatment.name}"
       opacity={0.1 + 0.13 * F64(strength)}

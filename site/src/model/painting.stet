@@ -49,6 +49,20 @@ pub fn paint(
   obstacles
 }
 
+// Adds the work of the year before to this one's, starting with the strongest treatment.
+pub fn repeat_last_year(edit plan: Plan, land: Land, year: Year) -> Set<Obstacle> {
+  claim plan.includes(old plan)
+
+  var obstacles = Set<Obstacle>()
+  if year == 0 { return obstacles }
+  for treatment in reverse Treatment.all {
+    cells = plan.seasons[year - 1].cells_with(treatment)
+    for obstacle in paint(edit plan, land, year, treatment, cells) { obstacles.add(obstacle) }
+  }
+
+  obstacles
+}
+
 pub fn erase(edit plan: Plan, year: Year, cells: [Cell]) {
   for cell in cells { plan.seasons[year].erase(cell) }
 }

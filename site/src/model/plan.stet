@@ -58,8 +58,8 @@ pub fn Season.erase(edit self, cell: Cell) {
 
 pub data Plan { seasons: List<Season> } where seasons.size == year_count
 
-Season is Json
-Plan is Json
+pub Season is Json
+pub Plan is Json
 
 pub fn Plan.empty() -> Plan {
   claim every season in result.seasons { season.work.is_empty() }

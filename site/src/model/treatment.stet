@@ -10,7 +10,7 @@ pub table Treatment | label: Str      | price: Int | slowdown: Int | fading: Int
   clear             | "Cleared strip" | 2000       | 700           | 50
 }
 
-Treatment is Json
+pub Treatment is Json
 
 pub fn Treatment.is_at_least(self, other: Treatment) -> Bool { Int(self) >= Int(other) }
 

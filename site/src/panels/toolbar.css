@@ -1,4 +1,5 @@
 .toolbar { display: flex; flex-wrap: wrap; align-items: center; gap: 0.4rem 0.6rem; }
+.history { display: flex; margin-inline-start: auto; }
 .tools small { color: var(--muted-foreground); font-weight: 400; }
 
 .advice { margin: -0.2rem 0; min-height: 1.5em; color: var(--muted-foreground); }

@@ -2,6 +2,7 @@
 import icons { Icon }
 import ../model/grid { cells_a_hectare }
 import ../model/stroke { Width }
+import ../state/document
 import ../state/editing { Tool }
 import ../words
 
@@ -28,6 +29,26 @@ pub view Toolbar() {
           {width.label}
         </button>
       }
+    </div>
+    <div class="history">
+      <button
+        class="ghost icon"
+        aria-label="Undo"
+        data-tip="Undo"
+        disabled={not document.can_undo}
+        on.click={editing.undo()}
+      >
+        <Icon name={icons.undo_2}/>
+      </button>
+      <button
+        class="ghost icon"
+        aria-label="Redo"
+        data-tip="Redo"
+        disabled={not document.can_redo}
+        on.click={editing.redo()}
+      >
+        <Icon name={icons.redo_2}/>
+      </button>
     </div>
   </div>
   <p class="advice" class.notice={editing.notice is not none} role="status">

@@ -1,4 +1,4 @@
-.years { grid-template-columns: 11.5rem minmax(0, 1fr); align-items: center; gap: 0.3rem 1rem; padding-block: 0.45rem; }
+.years { grid-template-columns: 10.5rem minmax(0, 1fr) auto; align-items: center; gap: 0.3rem 1rem; padding-block: 0.45rem; }
 .money { margin: 0; color: var(--muted-foreground); font-variant-numeric: tabular-nums; }
 .money strong { color: var(--foreground); }
 

@@ -28,6 +28,9 @@ pub view Years() {
         on.input={if Year.of(value - 1) is some(year) { editing.choose_year(year) }}
       />
     </div>
+    <button class="small" disabled={not editing.can_repeat} on.click={editing.repeat_last_year()}>
+      "Repeat last year"
+    </button>
   </section>
 }
 

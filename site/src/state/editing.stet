@@ -1,10 +1,11 @@
-// The plan, and the brush that changes it.
+// The brush, and the other ways of changing the plan.
 import ../model/grid { Cell }
 import ../model/painting { Obstacle }
-import ../model/plan { Plan, Year }
+import ../model/plan { Plan, Year, year_count }
 import ../model/stroke { Ink, Stroke, Width }
 import ../model/valley { valley }
 import ../words
+import ./document
 
 pub table Tool | label: Str | ink: Ink?      | usual_width: Width {
   look         | "Look"     | none           | :narrow
@@ -14,7 +15,6 @@ pub table Tool | label: Str | ink: Ink?      | usual_width: Width {
   erase        | "Erase"    | :erase         | :medium
 }
 
-pub var plan = Plan.empty()
 pub var year: Year = 0
 pub var tool = Tool.clear
 pub var width = Tool.clear.usual_width
@@ -24,9 +24,14 @@ pub var cursor: Cell? = none
 
 // A stroke only becomes part of the plan when it's finished.
 pub var stroke: Stroke? = none
-pub live draft = if @stroke is some(stroke) { stroke.applied_to(@plan, valley).plan } else { @plan }
 
-// Why some of the last stroke was skipped.
+pub live draft = if @stroke is some(stroke) {
+  stroke.applied_to(document.plan, valley).plan
+} else {
+  document.plan
+}
+
+// A word about the last change, such as why some of a stroke was skipped.
 pub var notice: Text? = none
 
 pub fn choose_year(chosen: Year) {
@@ -63,15 +68,48 @@ pub fn abandon_stroke() {
 
 pub fn finish_stroke() {
   finished = @stroke.take() else return
-  outcome = finished.applied_to(@plan, valley)
+  outcome = finished.applied_to(document.plan, valley)
   @notice = match finished.ink {
     :treat(treatment) => Obstacle.all
       .first_where(it => outcome.obstacles.has(it))
       .map(it => Text(words.skipped(it, treatment)))
-    :erase if outcome.plan == @plan =>
+    :erase if outcome.plan == document.plan =>
       "There's no {words.year_name(@year)} work there. Each year's work is erased in its own year."
     :erase => none
   }
 
-  @plan = outcome.plan
+  document.replace(outcome.plan)
+}
+
+pub fn undo() { step_through_history(() => document.undo_step()) }
+pub fn redo() { step_through_history(() => document.redo_step()) }
+
+// Goes to a year that the step changed, since it could otherwise pass unseen.
+fn step_through_history(take_step: fn()) {
+  abandon_stroke()
+  before = copy document.plan
+  take_step()
+  changed = List
+    .filled_by(year_count, it => Year(it))
+    .filter(it => document.plan.seasons[it] != before.seasons[it])
+  if not changed.has(@year) { @year = changed.first() else @year }
+}
+
+pub fn start_over() {
+  choose_year(0)
+  document.replace(Plan.empty())
+  @notice = "All ten years are empty now. Undo brings the plan back."
+}
+
+pub live can_repeat = @year > 0 and not document.plan.seasons[@year - 1].work.is_empty()
+
+pub fn repeat_last_year() {
+  abandon_stroke()
+  var repeated = copy document.plan
+  obstacles = painting.repeat_last_year(edit repeated, valley, @year)
+  if obstacles.has(:over_budget) {
+    @notice = "This year's budget only covered some of last year's work."
+  }
+
+  document.replace(repeated)
 }

@@ -8,6 +8,7 @@ import ../words
 import ../model/regrowth { fuel_in }
 import ../model/spread { spread }
 import ../model/valley { valley }
+import ./document
 import ./editing
 import ./viewing
 
@@ -15,7 +16,7 @@ pub live wild = Forecast(valley, valley.wild_fuel())
 pub live wild_fire = @wild.fire(viewing.scenario)
 
 // Twelve fires are too slow to run at each move of the brush, so these wait for a stroke to end.
-pub live planned = Forecast(valley, fuel_in(valley, editing.plan, editing.year))
+pub live planned = Forecast(valley, fuel_in(valley, document.plan, editing.year))
 pub live headlines = Place.all.map(place => headline(@planned, @wild, place.cells()))
 
 // The fire on the map follows a stroke as it's drawn.

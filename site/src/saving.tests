@@ -1,0 +1,78 @@
+import test_tabs { css, open_blank_tab, open_tab, wait }
+import ./browsing { cleared, draw, go_to_year, point_to }
+
+with test_tabs
+
+test "a stroke is one step to undo, and one that changes nothing isn't a step" {
+  tab = open_tab("/")
+  expect tab.is_disabled("Undo")
+  draw(tab, [(38, 28), (39, 28), (40, 28)])
+  draw(tab, [(38, 28)])
+  tab.click("Undo")
+  expect cleared(tab) == [] and tab.is_disabled("Undo")
+  tab.click("Redo")
+  expect cleared(tab).size == 3 and tab.is_disabled("Redo")
+}
+
+test "undoing goes to the year that it changes" {
+  tab = open_tab("/")
+  go_to_year(tab, 3)
+  draw(tab, [(38, 28)])
+  go_to_year(tab, 7)
+  tab.click("Undo")
+  expect tab.texts(css(".years h2")) == ["Year 3"] and tab.is_visible("Year 3: $0")
+}
+
+test "the plan outlasts a reload, and starting over can be undone" {
+  tab = open_tab("/")
+  draw(tab, [(38, 28), (39, 28)])
+  tab.reload()
+  tab.click("Start over")
+  expect cleared(tab) == [] and tab.is_disabled("Start over")
+  tab.click("Undo")
+  expect cleared(tab) == [(38, 28), (39, 28)]
+}
+
+test "last year's work can be repeated, as far as the money goes" {
+  tab = open_tab("/")
+  draw(tab, [(0, 36), (29, 36)])
+  expect tab.is_disabled("Repeat last year")
+  go_to_year(tab, 2)
+  tab.click("Repeat last year")
+  tab.click("Repeat last year")
+  expect tab.is_visible("Year 2: $60,000") and tab.count(css(".notice")) == 0
+  go_to_year(tab, 3)
+  draw(tab, [(0, 38), (19, 38)])
+  tab.click("Repeat last year")
+  expect tab.is_visible("Year 3: $80,000") and tab.has_text(css(".notice"), "only covered some")
+}
+
+test "two tabs add to one plan, and neither can undo the other's work" {
+  first = open_tab("/")
+  draw(first, [(38, 28)])
+  second = open_tab("/")
+  draw(second, [(40, 28)])
+  wait(1s)
+  expect cleared(first) == [(38, 28), (40, 28)] and first.is_disabled("Undo")
+}
+
+test "a stroke that's under way when another tab saves is added to that tab's plan" {
+  tab = open_tab("/")
+  draw(tab, [(38, 28)])
+  theirs = tab.stored(:local, "fuel-break-plan")
+  tab.click("Undo")
+  point_to(tab, 40, 28)
+  tab.pointer_down()
+  tab.store(:local, "fuel-break-plan", theirs)
+  tab.pointer_up()
+  expect cleared(tab) == [(38, 28), (40, 28)]
+}
+
+test "the page still works when the saved plan is damaged, or nothing can be saved" {
+  tab = open_blank_tab()
+  tab.store(:local, "fuel-break-plan", `{"seasons":[]}`)
+  tab.visit("/")
+  tab.set_storage_full(true)
+  draw(tab, [(38, 28)])
+  expect cleared(tab).has((38, 28))
+}

@@ -1,0 +1,29 @@
+// The plan, which is kept in the browser, and the steps that can be undone.
+import storage
+import extra/undo
+import ../model/plan { Plan }
+
+var history = undo.History<Plan>.new(max_steps: 200)
+
+// After another tab has changed the plan, Undo would erase that tab's work.
+live saved = storage.slot("fuel-break-plan", Plan.empty(), on.outside_change: @history.clear())
+
+pub live plan = @saved.value
+pub live can_undo = @history.can_undo()
+pub live can_redo = @history.can_redo()
+
+pub fn replace(next: Plan) {
+  if next == @plan { return }
+  @history.record(@plan)
+  @saved.set(next)
+}
+
+pub fn undo_step() {
+  var restored = copy @plan
+  if @history.undo(edit restored) { @saved.set(restored) }
+}
+
+pub fn redo_step() {
+  var restored = copy @plan
+  if @history.redo(edit restored) { @saved.set(restored) }
+}
