@@ -34,9 +34,9 @@ fn paces_after(works: [Work]) -> List<Int> {
       cell = 96 * y + x
       growth = work.age * [3, 2, 1][Int(valley.covers[cell])]
       percent = match work.name {
-        "graze" => 300 - 50 * growth
-        "thin" => 400 - 30 * growth
-        else => if work.age == 0 { bare } else { 700 - 50 * growth }
+        "graze" => 400 - 75 * growth
+        "thin" => 600 - 50 * growth
+        else => if work.age == 0 { bare } else { 1000 - 75 * growth }
       }
 
       paces[cell] = max(paces[cell], wild[cell] * percent / 100)

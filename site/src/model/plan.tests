@@ -1,7 +1,7 @@
 test "a cell that's treated again in the same year is charged once, for its strongest treatment" {
   var season = Season {}
   for treatment in [Treatment.graze, :graze, :thin, :graze] { expect season.treat(7, treatment) }
-  expect season.cost() == 800 and season.work.get(7) == :thin
+  expect season.cost() == 500 and season.work.get(7) == :thin
   season.erase(7)
   expect season.cost() == 0
 }
@@ -17,7 +17,7 @@ test "the budget can be spent to the last dollar, and no further" {
 test "a cell is charged again in another year" {
   var plan = Plan.empty()
   expect plan.seasons[0].treat(7, :thin) and plan.seasons[3].treat(7, :thin)
-  expect plan.cost() == 1600
+  expect plan.cost() == 1000
   expect json.decode<Plan>(json.encode(plan)) == plan
 }
 

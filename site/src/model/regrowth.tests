@@ -5,7 +5,7 @@ test "a strip does nothing before it's cut, stops fire that year, and then grows
   var plan = Plan.empty()
   expect plan.seasons[2].treat(7, :clear)
   paces = List.filled_by(8, year => Int(fuel_in(level(:grass), plan, year)[7]))
-  expect paces == [200, 200, fireproof, 1100, 800, 500, 200, 200]
+  expect paces == [200, 200, fireproof, 1550, 1100, 650, 200, 200]
   expect fuel_in(level(:grass), plan, 2)[8] == 200
 }
 
@@ -13,8 +13,8 @@ test "grazing an old strip doesn't undo it, and counts once the strip has faded"
   var plan = Plan.empty()
   expect plan.seasons[0].treat(7, :clear)
   expect plan.seasons[1].treat(7, :graze) and plan.seasons[3].treat(7, :graze)
-  expect pace_in(:grass, plan, 7, 1) == 1100
-  expect pace_in(:grass, plan, 7, 3) == 600
+  expect pace_in(:grass, plan, 7, 1) == 1550
+  expect pace_in(:grass, plan, 7, 3) == 800
 }
 
 test "a cell's remnant is the work that slows fire the most" {

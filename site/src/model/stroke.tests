@@ -59,5 +59,5 @@ test "erasing takes only the work of its own year" {
     plan = stroke.applied_to(plan, level(:brush)).plan
   }
 
-  expect plan.seasons[0].cost() == 8000 and plan.seasons[1].cost() == 4800
+  expect plan.seasons[0].cost() == 5000 and plan.seasons[1].cost() == 3000
 }

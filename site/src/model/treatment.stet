@@ -5,9 +5,9 @@ import ./land { Cover, Pace, fireproof }
 // `slowdown` is a percentage of the wild pace. It loses `fading` with each stage of regrowth.
 // The rows go from the weakest treatment to the strongest.
 pub table Treatment | label: Str      | price: Int | slowdown: Int | fading: Int {
-  graze             | "Grazing"       | 250        | 300           | 50
-  thin              | "Thinning"      | 800        | 400           | 30
-  clear             | "Cleared strip" | 2000       | 700           | 50
+  graze             | "Grazing"       | 250        | 400           | 75
+  thin              | "Thinning"      | 500        | 600           | 50
+  clear             | "Cleared strip" | 2000       | 1000          | 75
 }
 
 pub Treatment is Json

@@ -1,12 +1,12 @@
 test treated_pace {
-  :grass, :graze, 0  => 600
-  :grass, :graze, 1  => 300
+  :grass, :graze, 0  => 800
+  :grass, :graze, 1  => 350
   :grass, :graze, 2  => 200
-  :brush, :thin, 0   => 1200
-  :brush, :thin, 2   => 840
-  :timber, :thin, 9  => 520
+  :brush, :thin, 0   => 1800
+  :brush, :thin, 2   => 1200
+  :timber, :thin, 9  => 600
   :timber, :clear, 0 => fireproof
-  :timber, :clear, 1 => 2600
+  :timber, :clear, 1 => 3700
   :grass, :clear, 4  => 200
 }
 
