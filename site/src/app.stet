@@ -4,6 +4,7 @@ import site
 import widgets/tooltips
 import ./state/document
 import ./state/editing
+import ./model/example { example }
 import ./panels/findings { Findings }
 import ./panels/years { Years }
 import ./panels/toolbar { Toolbar }
@@ -18,6 +19,13 @@ view Page() {
       <h1><Icon name={icons.flame}/>"Fuel Break Planner"</h1>
       <p>"Paint treatments on the hills, and see how many minutes they buy."</p>
       <div class="actions">
+        <button
+          class="ghost small"
+          disabled={document.plan == example}
+          on.click={editing.load_example()}
+        >
+          "Example plan"
+        </button>
         <button
           class="ghost small"
           disabled={document.plan.is_empty()}

@@ -1,12 +1,12 @@
 import test_tabs { css, open_tab, wait }
-import ./browsing { bounds_of }
+import ./browsing { open_empty, bounds_of }
 
 with test_tabs
 
 test "the map has the valley's three roads" { expect open_tab("/").count(css(".road")) == 3 }
 
 test "the fire on the map starts at the chosen strike, and runs with the chosen wind" {
-  tab = open_tab("/")
+  tab = open_empty()
   tab.type("Minutes after the strike", "30")
   tab.click("Coyote Knob")
   tab.click("South gusts")
@@ -23,7 +23,7 @@ test "the fire on the map starts at the chosen strike, and runs with the chosen 
 }
 
 test "running the fire starts the clock over, and leaves a line for each 15 minutes" {
-  tab = open_tab("/")
+  tab = open_empty()
   tab.set_frame_rate(5)
   tab.click("Run fire")
   expect tab.texts(css(".minute")) == ["0 min"] and tab.count(css(".band")) == 0
@@ -33,7 +33,7 @@ test "running the fire starts the clock over, and leaves a line for each 15 minu
 }
 
 test "moving the clock by hand stops the fire there" {
-  tab = open_tab("/")
+  tab = open_empty()
   tab.click("Run fire")
   wait(200ms)
   tab.type("Minutes after the strike", "100")

@@ -1,5 +1,5 @@
 import test_tabs { css, open_tab }
-import ./browsing { cleared, draw, ends_of, go_to_year, points_of }
+import ./browsing { open_empty, cleared, draw, ends_of, go_to_year, points_of }
 import ./reference { Work }
 
 with test_tabs
@@ -7,13 +7,13 @@ with test_tabs
 const rows = css("[aria-label=Breaks] li")
 
 test "with no breaks, the list says so" {
-  tab = open_tab("/")
+  tab = open_empty()
   tab.click("Breaks (0)")
   expect tab.is_visible("No break is standing in Year 1. Paint one on the map.")
 }
 
 test "a break's route runs from the strike, around the strip, to the spot whose times it gives" {
-  tab = open_tab("/")
+  tab = open_empty()
   draw(tab, [(56, 20), (62, 26)])
   tab.click("Breaks (1)")
   expect ends_of(tab, ".past-break .route").0 != (78, 11)
@@ -35,7 +35,7 @@ test "a break's route runs from the strike, around the strip, to the spot whose 
 }
 
 test "each break has its own letter and route, until it has grown back" {
-  tab = open_tab("/")
+  tab = open_empty()
   tab.click("Graze")
   draw(tab, [(36, 24), (46, 38)])
   tab.click("Clear")
@@ -48,7 +48,7 @@ test "each break has its own letter and route, until it has grown back" {
 }
 
 test "a strip across a corner of the map holds" {
-  tab = open_tab("/")
+  tab = open_empty()
   draw(tab, [(0, 8), (8, 0)])
   tab.click("Breaks (1)")
   expect tab.texts(css("[aria-label=Breaks] .name")) == ["A · Never gets behind it"]

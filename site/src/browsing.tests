@@ -1,5 +1,16 @@
 // What the page tests share.
-import test_tabs { BrowserTab, css }
+import json
+import test_tabs { BrowserTab, css, open_blank_tab }
+import ./model/plan { Plan }
+
+// Opens the page for someone who has already cleared away the example plan.
+pub fn open_empty(has_touch: Bool = false) -> BrowserTab {
+  tab = open_blank_tab()
+  if has_touch { tab.add_touch_screen() }
+  tab.store(:local, "fuel-break-plan", json.encode(Plan.empty()))
+  tab.visit("/")
+  tab
+}
 
 // The column and the row of each point of an SVG path.
 pub fn points_of(tab: BrowserTab, selector: Str) -> List<(Int, Int)> {

@@ -1,17 +1,17 @@
 import test_tabs { css, open_tab }
-import ./browsing { cells_in, cleared, draw, ends_of, go_to_year }
+import ./browsing { open_empty, cells_in, cleared, draw, ends_of, go_to_year }
 import ./model/places { Place }
 import ./reference { Work }
 
 with test_tabs
 
 test "with no treatment, every place has its worst case and no gain" {
-  expect open_tab("/").texts(css(".place")) == reference.headlines([])
+  expect open_empty().texts(css(".place")) == reference.headlines([])
 }
 
 test "the headlines agree with the second model, as the work is done and as it grows back" {
   set_time_limit(120s)
-  tab = open_tab("/")
+  tab = open_empty()
   draw(tab, [(53, 20), (60, 26), (65, 32)])
   tab.click("Graze")
   draw(tab, [(44, 38), (56, 37), (61, 36)])
@@ -27,7 +27,7 @@ test "the headlines agree with the second model, as the work is done and as it g
 }
 
 test "choosing a place shows its worst fire as it arrives, and the route that it takes" {
-  tab = open_tab("/")
+  tab = open_empty()
   tab.click(css(".place.lakeside button"))
   expect tab.texts(css(".place.lakeside .detail")) == ["Coyote Knob, west breeze"]
   expect tab.texts(css(".sidebar .segmented [aria-pressed=true]")) == ["Coyote Knob", "West breeze"]
@@ -38,7 +38,7 @@ test "choosing a place shows its worst fire as it arrives, and the route that it
 }
 
 test "the map's labels are for the fire that's shown, and not for the worst" {
-  tab = open_tab("/")
+  tab = open_empty()
   draw(tab, [(53, 20), (60, 26), (65, 32)])
   planned = reference.arrivals([Work { name: "clear", age: 0, cells: cleared(tab) }])[0]
   wild = reference.arrivals([])[0]
@@ -51,7 +51,7 @@ test "the map's labels are for the fire that's shown, and not for the worst" {
 }
 
 test "a diamond of cleared cells holds every fire off a neighborhood, for one year" {
-  tab = open_tab("/")
+  tab = open_empty()
   draw(tab, [(51, 21), (59, 29), (51, 37), (43, 29), (51, 21)])
   expect cleared(tab).size == 32
   expect tab.texts(css(".place.alder_flat"))

@@ -1,16 +1,16 @@
 import test_tabs { css, open_blank_tab, open_tab, role }
-import ./browsing { bounds_of, cells_in, cleared, draw, point_to, surface }
+import ./browsing { open_empty, bounds_of, cells_in, cleared, draw, point_to, surface }
 
 with test_tabs
 
 test "a quick drag leaves an unbroken strip under the pointer" {
-  tab = open_tab("/")
+  tab = open_empty()
   draw(tab, [(30, 28), (33, 31)])
   expect cleared(tab) == [(30, 28), (31, 29), (32, 30), (33, 31)]
 }
 
 test "a tool has its own usual width, which can be changed" {
-  tab = open_tab("/")
+  tab = open_empty()
   tab.click("Graze")
   draw(tab, [(41, 28)])
   expect cells_in(tab, ".fresh.graze .fill").size == 21
@@ -23,7 +23,7 @@ test "a tool has its own usual width, which can be changed" {
 }
 
 test "the page says why part of a stroke was skipped" {
-  tab = open_tab("/")
+  tab = open_empty()
   draw(tab, [(51, 29)])
   expect tab.texts(css(".notice")) == ["Homes and water can't be cleared, so they were skipped."]
   draw(tab, [(11, 22)])
@@ -35,7 +35,7 @@ test "the page says why part of a stroke was skipped" {
 }
 
 test "the fire on the map is held by a strip while it's still being drawn, and Escape takes it back" {
-  tab = open_tab("/")
+  tab = open_empty()
   wild = bounds_of(tab, ".front")
   point_to(tab, 55, 12)
   tab.pointer_down()
@@ -48,16 +48,14 @@ test "the fire on the map is held by a strip while it's still being drawn, and E
 }
 
 test "the keyboard can paint" {
-  tab = open_tab("/")
+  tab = open_empty()
   tab.focus(surface)
   for key in ["shift+down", "space", "left", "left", "space", "left"] { tab.press(key) }
   expect cleared(tab) == [(46, 37), (47, 37), (48, 37)]
 }
 
 test "a second finger doesn't steer a stroke, and a touch that's canceled paints nothing" {
-  tab = open_blank_tab()
-  tab.add_touch_screen()
-  tab.visit("/")
+  tab = open_empty(has_touch: true)
   tab.finger_down(surface, 305.0, 285.0)
   tab.finger_down(surface, 405.0, 205.0, finger: 2)
   tab.finger_move(surface, 445.0, 205.0, finger: 2)
@@ -69,7 +67,7 @@ test "a second finger doesn't steer a stroke, and a touch that's canceled paints
 }
 
 test "when the map is zoomed in, the brush still paints under the pointer, and Look only pans" {
-  tab = open_tab("/")
+  tab = open_empty()
   tab.click("Zoom in")
   test_tabs.wait(1s)
   zoomed = tab.bounding_box(surface)

@@ -1,10 +1,10 @@
 import test_tabs { css, open_blank_tab, open_tab, wait }
-import ./browsing { cleared, draw, go_to_year, point_to }
+import ./browsing { open_empty, cleared, draw, go_to_year, point_to }
 
 with test_tabs
 
 test "a stroke is one step to undo, and one that changes nothing isn't a step" {
-  tab = open_tab("/")
+  tab = open_empty()
   expect tab.is_disabled("Undo")
   draw(tab, [(38, 28), (39, 28), (40, 28)])
   draw(tab, [(38, 28)])
@@ -15,7 +15,7 @@ test "a stroke is one step to undo, and one that changes nothing isn't a step" {
 }
 
 test "undoing goes to the year that it changes" {
-  tab = open_tab("/")
+  tab = open_empty()
   go_to_year(tab, 3)
   draw(tab, [(38, 28)])
   go_to_year(tab, 7)
@@ -24,7 +24,7 @@ test "undoing goes to the year that it changes" {
 }
 
 test "the plan outlasts a reload, and starting over can be undone" {
-  tab = open_tab("/")
+  tab = open_empty()
   draw(tab, [(38, 28), (39, 28)])
   tab.reload()
   tab.click("Start over")
@@ -34,7 +34,7 @@ test "the plan outlasts a reload, and starting over can be undone" {
 }
 
 test "last year's work can be repeated, as far as the money goes" {
-  tab = open_tab("/")
+  tab = open_empty()
   draw(tab, [(0, 36), (29, 36)])
   expect tab.is_disabled("Repeat last year")
   go_to_year(tab, 2)
@@ -48,7 +48,7 @@ test "last year's work can be repeated, as far as the money goes" {
 }
 
 test "two tabs add to one plan, and neither can undo the other's work" {
-  first = open_tab("/")
+  first = open_empty()
   draw(first, [(38, 28)])
   second = open_tab("/")
   draw(second, [(40, 28)])
@@ -57,7 +57,7 @@ test "two tabs add to one plan, and neither can undo the other's work" {
 }
 
 test "a stroke that's under way when another tab saves is added to that tab's plan" {
-  tab = open_tab("/")
+  tab = open_empty()
   draw(tab, [(38, 28)])
   theirs = tab.stored(:local, "fuel-break-plan")
   tab.click("Undo")
@@ -75,4 +75,17 @@ test "the page still works when the saved plan is damaged, or nothing can be sav
   tab.set_storage_full(true)
   draw(tab, [(38, 28)])
   expect cleared(tab).has((38, 28))
+}
+
+test "a first visit shows the example plan, which can be brought back without losing one's own" {
+  tab = open_tab("/")
+  strips = cleared(tab)
+  expect strips.has((58, 24)) and tab.is_disabled("Example plan")
+  expect tab.count(css("[aria-label=Neighborhoods] .gain.some")) >= 3
+  tab.click("Start over")
+  draw(tab, [(38, 28)])
+  tab.click("Example plan")
+  expect cleared(tab) == strips
+  tab.click("Undo")
+  expect cleared(tab) == [(38, 28)]
 }

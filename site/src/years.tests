@@ -1,10 +1,10 @@
 import test_tabs { css, open_tab }
-import ./browsing { bounds_of, cells_in, cleared, draw, go_to_year, point_to }
+import ./browsing { open_empty, bounds_of, cells_in, cleared, draw, go_to_year, point_to }
 
 with test_tabs
 
 test "each year has its own budget, and charges a cell once however often it's painted" {
-  tab = open_tab("/")
+  tab = open_empty()
   tab.click("Graze")
   tab.click("50 m")
   draw(tab, [(38, 28), (41, 28), (38, 28)])
@@ -25,7 +25,7 @@ test "each year has its own budget, and charges a cell once however often it's p
 }
 
 test "a strip in grass fades from the map over four years" {
-  tab = open_tab("/")
+  tab = open_empty()
   draw(tab, [(40, 28), (41, 28)])
   var opacities = List<F64>()
   for year in 2..=4 {
@@ -40,7 +40,7 @@ test "a strip in grass fades from the map over four years" {
 }
 
 test "the fire on the map is that of the chosen year" {
-  tab = open_tab("/")
+  tab = open_empty()
   wild = bounds_of(tab, ".front")
   go_to_year(tab, 2)
   draw(tab, [(55, 12), (66, 32)])
@@ -50,7 +50,7 @@ test "the fire on the map is that of the chosen year" {
 }
 
 test "changing the year in the middle of a stroke drops the stroke" {
-  tab = open_tab("/")
+  tab = open_empty()
   point_to(tab, 40, 28)
   tab.pointer_down()
   go_to_year(tab, 2)

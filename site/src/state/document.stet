@@ -1,12 +1,13 @@
 // The plan, which is kept in the browser, and the steps that can be undone.
 import storage
 import extra/undo
+import ../model/example { example }
 import ../model/plan { Plan }
 
 var history = undo.History<Plan>.new(max_steps: 200)
 
 // After another tab has changed the plan, Undo would erase that tab's work.
-live saved = storage.slot("fuel-break-plan", Plan.empty(), on.outside_change: @history.clear())
+live saved = storage.slot("fuel-break-plan", example, on.outside_change: @history.clear())
 
 pub live plan = @saved.value
 pub live can_undo = @history.can_undo()

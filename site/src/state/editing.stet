@@ -1,4 +1,5 @@
 // The brush, and the other ways of changing the plan.
+import ../model/example { example }
 import ../model/grid { Cell }
 import ../model/painting { Obstacle }
 import ../model/plan { Plan, Year, year_count }
@@ -99,6 +100,12 @@ pub fn start_over() {
   choose_year(0)
   document.replace(Plan.empty())
   @notice = "All ten years are empty now. Undo brings the plan back."
+}
+
+pub fn load_example() {
+  choose_year(0)
+  document.replace(example)
+  @notice = "This is the example plan. Undo brings yours back."
 }
 
 pub live can_repeat = @year > 0 and not document.plan.seasons[@year - 1].work.is_empty()
