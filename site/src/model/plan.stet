@@ -18,7 +18,15 @@ pub fn Season.cost(self) -> Int { @work.values().sum(treatment => treatment.pric
 pub fn Season.price_of(self, cell: Cell) -> Int { @work.get(cell)?.price else 0 }
 
 pub fn Season.cells_with(self, treatment: Treatment) -> List<Cell> {
-  @work.keys().filter(cell => @work.get(cell) == treatment)
+  claim result.size == @work.values().count(it => it == treatment)
+  claim every cell: Cell { result.count(it => it == cell) == if @work.get(cell) == treatment { 1 } else { 0 } }
+
+  var cells = List<Cell>()
+  for cell, planned in @work {
+    if planned == treatment { cells.push(cell) }
+  }
+
+  cells
 }
 
 // Whether the cell gets this treatment or a stronger one.

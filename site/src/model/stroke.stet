@@ -45,8 +45,8 @@ pub fn Stroke.extend_to(edit self, end: Cell) {
 
 pub data Outcome { plan: Plan, obstacles: Set<Obstacle> = Set() }
 
-pub fn Stroke.applied_to(self, plan: Plan, land: Land) -> Outcome {
-  claim @ink is :erase or result.plan.includes(plan)
+pub fn Stroke.applied_to(self, take plan: Plan, land: Land) -> Outcome {
+  claim @ink is :erase or result.plan.includes(old plan)
 
   var outcome = Outcome { plan }
   cells = @cells.map(cell => cell)

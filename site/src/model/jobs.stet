@@ -1,0 +1,55 @@
+// Divides a year's work into jobs, each of which is one treatment of one patch of ground.
+import ./grid { Cell }
+import ./patches { patches, times_in }
+import ./places { Area }
+import ./plan { Season }
+import ./treatment { Treatment }
+
+pub type Job { pub readonly treatment: Treatment, pub readonly cells: Area, pub readonly cost: Int }
+  claim @cost == @treatment.price * @cells.size
+
+spec fn charge_for(job: Job, cell: Cell) -> Int { job.treatment.price * times_in(job.cells, cell) }
+
+pub fn jobs_in(season: Season) -> List<Job> {
+  // The jobs charge for each treated cell exactly once, at its own price, and for no other cell.
+  claim every cell: Cell {
+    result.sum(job => charge_for(job, cell)) == season.price_of(cell)
+  }
+
+  claim result.sum(job => job.cost) == season.cost()
+
+  proof cost_by_treatment(season.work.values())
+  jobs_with(season, :clear) + jobs_with(season, :thin) + jobs_with(season, :graze)
+}
+
+fn jobs_with(season: Season, treatment: Treatment) -> List<Job> {
+  claim every cell: Cell {
+    result.sum(job => charge_for(job, cell))
+      == if season.work.get(cell) == treatment { treatment.price } else { 0 }
+  }
+
+  claim result.sum(job => job.cost)
+    == treatment.price * season.work.values().count(it => it == treatment)
+
+  treated = season.cells_with(treatment)
+  found = patches(treated)
+  var jobs = List<Job>()
+  for done, cells in found {
+    invariant jobs.sum(job => job.cost) == treatment.price * found[..done].sum(patch => patch.size)
+    invariant every cell: Cell {
+      jobs.sum(job => charge_for(job, cell))
+        == treatment.price * found[..done].sum(patch => times_in(patch, cell))
+    }
+
+    jobs.push(Job { treatment, cells, cost: treatment.price * cells.size })
+  }
+
+  jobs
+}
+
+proof fn cost_by_treatment(work: [Treatment]) {
+  claim work.sum(treatment => treatment.price)
+    == Treatment.clear.price * work.count(it => it == :clear)
+      + Treatment.thin.price * work.count(it => it == :thin)
+      + Treatment.graze.price * work.count(it => it == :graze)
+}
