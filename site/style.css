@@ -30,6 +30,7 @@
 .masthead p { margin: 0; color: var(--muted-foreground); }
 
 .planner main { display: grid; grid-template-columns: minmax(0, 1fr) 25rem; gap: 1rem; align-items: start; }
+.reports { --background: var(--card); }
 .workbench, .sidebar { display: grid; grid-template-columns: minmax(0, 1fr); gap: 0.6rem; }
 
 .panel {

@@ -6,6 +6,7 @@ import ./state/document
 import ./state/editing
 import ./model/example { example }
 import ./panels/findings { Findings }
+import ./panels/work_table { WorkTable }
 import ./panels/years { Years }
 import ./panels/toolbar { Toolbar }
 import ./map/map { ValleyMap }
@@ -15,7 +16,7 @@ const config = site.Config { base: "./", render: :in_browser }
 
 view Page() {
   <div class="planner">
-    <header class="masthead">
+    <header class="masthead" id="top">
       <h1><Icon name={icons.flame}/>"Fuel Break Planner"</h1>
       <p>"Paint treatments on the hills, and see how many minutes they buy."</p>
       <div class="actions">
@@ -45,6 +46,10 @@ view Page() {
         <Findings/>
         <FireControls/>
       </div>
+      <section class="panel reports" aria-label="Work list">
+        <h2>"Work list"</h2>
+        <WorkTable/>
+      </section>
     </main>
     <tooltips.Tooltips/>
   </div>

@@ -71,6 +71,7 @@ pub view Surface(children: view()) {
   }
 
   <svg
+    id="valley-map"
     class="surface"
     class.painting={editing.tool != :look}
     viewBox="0 0 {paths.width} {paths.height}"

@@ -19,7 +19,9 @@ pub fn Season.price_of(self, cell: Cell) -> Int { @work.get(cell)?.price else 0 
 
 pub fn Season.cells_with(self, treatment: Treatment) -> List<Cell> {
   claim result.size == @work.values().count(it => it == treatment)
-  claim every cell: Cell { result.count(it => it == cell) == if @work.get(cell) == treatment { 1 } else { 0 } }
+  claim every cell: Cell {
+    result.count(it => it == cell) == if @work.get(cell) == treatment { 1 } else { 0 }
+  }
 
   var cells = List<Cell>()
   for cell, planned in @work {

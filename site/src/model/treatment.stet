@@ -1,4 +1,5 @@
 // What a crew can do to a cell, what that costs, and how it wears off.
+import fields
 import json { Json }
 import ./land { Cover, Pace, fireproof }
 
@@ -10,7 +11,7 @@ pub table Treatment | label: Str      | price: Int | slowdown: Int | fading: Int
   clear             | "Cleared strip" | 2000       | 1000          | 75
 }
 
-pub Treatment is Json
+pub Treatment is Json, fields.Fields
 
 pub fn Treatment.is_at_least(self, other: Treatment) -> Bool { Int(self) >= Int(other) }
 
