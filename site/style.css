@@ -30,7 +30,7 @@
 .masthead p { margin: 0; color: var(--muted-foreground); }
 
 .planner main { display: grid; grid-template-columns: minmax(0, 1fr) 25rem; gap: 1rem; align-items: start; }
-.reports { --background: var(--card); }
+.reports { --background: var(--card); padding-top: 0.3rem; }
 .workbench, .sidebar { display: grid; grid-template-columns: minmax(0, 1fr); gap: 0.6rem; }
 
 .panel {

@@ -6,7 +6,7 @@ import ./state/document
 import ./state/editing
 import ./model/example { example }
 import ./panels/findings { Findings }
-import ./panels/work_table { WorkTable }
+import ./panels/reports { Reports }
 import ./panels/years { Years }
 import ./panels/toolbar { Toolbar }
 import ./map/map { ValleyMap }
@@ -46,10 +46,7 @@ view Page() {
         <Findings/>
         <FireControls/>
       </div>
-      <section class="panel reports" aria-label="Work list">
-        <h2>"Work list"</h2>
-        <WorkTable/>
-      </section>
+      <Reports/>
     </main>
     <tooltips.Tooltips/>
   </div>

@@ -61,3 +61,35 @@ test "a diamond of cleared cells holds every fire off a neighborhood, for one ye
   go_to_year(tab, 2)
   expect not tab.has_text(css(".place.alder_flat"), "Not reached")
 }
+
+test "the table of all the fires agrees with the second model, and marks each worst case" {
+  tab = open_empty()
+  draw(tab, [(53, 20), (60, 26), (65, 32)])
+  tab.click("All 12 fires")
+  planned = reference.arrivals([Work { name: "clear", age: 0, cells: cleared(tab) }])
+  wild = reference.arrivals([])
+  var expected = List<Text>()
+  for fire, times in planned {
+    var row = "{reference.strikes[fire / 4].0}, {reference.winds[fire % 4].0}"
+    for place, time in times {
+      is_worst = planned.all(other => other[place] >= time)
+      gain = time / 60 - wild[fire][place] / 60
+      row.add(if is_worst { " Worst case: {time / 60}" } else { " {time / 60}" })
+      if gain > 0 { row.add(" +{gain}") }
+    }
+
+    expected.push(row)
+  }
+
+  expect tab.texts(css(".fire-table tbody tr")) == expected
+}
+
+test "a figure in that table shows its fire on the map" {
+  tab = open_empty()
+  tab.click("All 12 fires")
+  minutes = reference.arrivals([])[7][1] / 60
+  tab.click(test_tabs.in_row("Lookout Ridge, still air", "{minutes}"))
+  expect tab.texts(css(".sidebar .segmented [aria-pressed=true]")) == ["Lookout Ridge", "Still air"]
+  expect tab.texts(css(".label.pinecrest .when")) == ["{minutes} min"]
+  expect ends_of(tab, ".to-place .route").0 == (11, 22)
+}

@@ -39,6 +39,6 @@ view PlaceCard(place: Place) {
     }
     delay={@headline.delay}
     is_chosen={viewing.subject == :place(place)}
-    on.choose={viewing.show_worst_case(place, @headline)}
+    on.choose={viewing.show_fire_at(place, @headline.worst, @headline.delay)}
   />
 }

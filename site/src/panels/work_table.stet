@@ -11,8 +11,7 @@ import ../work_list { Hectares, Item, as_csv, work_list }
 fn show_on_map(item: Item) {
   editing.choose_year(item.year)
   viewing.show_break(item.middle, none)
-  Window.focus("valley-map")
-  Window.scroll_to("top")
+  viewing.return_to_map()
 }
 
 fn area_of(items: [Item]) -> Hectares { Hectares.units(items.sum(item => item.hectares.units)) }

@@ -1,5 +1,5 @@
 // Which fire the map shows, and how far it has burned.
-import ../model/forecast { Delay, Headline, Scenario, minutes }
+import ../model/forecast { Delay, Scenario, minutes }
 import ../model/grid { Cell }
 import ../model/places { Place, Strike }
 import ../model/wind { Wind }
@@ -19,12 +19,10 @@ pub var subject = Subject.nothing_chosen
 
 pub fn is_on_break(cells: [Cell]) -> Bool { @subject is :break_at(cell) and cells.has(cell) }
 
-// Shows the fire that gets to a place soonest, just as it arrives.
-pub fn show_worst_case(place: Place, headline: Headline) {
-  @subject = :place(place)
-  if headline.delay.is_held_off() { return }
-  @scenario = headline.worst
-  show_arrival(headline.delay)
+// Shows a fire just as it arrives at a place.
+pub fn show_fire_at(place: Place, fire: Scenario, delay: Delay) {
+  (@subject, @scenario) = (:place(place), fire)
+  show_arrival(delay)
 }
 
 pub fn show_break(cell: Cell, delay: Delay?) {
@@ -33,6 +31,12 @@ pub fn show_break(cell: Cell, delay: Delay?) {
 }
 
 fn show_arrival(delay: Delay) { set_clock(min(minutes(delay.planned) + 1, last_minute)) }
+
+// The tables are below the map, so after one of them changes it, it has to be brought into view.
+pub fn return_to_map() {
+  Window.focus("valley-map")
+  Window.scroll_to("top")
+}
 
 pub fn show_strike(strike: Strike) { @scenario.strike = strike }
 pub fn show_wind(wind: Wind) { @scenario.wind = wind }

@@ -1,0 +1,28 @@
+// The tabs below the map.
+import ../model/forecast { scenario_count }
+import ./fire_table { FireTable }
+import ./work_table { WorkTable }
+import widgets/tabs
+
+type Report = work | fires
+
+pub view Reports() {
+  var report = Report.work
+
+  <section class="panel reports" aria-label="Reports">
+    <tabs.Tabs id="reports" aria-label="Reports" items={Report.all} selected={@report} on.select={@report = value}>
+      view label(item) {
+        match item {
+          :work => "Work list"
+          :fires => "All {scenario_count} fires"
+        }
+      }
+    </tabs.Tabs>
+    <tabs.Panel id="reports">
+      match @report {
+        :work => <WorkTable/>
+        :fires => <FireTable/>
+      }
+    </tabs.Panel>
+  </section>
+}
