@@ -21,7 +21,7 @@
 }
 
 /* The page is as wide as it can be with the whole map, and the years under it, in the window. */
-.planner { max-width: calc(max(52rem, (100vh - 15rem) * 1.5) + 28.5rem); margin-inline: auto; padding: 0 1.25rem 3rem; }
+.planner { max-width: calc(max(52rem, (100vh - 15rem) * 1.5) + 30.5rem); margin-inline: auto; padding: 0 1.25rem 3rem; }
 
 .masthead { display: flex; flex-wrap: wrap; align-items: center; gap: 0.25rem 1rem; padding-block: 0.7rem; }
 .masthead h1 { display: flex; align-items: center; gap: 0.4rem; margin: 0; font-size: 1.4rem; }
@@ -29,7 +29,7 @@
 .masthead .actions { display: flex; gap: 0.25rem; margin-inline-start: auto; }
 .masthead p { margin: 0; color: var(--muted-foreground); }
 
-.planner main { display: grid; grid-template-columns: minmax(0, 1fr) 25rem; gap: 1rem; align-items: start; }
+.planner main { display: grid; grid-template-columns: minmax(0, 1fr) 27rem; gap: 1rem; align-items: start; }
 .reports { --background: var(--card); padding-top: 0.3rem; }
 .workbench, .sidebar { display: grid; grid-template-columns: minmax(0, 1fr); gap: 0.6rem; }
 

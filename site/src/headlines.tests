@@ -1,4 +1,4 @@
-import test_tabs { css, open_tab }
+import test_tabs { wait, css, open_tab }
 import ./browsing { open_empty, cells_in, cleared, draw, ends_of, go_to_year }
 import ./model/places { Place }
 import ./reference { Work }
@@ -92,4 +92,27 @@ test "a figure in that table shows its fire on the map" {
   expect tab.texts(css(".sidebar .segmented [aria-pressed=true]")) == ["Lookout Ridge", "Still air"]
   expect tab.texts(css(".label.pinecrest .when")) == ["{minutes} min"]
   expect ends_of(tab, ".to-place .route").0 == (11, 22)
+}
+
+test "a place's chart has the gain of each year's headline, and is dimmed until it's up to date" {
+  set_time_limit(120s)
+  tab = open_empty()
+  wait(1s)
+  chart = css(".place.lakeside .decade")
+  go_to_year(tab, 2)
+  tab.click("Graze")
+  draw(tab, [(72, 42), (73, 45), (77, 48)])
+  expect tab.attribute(chart, "aria-busy") == "true"
+  wait(1s)
+  expect tab.attribute(chart, "aria-busy") == "false"
+
+  cells = cells_in(tab, ".fresh.graze .fill")
+  [fresh, regrown, wild] = [0, 1, 9].map(age => {
+    (reference.arrivals([Work { name: "graze", age, cells }]).map(row => row[3]).min() else 0) / 60
+  }) else panic("there are three ages")
+
+  gains = "no gain, +{fresh - wild} min, +{regrown - wild} min" + ", no gain".repeat(7)
+  expect tab.attribute(chart, "aria-label") == "By year: {gains}"
+  height = tab.attribute(css(".place.lakeside .now .gained"), "height")?.to_float()
+  expect height == F64(24 * (fresh - wild)) / 30.0
 }

@@ -2,7 +2,7 @@
 import ../model/forecast { Delay }
 import ../words
 
-pub view Card(title: Str, detail: Str, delay: Delay?, is_chosen: Bool, on.choose, ...li) {
+pub view Card(title: Str, detail: Str, delay: Delay?, is_chosen: Bool, on.choose, children: view() = view() {}, ...li) {
   <li ...>
     <button class="plain" aria-pressed={is_chosen} on.click={on.choose()}>
       <span class="name">{title}</span>
@@ -15,5 +15,6 @@ pub view Card(title: Str, detail: Str, delay: Delay?, is_chosen: Bool, on.choose
         <span class="wild">"{words.arrival(known.wild)} untreated"</span>
       }
     </button>
+    children()
   </li>
 }

@@ -6,6 +6,7 @@ import ../state/results
 import ../state/viewing
 import ../words
 import ./card { Card }
+import ./decade { Decade }
 
 pub view Headlines() {
   <p class="caption">
@@ -16,7 +17,7 @@ pub view Headlines() {
 }
 
 view Group(title: Str, kind: Kind) {
-  <h3>{title}</h3>
+  <h3>{title}<span>"Gain by year"</span></h3>
   <ul class="cards" aria-label={title}>
     for place in Place.all {
       if place.kind == kind { <PlaceCard place={place}/> }
@@ -40,5 +41,7 @@ view PlaceCard(place: Place) {
     delay={@headline.delay}
     is_chosen={viewing.subject == :place(place)}
     on.choose={viewing.show_fire_at(place, @headline.worst, @headline.delay)}
-  />
+  >
+    <Decade place={place}/>
+  </Card>
 }

@@ -11,6 +11,8 @@ import ../model/valley { valley }
 import ./document
 import ./editing
 import ./viewing
+import worker
+import ../model/outlook { Outlook }
 
 pub live wild = Forecast(valley, valley.wild_fuel())
 pub live wild_fire = @wild.fire(viewing.scenario)
@@ -18,6 +20,19 @@ pub live wild_fire = @wild.fire(viewing.scenario)
 // Twelve fires are too slow to run at each move of the brush, so these wait for a stroke to end.
 pub live planned = Forecast(valley, fuel_in(valley, document.plan, editing.year))
 pub live headlines = Place.all.map(place => headline(@planned, @wild, place.cells()))
+
+// All ten years' headlines come a moment after each change to the plan.
+pub var outlook: Outlook? = none
+pub var is_outlook_stale = true
+
+task look_ahead {
+  restart on document.plan
+
+  @is_outlook_stale = true
+  plan = document.plan
+  @outlook = await worker.run(() => Outlook(valley, plan))
+  @is_outlook_stale = false
+}
 
 // The fire on the map follows a stroke as it's drawn.
 pub live draft_fuel = fuel_in(valley, editing.draft, editing.year)
