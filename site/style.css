@@ -30,7 +30,7 @@
 .masthead p { margin: 0; color: var(--muted-foreground); }
 
 .planner main { display: grid; grid-template-columns: minmax(0, 1fr) 27rem; gap: 1rem; align-items: start; }
-.reports { --background: var(--card); padding-top: 0.3rem; }
+.reports { --row-background: var(--card); padding-top: 0.3rem; }
 .workbench, .sidebar { display: grid; grid-template-columns: minmax(0, 1fr); gap: 0.6rem; }
 
 .panel {
@@ -45,6 +45,9 @@
 /* Both tabs are as tall, so that the controls under them stay put. */
 .findings { padding-top: 0.3rem; }
 .findings [role="tabpanel"] { height: 32.5rem; margin: 0 -0.5rem; padding: 0 0.5rem; overflow-y: auto; }
+
+.reports td { padding-block: 0.3rem; height: auto; }
+.fire-table :is(th, td) { padding-inline: 0.2rem; font-size: 0.8rem; }
 
 .swatch { display: inline-block; flex: none; width: 0.95rem; height: 0.95rem; border: 1px solid #8888; border-radius: 3px; }
 .swatch.graze { background: radial-gradient(var(--graze) 28%, #c9a6e8 32%) 0 0 / 5px 5px; }

@@ -6,6 +6,7 @@ import ./state/document
 import ./state/editing
 import ./model/example { example }
 import ./panels/findings { Findings }
+import ./panels/guide { Guide }
 import ./panels/reports { Reports }
 import ./panels/years { Years }
 import ./panels/toolbar { Toolbar }
@@ -47,6 +48,7 @@ view Page() {
         <FireControls/>
       </div>
       <Reports/>
+      <Guide/>
     </main>
     <tooltips.Tooltips/>
   </div>

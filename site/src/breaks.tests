@@ -30,7 +30,7 @@ test "a break's route runs from the strike, around the strip, to the spot whose 
     / 60
   wild = reference.times_of([], 0, 0)[96 * row + column] / 60
   expect tab.texts(rows) == [
-    "A · Goes around {planned} min +{planned - wild} min 500 m northeast of Alder Flat {wild} min untreated",
+    "A · Goes around {planned} min +{planned - wild} min 500 m northeast of Alder Flat was {wild} min",
   ]
 }
 

@@ -91,6 +91,6 @@ pub fn headlines(works: [Work]) -> List<Text> {
     worst = times.find(soonest) else 0
     before = (wild.map(row => row[Int(place)]).min() else 0) / 60
     gain = if soonest / 60 == before { "No gain" } else { "+{soonest / 60 - before} min" }
-    "{place.label} {soonest / 60} min {gain} {strikes[worst / 4].0}, {winds[worst % 4].0} {before} min untreated"
+    "{place.label} {soonest / 60} min {gain} {strikes[worst / 4].0}, {winds[worst % 4].0} worst was {before} min"
   })
 }

@@ -1,4 +1,6 @@
 import test_tabs { css, open_tab }
+import ./model/valley { valley }
+import ./reference { Work }
 import ./browsing { open_empty, bounds_of, cells_in, cleared, draw, go_to_year, point_to }
 
 with test_tabs
@@ -57,4 +59,31 @@ test "changing the year in the middle of a stroke drops the stroke" {
   tab.pointer_up()
   expect tab.is_visible("Year 1: $0") and tab.is_visible("Year 2: $0")
   expect tab.texts(css(".years h2")) == ["Year 2"]
+}
+
+test "pointing at a cell says what grows there, what's been done, and when fire comes" {
+  tab = open_empty()
+  go_to_year(tab, 2)
+  draw(tab, [(57, 23), (61, 27)])
+  point_to(tab, 60, 26)
+  ground = "Grass at {valley.heights[96 * 26 + 60]} m"
+  expect tab.texts(css(".readout > *"))
+    == [ground, "Cleared strip in Year 2, lasts through Year 5", "Fire doesn't get here"]
+
+  strip = Work { name: "clear", age: 1, cells: cleared(tab) }
+  planned = reference.times_of([strip], 0, 0)[96 * 26 + 60] / 60
+  wild = reference.times_of([], 0, 0)[96 * 26 + 60] / 60
+  go_to_year(tab, 3)
+  point_to(tab, 60, 26)
+  expect tab.texts(css(".readout strong")) == ["Fire in {planned} min (+{planned - wild} min)"]
+  tab.hover("Undo")
+  expect tab.count(css(".readout")) == 0
+}
+
+test "the guide says how long each treatment lasts" {
+  expect open_empty().texts(css(".guide dl:last-of-type div")) == [
+    "Grazing 2 years in grass, 2 years in brush",
+    "Thinning 5 years in brush, 10 years in timber",
+    "Cleared strip 4 years in grass, 6 years in brush, 12 years in timber",
+  ]
 }

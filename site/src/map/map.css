@@ -1,2 +1,2 @@
-.frame { container-type: inline-size; overflow: hidden; border: 1px solid var(--border); border-radius: var(--radius); }
+.frame { position: relative; container-type: inline-size; overflow: hidden; border: 1px solid var(--border); border-radius: var(--radius); }
 .map { position: relative; width: 100cqw; }

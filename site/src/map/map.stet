@@ -4,6 +4,7 @@ import ../state/results
 import ./burn { Burn, WildFront }
 import ./markers { ScaleBar, Strikes, WindVane }
 import ./labels { Labels }
+import ./readout { Readout }
 import ./routes { Routes }
 import ./surface { Surface }
 import ./terrain { Settlements, Terrain }
@@ -30,5 +31,6 @@ pub view ValleyMap() {
         </Surface>
       </div>
     </Zoomable>
+    <Readout/>
   </div>
 }

@@ -8,7 +8,8 @@ import ./card { Card }
 
 pub view BreakList() {
   <p class="caption">
-    "The fastest way to the most sheltered spot behind each break, for the fire on the map."
+    "The fastest way to the most sheltered spot behind each break, for the fire on the map. "
+    "The gain there is the whole plan's."
   </p>
   if results.breaks.is_empty() {
     <p class="empty">
@@ -36,6 +37,7 @@ view BreakCard(found: Break) {
     title="{found.letter} · {verdict(found.passage)}"
     detail={words.whereabouts(found.middle)}
     delay={@delay}
+    untreated="was"
     is_chosen={viewing.is_on_break(found.cells)}
     on.choose={viewing.show_break(found.middle, @delay)}
   />

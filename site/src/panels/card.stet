@@ -1,8 +1,18 @@
-// A row about a place or a break, with when fire gets there.
+// A row about a place or a break, with when fire gets there. `untreated` introduces the time that
+// the gain is measured from.
 import ../model/forecast { Delay }
 import ../words
 
-pub view Card(title: Str, detail: Str, delay: Delay?, is_chosen: Bool, on.choose, children: view() = view() {}, ...li) {
+pub view Card(
+  title: Str,
+  detail: Str,
+  delay: Delay?,
+  untreated: Str,
+  is_chosen: Bool,
+  on.choose,
+  children: view() = view() {},
+  ...li,
+) {
   <li ...>
     <button class="plain" aria-pressed={is_chosen} on.click={on.choose()}>
       <span class="name">{title}</span>
@@ -12,7 +22,7 @@ pub view Card(title: Str, detail: Str, delay: Delay?, is_chosen: Bool, on.choose
       }
       <span class="detail">{detail}</span>
       if delay is some(known) {
-        <span class="wild">"{words.arrival(known.wild)} untreated"</span>
+        <span class="wild">"{untreated} {words.arrival(known.wild)}"</span>
       }
     </button>
     children()

@@ -18,10 +18,23 @@ pub view Decade(place: Place) {
   live delays = results.outlook?.by_year(place) else []
   live summary = "By year: " + @delays.map(delay => words.gain(delay).lower_ascii()).join(", ")
 
-  <svg class="decade" viewBox="0 0 80 {chart_height + 3}" role="img" aria-label={@summary} aria-busy={results.is_outlook_stale} data-tip={@summary}>
+  <svg
+    class="decade"
+    viewBox="0 0 80 {chart_height + 3}"
+    role="img"
+    aria-label={@summary}
+    aria-busy={results.is_outlook_stale}
+    data-tip={@summary}
+  >
     for year, delay in @delays key year {
       <g class.now={year == editing.year}>
-        <rect class="gained" x={8 * year} y={F64(chart_height) - bar_height(delay)} width="6" height={bar_height(delay)}/>
+        <rect
+          class="gained"
+          x={8 * year}
+          y={F64(chart_height) - bar_height(delay)}
+          width="6"
+          height={bar_height(delay)}
+        />
         <rect class="tick" x={8 * year} y={chart_height + 1} width="6" height="2"/>
       </g>
     }

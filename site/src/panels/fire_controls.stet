@@ -25,6 +25,11 @@ pub view FireControls() {
       }
     </div>
     <FireClock/>
+    <ul class="key" aria-label="Key to the fire">
+      <li><span class="line solid"></span>"Front"</li>
+      <li><span class="line dotted"></span>"Front if untreated"</li>
+      <li><span class="line dashed"></span>"Fastest way past a break"</li>
+    </ul>
   </section>
 }
 

@@ -39,6 +39,7 @@ view PlaceCard(place: Place) {
       }
     }
     delay={@headline.delay}
+    untreated="worst was"
     is_chosen={viewing.subject == :place(place)}
     on.choose={viewing.show_fire_at(place, @headline.worst, @headline.delay)}
   >

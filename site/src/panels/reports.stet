@@ -1,8 +1,8 @@
 // The tabs below the map.
+import widgets/tabs
 import ../model/forecast { scenario_count }
 import ./fire_table { FireTable }
 import ./work_table { WorkTable }
-import widgets/tabs
 
 type Report = work | fires
 
@@ -10,7 +10,13 @@ pub view Reports() {
   var report = Report.work
 
   <section class="panel reports" aria-label="Reports">
-    <tabs.Tabs id="reports" aria-label="Reports" items={Report.all} selected={@report} on.select={@report = value}>
+    <tabs.Tabs
+      id="reports"
+      aria-label="Reports"
+      items={Report.all}
+      selected={@report}
+      on.select={@report = value}
+    >
       view label(item) {
         match item {
           :work => "Work list"

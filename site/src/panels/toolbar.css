@@ -1,4 +1,5 @@
 .toolbar { display: flex; flex-wrap: wrap; align-items: center; gap: 0.4rem 0.6rem; }
+.segmented button { padding-inline: 0.45rem; }
 .history { display: flex; margin-inline-start: auto; }
 .tools small { color: var(--muted-foreground); font-weight: 400; }
 

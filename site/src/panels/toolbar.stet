@@ -8,7 +8,7 @@ import ../words
 
 table advice(tool: Tool) -> Str {
   :look  => "Point at the map to read it. Zoom in, and drag to move around."
-  :graze => "Goats in grass or brush slow fire to a quarter of its speed. It's cheap, and gone in a year or two."
+  :graze => "Goats in grass or brush slow fire to a quarter of its speed. It's cheap, and gone in two years."
   :thin  => "Thinned brush or timber slows fire to a sixth of its speed, and fades over five to ten years."
   :clear => "Drag to cut a strip of bare soil. It stops fire this year, and slows it while it grows back."
   :erase => "Takes this year's work off the plan, and gives back its money."

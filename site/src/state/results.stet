@@ -1,4 +1,5 @@
 // What the model says about the plan.
+import worker
 import ../model/forecast { Forecast, headline }
 import ../model/breaks { Passage, breaks_in, passage }
 import ../model/grid { Cell }
@@ -11,7 +12,6 @@ import ../model/valley { valley }
 import ./document
 import ./editing
 import ./viewing
-import worker
 import ../model/outlook { Outlook }
 
 pub live wild = Forecast(valley, valley.wild_fuel())
@@ -29,6 +29,9 @@ task look_ahead {
   restart on document.plan
 
   @is_outlook_stale = true
+
+  // A run of quick changes, as when Undo is held down, starts only one search.
+  await sleep(150ms)
   plan = document.plan
   @outlook = await worker.run(() => Outlook(valley, plan))
   @is_outlook_stale = false
