@@ -10,13 +10,14 @@ import ./panels/guide { Guide }
 import ./panels/reports { Reports }
 import ./panels/years { Years }
 import ./panels/toolbar { Toolbar }
+import ./commands
 import ./map/map { ValleyMap }
 import ./panels/fire_controls { FireControls }
 
 const config = site.Config { base: "./", render: :in_browser }
 
 view Page() {
-  <div class="planner">
+  <div class="planner" on.keydown={commands.take_key(event)}>
     <header class="masthead" id="top">
       <h1><Icon name={icons.flame}/>"Fuel Break Planner"</h1>
       <p>"Paint treatments on the hills, and see how many minutes they buy."</p>
@@ -35,6 +36,7 @@ view Page() {
         >
           "Start over"
         </button>
+        <commands.KeysButton/>
       </div>
     </header>
     <main>

@@ -82,7 +82,11 @@ pub fn finish_stroke() {
   document.replace(outcome.plan)
 }
 
-pub fn undo() { step_through_history(() => document.undo_step()) }
+// In the middle of a stroke, that's the step to take back.
+pub fn undo() {
+  if @stroke is none { step_through_history(() => document.undo_step()) } else { abandon_stroke() }
+}
+
 pub fn redo() { step_through_history(() => document.redo_step()) }
 
 // Goes to a year that the step changed, since it could otherwise pass unseen.
