@@ -42,11 +42,12 @@
 .caption { margin: 0; color: var(--muted-foreground); font-size: 0.8rem; }
 .cards { margin: 0 -0.5rem; padding: 0; list-style: none; }
 
-/* Both tabs are as tall, so that the controls under them stay put. */
 .findings { padding-top: 0.3rem; }
-.findings [role="tabpanel"] { height: 32.5rem; margin: 0 -0.5rem; padding: 0 0.5rem; overflow-y: auto; }
+.findings [role="tabpanel"] { max-height: 40rem; margin: 0 -0.5rem; padding: 0 0.5rem; overflow-y: auto; }
 
 .reports td { padding-block: 0.3rem; height: auto; }
+/* Beside "Year 1", a bare count of its jobs reads as part of the number. */
+.work-table .table-count { display: none; }
 .fire-table :is(th, td) { padding-inline: 0.2rem; font-size: 0.8rem; }
 
 .swatch { display: inline-block; flex: none; width: 0.95rem; height: 0.95rem; border: 1px solid #8888; border-radius: 3px; }
@@ -54,7 +55,22 @@
 .swatch.thin { background: repeating-linear-gradient(135deg, var(--thin) 0 1.5px, #7fd6d0 0 4px); }
 .swatch.clear { background: var(--clear); }
 
-@media (max-width: 960px) {
+/* In one column, the findings come straight after the map, and the long reports after them. */
+@media print, (max-width: 1000px) {
   .planner { padding-inline: 0.6rem; }
-  .planner main { grid-template-columns: minmax(0, 1fr); }
+  .planner main { grid-template-columns: minmax(0, 1fr); gap: 0.6rem; }
+  .workbench, .sidebar { display: contents; }
+  .findings [role="tabpanel"] { max-height: none; }
+  .reports, .guide { order: 1; }
+}
+
+@media (max-width: 700px) {
+  .masthead p { display: none; }
+  .masthead h1 { font-size: 1.25rem; }
+}
+
+@media print {
+  .planner { print-color-adjust: exact; }
+  .masthead .actions, .frame button, [role="tab"][aria-selected="false"] { display: none; }
+  .fire-controls, .findings, .guide { break-inside: avoid; }
 }

@@ -18,40 +18,44 @@ const config = site.Config { base: "./", render: :in_browser }
 
 view Page() {
   <div class="planner" on.keydown={commands.take_key(event)}>
-    <header class="masthead" id="top">
-      <h1><Icon name={icons.flame}/>"Fuel Break Planner"</h1>
-      <p>"Paint treatments on the hills, and see how many minutes they buy."</p>
-      <div class="actions">
-        <button
-          class="ghost small"
-          disabled={document.plan == example}
-          on.click={editing.load_example()}
-        >
-          "Example plan"
-        </button>
-        <button
-          class="ghost small"
-          disabled={document.plan.is_empty()}
-          on.click={editing.start_over()}
-        >
-          "Start over"
-        </button>
-        <commands.KeysButton/>
-      </div>
-    </header>
+    <Masthead/>
     <main>
       <div class="workbench">
         <Toolbar/>
         <ValleyMap/>
         <Years/>
+        <Reports/>
       </div>
       <div class="sidebar">
-        <Findings/>
         <FireControls/>
+        <Findings/>
+        <Guide/>
       </div>
-      <Reports/>
-      <Guide/>
     </main>
     <tooltips.Tooltips/>
   </div>
+}
+
+view Masthead() {
+  <header class="masthead" id="top">
+    <h1><Icon name={icons.flame}/>"Fuel Break Planner"</h1>
+    <p>"Paint treatments on the hills, and see how many minutes they buy."</p>
+    <div class="actions">
+      <button
+        class="ghost small"
+        disabled={document.plan == example}
+        on.click={editing.load_example()}
+      >
+        "Example plan"
+      </button>
+      <button
+        class="ghost small"
+        disabled={document.plan.is_empty()}
+        on.click={editing.start_over()}
+      >
+        "Start over"
+      </button>
+      <commands.KeysButton/>
+    </div>
+  </header>
 }

@@ -40,3 +40,36 @@ test "moving the clock by hand stops the fire there" {
   wait(1s)
   expect tab.texts(css(".minute")) == ["100 min"] and tab.is_visible("Run fire")
 }
+
+test "the page fits a phone and a small laptop" {
+  tab = open_tab("/")
+  for width in [360, 1024] {
+    tab.resize(width, 740)
+    expect not tab.overflows_horizontally(css("html"))
+      and not tab.overflows_horizontally(css(".fire-controls"))
+  }
+}
+
+test "on a phone, choosing a place brings the map back into view" {
+  tab = open_tab("/")
+  tab.resize(360, 740)
+  tab.click(css(".place.lake_road button"))
+  wait(1s)
+  expect tab.bounding_box(css(".surface")).y > -1.0
+}
+
+test "a printout names its fire and has the work list, but no tools" {
+  tab = open_tab("/")
+  expect tab.is_visible("Erase")
+  tab.set_printing(true)
+  expect tab.texts(css(".fire-controls h2")) == ["Fire on the map: Raven Peak, northeast gale"]
+  expect tab.is_visible(css(".total")) and not tab.is_visible("Erase")
+}
+
+test "random clicks and keys never break the page" {
+  set_time_limit(180s)
+  tab = open_tab("/")
+  tab.set_frame_rate(2)
+  tab.run_random_steps(40)
+  expect tab.count(css(".road")) == 3
+}

@@ -29,10 +29,10 @@ test "with no work, the list says so and there's nothing to download" {
 test "the work list has each job under its year, with subtotals and a total" {
   tab = open_with_work()
   expect tab.texts(rows) == [
-    "Year 2 2 3.75 $9,000",
+    "Year 2 3.75 $9,000",
     "1 Cleared strip 450 m west of Alder Flat 0.75 $6,000",
     "2 Grazing 550 m west of Alder Flat 3.00 $3,000",
-    "Year 10 1 0.75 $6,000",
+    "Year 10 0.75 $6,000",
     "3 Cleared strip 400 m northeast of Alder Flat 0.75 $6,000",
   ]
   expect tab.texts(css(".total")) == ["$15,000 for 3 jobs, treating 4.50 ha"]

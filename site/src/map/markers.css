@@ -13,3 +13,8 @@ text {
 .vane circle { fill: var(--paper); fill-opacity: 0.9; stroke: var(--ink); }
 .vane path, .vane .still { fill: var(--ink); }
 .scale path { fill: none; stroke: var(--ink); stroke-width: 1.5; }
+
+@container (max-width: 560px) {
+  text { font-size: 20px; stroke-width: 5; }
+  .strike text, .vane text { translate: 0 6px; }
+}

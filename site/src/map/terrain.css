@@ -1,4 +1,5 @@
-.terrain { display: block; width: 100%; will-change: transform; }
+/* The transform gives it a layer of its own, which a moving fire doesn't repaint. */
+.terrain { display: block; width: 100%; transform: translateZ(0); }
 
 .grass { fill: var(--grass); }
 .brush { fill: var(--brush); }

@@ -24,3 +24,9 @@ button[aria-pressed="true"] {
   background: var(--muted); color: var(--muted-foreground); font-size: 0.8rem; text-align: center; white-space: nowrap;
 }
 .gain.some { background: var(--primary); color: var(--primary-foreground); font-weight: 700; }
+
+@media (max-width: 420px) {
+  button { grid-template: "name time" "wild gain" "detail detail" / minmax(0, 1fr) auto; }
+  .time { justify-self: end; }
+  .wild { justify-self: start; }
+}

@@ -13,8 +13,14 @@ pub view Card(
   children: view() = view() {},
   ...li,
 ) {
+  // On a phone, the map that a card changes is out of sight above it.
+  fn choose() {
+    on.choose()
+    Window.scroll_into_view("valley-map")
+  }
+
   <li ...>
-    <button class="plain" aria-pressed={is_chosen} on.click={on.choose()}>
+    <button class="plain" aria-pressed={is_chosen} on.click={choose()}>
       <span class="name">{title}</span>
       if delay is some(known) {
         <strong class="time">{words.arrival(known.planned)}</strong>

@@ -10,3 +10,10 @@
 .line { width: 1.3rem; border-top: 2.5px solid var(--flame); }
 .dotted { border-top-style: dotted; }
 .dashed { border-top: 2px dashed light-dark(var(--route), #f08a92); }
+
+@media screen { .on-paper { display: none; } }
+@media print {
+  .segmented, .clock :is(button, input) { display: none; }
+  .clock { display: block; }
+  .minute::after { content: " after the strike"; }
+}

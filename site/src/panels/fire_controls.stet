@@ -1,12 +1,13 @@
 // Chooses the fire that's on the map, and runs its clock.
 import icons { Icon }
+import ../words
 import ../model/places { Strike }
 import ../model/wind { Wind }
 import ../state/viewing
 
 pub view FireControls() {
-  <section class="panel" aria-label="Fire on the map">
-    <h2>"Fire on the map"</h2>
+  <section class="panel fire-controls" aria-label="Fire on the map">
+    <h2>"Fire on the map"<span class="on-paper">": {words.scenario(viewing.scenario)}"</span></h2>
     <div class="segmented" role="group" aria-label="Lightning strike">
       for strike in Strike.all {
         <button

@@ -15,12 +15,12 @@ Row is fields.Fields
 pub view FireTable() {
   live rows =
     List.filled_by(scenarios.size, index => Row { index, fire: words.scenario(scenarios[index]) })
-  live columns = [data_table.column("fire", "Fire", sortable: false, width: 200)] + Place.all.map(
+  live columns = [data_table.column("fire", "Fire", sortable: false, width: 186)] + Place.all.map(
     place => data_table.column(
       place.name,
       place.label,
       sortable: false,
-      width: 78,
+      width: 82,
       numeric: true,
       has_data: false,
     )

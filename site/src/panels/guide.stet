@@ -47,7 +47,7 @@ pub view Guide() {
     <p>
       "A place's gain compares its worst case under the plan with its worst case untreated. Those "
       "can be different fires: once you slow one, the next fastest sets the limit. A road is cut "
-      "as soon as fire touches any part of it."
+      "as soon as fire touches any part of it. Each fire is followed for 24 hours."
     </p>
     <p>
       <strong>"The valley and its numbers are made up. "</strong>

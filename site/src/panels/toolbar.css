@@ -14,3 +14,5 @@
   /* The map mustn't jump when a notice takes the place of the advice. */
   .advice { min-height: 3em; }
 }
+
+@media print { .toolbar, .advice { display: none; } }

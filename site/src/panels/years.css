@@ -18,3 +18,5 @@
   .years { grid-template-columns: minmax(0, 1fr); }
   .summary { display: flex; align-items: baseline; justify-content: space-between; }
 }
+
+@media print { .years > button, .timeline input { display: none; } }
