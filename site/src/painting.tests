@@ -54,6 +54,15 @@ test "the keyboard can paint" {
   expect cleared(tab) == [(46, 37), (47, 37), (48, 37)]
 }
 
+test "leaving the map drops a stroke that the keyboard hasn't finished, and puts the brush away" {
+  tab = open_empty()
+  tab.focus(surface)
+  for key in ["shift+down", "space", "left"] { tab.press(key) }
+  expect cleared(tab).size == 2 and tab.count(css(".brush-tip")) == 1
+  tab.press("tab")
+  expect cleared(tab) == [] and tab.count(css(".brush-tip")) == 0
+}
+
 test "a second finger doesn't steer a stroke, and a touch that's canceled paints nothing" {
   tab = open_empty(has_touch: true)
   tab.finger_down(surface, 305.0, 285.0)

@@ -86,7 +86,10 @@ pub view Surface(children: view()) {
     on.pointerleave={if editing.stroke is none { editing.move_cursor(none) }}
     on.dblclick={if editing.tool != :look { event.stop_propagation() }}
     on.keydown={take_key(event)}
-    on.blur={if editing.stroke is not none { editing.abandon_stroke() }}
+    on.blur={
+      if editing.stroke is not none { editing.abandon_stroke() }
+      editing.move_cursor(none)
+    }
   >
     children()
   </svg>
