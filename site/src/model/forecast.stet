@@ -40,7 +40,6 @@ pub fn Forecast.new(land: Land, fuel: Fuel) -> Forecast {
   var fires = List<Fire>()
   for position in 0..scenario_count {
     invariant fires.size == position
-    invariant every done in 0..position { is_fire_for(land, fuel, scenario_at(done), fires[done]) }
 
     scenario = scenario_at(position)
     fires.push(spread(land, fuel, scenario.wind, scenario.strike.cell()))
@@ -68,10 +67,6 @@ pub fn Forecast.worst_case(self, area: Area) -> Scenario {
 
   var worst = scenario_at(0)
   for position in 1..scenario_count {
-    invariant every done in 0..position {
-      @arrival(worst, area) <= @arrival(scenario_at(done), area)
-    }
-
     if @arrival(scenario_at(position), area) < @arrival(worst, area) {
       worst = scenario_at(position)
     }

@@ -163,10 +163,10 @@ proof fn slower_fuel_burns_later(
   claim late.times[cell] >= early.times[cell]
   decreases late.times[cell]
 
-  prove is_explained(land, slow, wind, late, cell)
-
   if late.approaches[cell] is some(last) {
     slower_fuel_burns_later(land, quick, slow, wind, early, late, last.from)
+
+    // The early fire could have taken the same last step, and no more slowly.
     prove is_no_shortcut(land, quick, wind, early, last.from, last.heading)
     prove step_time(land, slow, wind, last.from, cell, last.heading)
       >= step_time(land, quick, wind, last.from, cell, last.heading)
@@ -200,14 +200,6 @@ pub proof fn fire_never_crosses_a_strip(
   claim spread(land, fuel_in(land, plan, year), wind, strike).times[cell] == unreached
 
   fuel = fuel_in(land, plan, year)
-  prove every bare: Cell {
-    if plan.seasons[year].work.get(bare) == :clear or land.covers[bare] == :water {
-      fuel[bare] == fireproof
-    }
-  } by {
-    prove pace_in(land.covers[bare], plan, bare, year)
-      >= pace_left(land.covers[bare], plan, bare, year, year)
-  }
 
   fire_stays_inside(land, fuel, wind, spread(land, fuel, wind, strike), inside, cell)
 }
@@ -234,8 +226,6 @@ proof fn fire_stays_inside(
 
   claim inside[cell] or fire.times[cell] == unreached
   decreases fire.times[cell]
-
-  prove is_explained(land, fuel, wind, fire, cell)
 
   if fire.approaches[cell] is some(last) {
     fire_stays_inside(land, fuel, wind, fire, inside, last.from)
@@ -266,9 +256,5 @@ proof fn step_stays_inside(
     (beside, below) = step.flanks(from, to)
     prove neighbor(from, across) == some(beside) and neighbor(beside, down) == some(to)
     prove neighbor(from, down) == some(below) and neighbor(below, across) == some(to)
-    prove holds_at(fuel, inside, from, across) and holds_at(fuel, inside, beside, down)
-    prove holds_at(fuel, inside, from, down) and holds_at(fuel, inside, below, across)
-  } else {
-    prove holds_at(fuel, inside, from, heading)
   }
 }

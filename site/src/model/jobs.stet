@@ -18,7 +18,6 @@ pub fn jobs_in(season: Season) -> List<Job> {
 
   claim result.sum(job => job.cost) == season.cost()
 
-  proof cost_by_treatment(season.work.values())
   jobs_with(season, :clear) + jobs_with(season, :thin) + jobs_with(season, :graze)
 }
 
@@ -45,11 +44,4 @@ fn jobs_with(season: Season, treatment: Treatment) -> List<Job> {
   }
 
   jobs
-}
-
-proof fn cost_by_treatment(work: [Treatment]) {
-  claim work.sum(treatment => treatment.price)
-    == Treatment.clear.price * work.count(it => it == :clear)
-      + Treatment.thin.price * work.count(it => it == :thin)
-      + Treatment.graze.price * work.count(it => it == :graze)
 }

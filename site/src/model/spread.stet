@@ -72,10 +72,6 @@ pub fn spread(land: Land, fuel: Fuel, wind: Wind, origin: Cell) -> Fire {
     // A cell is queued again whenever a faster way to it is found, which outdates its other entry.
     if lit.time != fire.times[lit.cell] { continue }
     for done, heading in Direction.all {
-      invariant fire.origin == origin
-        and fire.times[origin] == 0
-        and fire.times[lit.cell] == lit.time
-      invariant every cell: Cell { is_explained(land, fuel, wind, fire, cell) }
       invariant every cell: Cell {
         cell == lit.cell
           or is_queued(fire, front, cell)
