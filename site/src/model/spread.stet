@@ -51,6 +51,8 @@ fn is_sooner(a: Lit, b: Lit) -> Bool { a.time < b.time }
 
 pub fn spread(land: Land, fuel: Fuel, wind: Wind, origin: Cell) -> Fire {
   claim result.origin == origin and is_fastest(land, fuel, wind, result)
+  claim terminates
+  claim never panics
 
   var fire = Fire {
     origin,
@@ -69,9 +71,14 @@ pub fn spread(land: Land, fuel: Fuel, wind: Wind, origin: Cell) -> Fire {
       is_queued(fire, front, cell) or has_no_shortcut(land, fuel, wind, fire, cell)
     }
 
+    // Each entry that's queued takes at least a second off some cell's time.
+    decreases fire.times.sum() + front.size
+
     // A cell is queued again whenever a faster way to it is found, which outdates its other entry.
     if lit.time != fire.times[lit.cell] { continue }
+    spec work_left = fire.times.sum() + front.size
     for done, heading in Direction.all {
+      invariant fire.times.sum() + front.size <= work_left
       invariant every cell: Cell {
         cell == lit.cell
           or is_queued(fire, front, cell)
