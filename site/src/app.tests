@@ -1,4 +1,5 @@
 import test_tabs { css, open_tab, wait }
+import ./reference
 import ./browsing { open_empty, bounds_of }
 
 with test_tabs
@@ -20,6 +21,32 @@ test "the fire on the map starts at the chosen strike, and runs with the chosen 
   expect tab.attribute(css(".vane path"), "transform") == "rotate(90)"
   (west, _, east, _) = bounds_of(tab, ".front")
   expect east - 58 > 2 * (58 - west) > 0
+}
+
+// The box around the cells that have burned by some minute, as (west, north, east, south).
+fn burned_by(times: [Int], minute: Int) -> List<Int> {
+  cells = List.filled_by(times.size, cell => cell).filter(cell => times[cell] <= 60 * minute)
+  columns = cells.map(cell => cell % 96).sorted()
+  [columns[0], cells[0] / 96, columns[columns.size - 1], cells[cells.size - 1] / 96]
+}
+
+test "the front and each 15-minute line are where the second model has the fire" {
+  tab = open_empty()
+  tab.type("Minutes after the strike", "55")
+  times = reference.times_of([], 0, 0)
+  for (selector, minute) in [(".front", 55), (".wild-front", 55), (".band:last-of-type", 45)] {
+    (west, north, east, south) = bounds_of(tab, selector)
+
+    // A line runs between the last cell that has burned and the first that hasn't.
+    outward = [-1, -1, 1, 1]
+    for side, edge in burned_by(times, minute) {
+      expect ([west, north, east, south][side] - edge) * outward[side] is 0 | 1
+    }
+  }
+}
+
+test "the tools give the price of a hectare, which is four cells" {
+  expect open_empty().texts(css(".tools small")) == ["$1,000/ha", "$2,000/ha", "$8,000/ha"]
 }
 
 test "running the fire starts the clock over, and leaves a line for each 15 minutes" {
