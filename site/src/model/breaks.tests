@@ -42,3 +42,10 @@ test "a strip in the far corner shelters nothing" {
 test "water isn't a break" {
   expect breaks_in(level(:water), level(:water).wild_fuel()) == []
 }
+
+test "a cell is behind a slanting strip if the untreated fire would squeeze through to it" {
+  land = level(:grass)
+  strip: Area = [cell_at(15, 16), cell_at(16, 15)]
+  lee = lee_of(strip, Set.of(strip), spread(land, land.wild_fuel(), :calm, cell_at(10, 10)))
+  expect lee.has(cell_at(16, 16)) and not lee.has(cell_at(15, 15))
+}
