@@ -55,7 +55,7 @@ test "a diamond of cleared cells holds every fire off a neighborhood, for one ye
   draw(tab, [(51, 21), (59, 29), (51, 37), (43, 29), (51, 21)])
   expect cleared(tab).size == 32
   expect tab.texts(css(".place.alder_flat"))
-    == ["Alder Flat Not reached Held off No tested fire gets here worst was 48 min"]
+    == ["Alder Flat Not reached Held off By any tested fire worst was 48 min"]
   tab.click(css(".place.alder_flat button"))
   expect tab.attribute(css(".to-place .route"), "d") == ""
   go_to_year(tab, 2)

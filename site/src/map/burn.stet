@@ -4,7 +4,7 @@ import ../model/step { unreached }
 import ../state/viewing
 import ./contour { Field, outline }
 
-pub const band_minutes = 15
+const band_minutes = 15
 
 // Outlines enclose high values, so this counts the minutes downward. A cell that's never reached is
 // far enough down for the front to stop short of it.
@@ -12,14 +12,18 @@ fn earliness(fire: Fire) -> Field {
   fire.times.map(time => if time == unreached { -1.0e4 } else { -F64(time) / 60.0 })
 }
 
-pub view Burn(fire: Fire) {
+// The children are drawn over the burned ground, which would hide them, but under the front.
+pub view Burn(fire: Fire, children: view()) {
   live field = earliness(fire)
   live band_count = viewing.clock.to_int_clamped(0, viewing.last_minute) / band_minutes
+  live front = outline(@field, -viewing.clock)
 
-  <g class="burn">
-    <path class="front" d={outline(@field, -viewing.clock)}/>
+  <g>
+    <path class="burned" d={@front}/>
     for band in 1..=@band_count { <Band field={@field} minute={band * band_minutes}/> }
   </g>
+  children()
+  <path class="front" d={@front}/>
 }
 
 // This is a view of its own so that it isn't traced again as the clock runs.

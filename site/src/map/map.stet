@@ -17,13 +17,14 @@ pub view ValleyMap() {
         <Terrain/>
         <Surface>
           <Hatching/>
-          <OldWork/>
-          <FreshWork/>
+          <Burn fire={results.fire}>
+            <OldWork/>
+            <FreshWork/>
+          </Burn>
           <WildFront fire={results.wild_fire}/>
-          <Burn fire={results.fire}/>
           <Settlements/>
-          <Labels/>
           <Routes/>
+          <Labels/>
           <Strikes/>
           <WindVane/>
           <ScaleBar/>

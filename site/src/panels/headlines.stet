@@ -33,7 +33,7 @@ view PlaceCard(place: Place) {
     title={place.label}
     detail={
       if @headline.delay.is_held_off() {
-        "No tested fire gets here"
+        "By any tested fire"
       } else {
         words.scenario(@headline.worst)
       }
