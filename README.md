@@ -39,7 +39,8 @@ own gain.
 | Each headline comes from the worst tested case. | None of the 12 fires reaches any part of a place sooner than its headline says, and the one that it names arrives just then. The gain is never negative. | forecast, guarantees |
 
 It's also proved that each arrival time is that of the fastest route, given the time of each step,
-and that the search for it always ends.
+and that the search for it always ends. The claims use the code's own ideas of which cells are
+neighbors, what each treatment costs and which is stronger, so those are only tested.
 
 **The rest is only tested.** That's the time of a step and the rates of regrowth; finding the breaks
 and tracing the routes; grouping cells into jobs, and turning those into the work list's rows and
