@@ -50,7 +50,39 @@ pub fn neighbor(cell: Cell, direction: Direction) -> Cell? {
 }
 
 pub fn neighbors(cell: Cell) -> List<Cell> {
+  claim every other: Cell {
+    result.has(other) == (other != cell and are_touching(cell, other))
+  }
+
   Direction.all.filter_map(direction => neighbor(cell, direction))
+}
+
+// Whether two cells share a side or a corner, or are the same cell.
+pub spec fn are_touching(a: Cell, b: Cell) -> Bool {
+  (column_of(a) - column_of(b)).abs() <= 1 and (row_of(a) - row_of(b)).abs() <= 1
+}
+
+pub spec fn share_a_side(a: Cell, b: Cell) -> Bool {
+  (column_of(a) - column_of(b)).abs() + (row_of(a) - row_of(b)).abs() == 1
+}
+
+// Whether a step goes through the corner where two other cells touch.
+pub spec fn passes_between(from: Cell, to: Cell, a: Cell, b: Cell) -> Bool {
+  from != to
+    and a != b
+    and share_a_side(from, a)
+    and share_a_side(a, to)
+    and share_a_side(from, b)
+    and share_a_side(b, to)
+}
+
+// The claims about fire are in terms of `neighbor`, so this says what that means on the map.
+pub proof fn neighbors_are_the_cells_around(from: Cell, to: Cell) {
+  claim (any heading: Direction { neighbor(from, heading) == some(to) })
+    == (from != to and are_touching(from, to))
+  claim (any heading: Direction {
+    not heading.is_diagonal() and neighbor(from, heading) == some(to)
+  }) == share_a_side(from, to)
 }
 
 pub fn squared_distance(a: Cell, b: Cell) -> Int {

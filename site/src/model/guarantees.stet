@@ -1,7 +1,7 @@
 // The model's promises about whole fires. Nothing here runs: it's all for `stet prove`.
 import ./forecast { Forecast, Scenario, headline, is_fire_for }
 import ./places { Area }
-import ./grid { Cell, Direction, cell_count, neighbor }
+import ./grid { Cell, Direction, are_touching, cell_count, neighbor, passes_between }
 import ./land { Fuel, Land, fireproof }
 import ./plan { Plan, Year }
 import ./regrowth { fuel_in, pace_in, pace_left }
@@ -173,6 +173,85 @@ proof fn slower_fuel_burns_later(
   }
 }
 
+// Whether a cell is under water, or part of a strip that's cleared in this year.
+pub spec fn is_bare(land: Land, plan: Plan, year: Year, cell: Cell) -> Bool {
+  plan.seasons[year].work.get(cell) == :clear or land.covers[cell] == :water
+}
+
+// A step to a cell nearby that isn't bare, and not through a corner where two bare cells touch.
+pub spec fn is_open_step(land: Land, plan: Plan, year: Year, from: Cell, to: Cell) -> Bool {
+  from != to and are_touching(from, to) and not is_bare(land, plan, year, to) and every a: Cell {
+    every b: Cell {
+      not (passes_between(from, to, a, b)
+        and is_bare(land, plan, year, a)
+        and is_bare(land, plan, year, b))
+    }
+  }
+}
+
+// Whatever its shape, and even with open ends, a strip is never burned or slipped through. Each
+// cell that burns is the strike's, or caught by an open step from one that burned before it.
+pub proof fn fire_takes_only_open_steps(
+  land: Land,
+  plan: Plan,
+  year: Year,
+  wind: Wind,
+  strike: Cell,
+  cell: Cell,
+) {
+  spec times = spread(land, fuel_in(land, plan, year), wind, strike).times
+  claim if cell != strike and is_bare(land, plan, year, cell) { times[cell] == unreached }
+  claim if cell != strike and times[cell] < unreached {
+    any from: Cell {
+      times[from] < times[cell] and is_open_step(land, plan, year, from, cell)
+    }
+  }
+
+  last_step_is_open(
+    land,
+    plan,
+    year,
+    wind,
+    spread(land, fuel_in(land, plan, year), wind, strike),
+    cell,
+  )
+}
+
+pub proof fn last_step_is_open(
+  land: Land,
+  plan: Plan,
+  year: Year,
+  wind: Wind,
+  fire: Fire,
+  cell: Cell,
+) {
+  require is_fastest(land, fuel_in(land, plan, year), wind, fire)
+  claim if cell != fire.origin and fire.times[cell] < unreached {
+    fire.approaches[cell] is some(last)
+      and fire.times[last.from] < fire.times[cell]
+      and is_open_step(land, plan, year, last.from, cell)
+  }
+
+  if fire.approaches[cell] is some(last) {
+    only_bare_ground_stops_a_step(land, plan, year, wind, last.from, cell, last.heading)
+  }
+}
+
+// Fire can take a step just when it's open, so a model in which nothing burned wouldn't pass.
+pub proof fn only_bare_ground_stops_a_step(
+  land: Land,
+  plan: Plan,
+  year: Year,
+  wind: Wind,
+  from: Cell,
+  to: Cell,
+  heading: Direction,
+) {
+  require neighbor(from, heading) == some(to)
+  claim (step_time(land, fuel_in(land, plan, year), wind, from, to, heading) < unreached)
+    == is_open_step(land, plan, year, from, to)
+}
+
 // Whether someone walking north, south, east and west from the cells marked `inside` would have to
 // cross this year's cleared strips, or water, to get out. Strips whose cells touch only at their
 // corners are enough for that.
@@ -180,7 +259,7 @@ spec fn is_fenced(land: Land, plan: Plan, year: Year, inside: [Bool]) -> Bool {
   inside.size == cell_count and every from: Cell {
     every heading: Direction {
       if inside[from] and not heading.is_diagonal() and neighbor(from, heading) is some(to) {
-        inside[to] or plan.seasons[year].work.get(to) == :clear or land.covers[to] == :water
+        inside[to] or is_bare(land, plan, year, to)
       }
     }
   }

@@ -1,10 +1,5 @@
 // The cells under a straight line, for roads and for strokes of the brush.
-import ./grid { Cell, cell_at, column_of, row_of }
-
-// Whether two cells share a side or a corner, or are the same cell.
-pub fn are_touching(a: Cell, b: Cell) -> Bool {
-  (column_of(a) - column_of(b)).abs() <= 1 and (row_of(a) - row_of(b)).abs() <= 1
-}
+import ./grid { Cell, are_touching, cell_at, column_of, row_of }
 
 // However fast the pointer moves, the line that it leaves has no gap for a fire to get through.
 pub fn line(from: Cell, to: Cell) -> List<Cell> {

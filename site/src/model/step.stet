@@ -1,5 +1,5 @@
 // How long fire takes to step from a cell to one of the eight around it.
-import ./grid { Cell, Direction, cell_at, column_of, row_of }
+import ./grid { Cell, Direction, are_touching, cell_at, column_of, passes_between, row_of }
 import ./land { Fuel, Land, Pace, fireproof }
 import ./wind { Wind }
 
@@ -11,6 +11,14 @@ type Percent = Int where 1 <= it <= 1000
 
 // The two cells that a diagonal step squeezes between. For a straight step they're its own ends.
 pub fn flanks(from: Cell, to: Cell) -> (Cell, Cell) {
+  claim every a: Cell {
+    every b: Cell {
+      if are_touching(from, to) and passes_between(from, to, a, b) {
+        result == (a, b) or result == (b, a)
+      }
+    }
+  }
+
   (cell_at(column_of(to), row_of(from)), cell_at(column_of(from), row_of(to)))
 }
 
