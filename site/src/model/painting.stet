@@ -12,6 +12,58 @@ pub fn can_treat(land: Land, cell: Cell, treatment: Treatment) -> Bool {
   not is_roadless(cell) and suits(treatment, land.covers[cell])
 }
 
+// The cell now has the treatment, unless it had a stronger one, or the money that's left won't do.
+pub spec fn is_treated(after: Season, before: Season, cell: Cell, treatment: Treatment) -> Bool {
+  if before.has_at_least(cell, treatment) or not after.can_afford(cell, treatment) {
+    after.work.get(cell) == before.work.get(cell)
+  } else {
+    after.work.get(cell) == treatment
+  }
+}
+
+pub spec fn is_painted(
+  after: Season,
+  before: Season,
+  land: Land,
+  treatment: Treatment,
+  cells: [Cell],
+) -> Bool {
+  every cell: Cell {
+    if cells.has(cell) and can_treat(land, cell, treatment) {
+      is_treated(after, before, cell, treatment)
+    } else {
+      after.work.get(cell) == before.work.get(cell)
+    }
+  }
+}
+
+pub spec fn is_erased(after: Season, before: Season, cells: [Cell]) -> Bool {
+  every cell: Cell {
+    if cells.has(cell) {
+      not after.work.has(cell)
+    } else {
+      after.work.get(cell) == before.work.get(cell)
+    }
+  }
+}
+
+// The obstacles are just those that kept one of these cells from the treatment.
+pub spec fn are_to_blame(
+  obstacles: Set<Obstacle>,
+  season: Season,
+  land: Land,
+  treatment: Treatment,
+  cells: [Cell],
+) -> Bool {
+  obstacles.has(:roadless) == (any cell in cells { is_roadless(cell) })
+    and obstacles.has(:unsuited) == (any cell in cells {
+      not is_roadless(cell) and not suits(treatment, land.covers[cell])
+    })
+    and obstacles.has(:over_budget) == (any cell in cells {
+      can_treat(land, cell, treatment) and not season.has_at_least(cell, treatment)
+    })
+}
+
 // Treats the cells in order, skipping any that can't be, and returns what got in the way.
 pub fn paint(
   edit plan: Plan,
@@ -22,23 +74,17 @@ pub fn paint(
 ) -> Set<Obstacle> {
   // Painting only ever adds to a plan, so by the guarantees it can't hasten a fire.
   claim plan.includes(old plan)
-  claim every other: Year {
-    other == year or identical(plan.seasons[other], (old plan).seasons[other])
-  }
-
-  // While the money lasts, it treats every cell that it can. It touches no other.
-  claim result.has(:over_budget) or every cell in cells {
-    if can_treat(land, cell, treatment) { plan.seasons[year].has_at_least(cell, treatment) }
-  }
-
-  claim every cell: Cell {
-    cells.has(cell) and can_treat(land, cell, treatment)
-      or plan.seasons[year].work.get(cell) == (old plan).seasons[year].work.get(cell)
-  }
+  claim plan.differs_only_in(year, old plan)
+  claim plan.seasons[year].cost() >= (old plan).seasons[year].cost()
+  claim is_painted(plan.seasons[year], (old plan).seasons[year], land, treatment, cells)
+  claim are_to_blame(result, plan.seasons[year], land, treatment, cells)
 
   var obstacles = Set<Obstacle>()
   edit season = plan.seasons[year]
-  for cell in cells {
+  for done, cell in cells {
+    invariant is_painted(season, (old plan).seasons[year], land, treatment, cells[..done])
+    invariant are_to_blame(obstacles, season, land, treatment, cells[..done])
+
     if not can_treat(land, cell, treatment) {
       obstacles.add(if is_roadless(cell) { :roadless } else { :unsuited })
     } else if not season.treat(cell, treatment) {
@@ -49,13 +95,42 @@ pub fn paint(
   obstacles
 }
 
+// Nothing was added but the earlier work, and none of that was left out if it could be done and
+// paid for.
+spec fn is_repeated(after: Season, before: Season, land: Land, earlier: Season) -> Bool {
+  every cell: Cell {
+    if earlier.work.get(cell) is some(treatment) and can_treat(land, cell, treatment) {
+      is_treated(after, before, cell, treatment)
+    } else {
+      after.work.get(cell) == before.work.get(cell)
+    }
+  }
+}
+
 // Adds the work of the year before to this one's, starting with the strongest treatment.
 pub fn repeat_last_year(edit plan: Plan, land: Land, year: Year) -> Set<Obstacle> {
-  claim plan.includes(old plan)
+  claim plan.includes(old plan) and plan.differs_only_in(year, old plan)
+
+  claim if year == 0 {
+    identical(plan, old plan)
+  } else {
+    is_repeated(plan.seasons[year], (old plan).seasons[year], land, plan.seasons[year - 1])
+  }
 
   var obstacles = Set<Obstacle>()
   if year == 0 { return obstacles }
-  for treatment in reverse Treatment.all {
+  for left, treatment in reverse Treatment.all {
+    invariant plan.differs_only_in(year, old plan)
+    invariant every cell: Cell {
+      if plan.seasons[year - 1].work.get(cell) is some(earlier)
+          and Int(earlier) >= left
+          and can_treat(land, cell, earlier) {
+        is_treated(plan.seasons[year], (old plan).seasons[year], cell, earlier)
+      } else {
+        plan.seasons[year].work.get(cell) == (old plan).seasons[year].work.get(cell)
+      }
+    }
+
     cells = plan.seasons[year - 1].cells_with(treatment)
     for obstacle in paint(edit plan, land, year, treatment, cells) { obstacles.add(obstacle) }
   }
@@ -64,5 +139,13 @@ pub fn repeat_last_year(edit plan: Plan, land: Land, year: Year) -> Set<Obstacle
 }
 
 pub fn erase(edit plan: Plan, year: Year, cells: [Cell]) {
-  for cell in cells { plan.seasons[year].erase(cell) }
+  claim plan.differs_only_in(year, old plan)
+  claim is_erased(plan.seasons[year], (old plan).seasons[year], cells)
+
+  edit season = plan.seasons[year]
+  for done, cell in cells {
+    invariant is_erased(season, (old plan).seasons[year], cells[..done])
+
+    season.erase(cell)
+  }
 }

@@ -19,6 +19,7 @@ pub fn Season.price_of(self, cell: Cell) -> Int { @work.get(cell)?.price else 0 
 
 pub fn Season.cells_with(self, treatment: Treatment) -> List<Cell> {
   claim result.size == @work.values().count(it => it == treatment)
+  claim every cell: Cell { result.has(cell) == (@work.get(cell) == treatment) }
   claim every cell: Cell {
     result.count(it => it == cell) == if @work.get(cell) == treatment { 1 } else { 0 }
   }
@@ -38,6 +39,10 @@ pub fn Season.has_at_least(self, cell: Cell, treatment: Treatment) -> Bool {
 
 pub spec fn Season.includes(self, other: Season) -> Bool {
   every cell, treatment in other.work { @has_at_least(cell, treatment) }
+}
+
+pub spec fn Season.can_afford(self, cell: Cell, treatment: Treatment) -> Bool {
+  @cost() - @price_of(cell) + treatment.price <= yearly_budget
 }
 
 // A stronger treatment takes the place of a weaker one, and only the difference is charged. A
@@ -84,4 +89,10 @@ pub fn Plan.cost(self) -> Int { @seasons.sum(season => season.cost()) }
 // Whether this plan does all that the other does, or better, in the same years.
 pub spec fn Plan.includes(self, other: Plan) -> Bool {
   every year: Year { @seasons[year].includes(other.seasons[year]) }
+}
+
+pub spec fn Plan.differs_only_in(self, year: Year, other: Plan) -> Bool {
+  every kept: Year {
+    kept == year or identical(@seasons[kept], other.seasons[kept])
+  }
 }
