@@ -62,9 +62,12 @@ pub spec fn are_touching(a: Cell, b: Cell) -> Bool {
   (column_of(a) - column_of(b)).abs() <= 1 and (row_of(a) - row_of(b)).abs() <= 1
 }
 
-pub spec fn share_a_side(a: Cell, b: Cell) -> Bool {
-  (column_of(a) - column_of(b)).abs() + (row_of(a) - row_of(b)).abs() == 1
+// How many steps north, south, east or west it takes to get from one cell to the other.
+pub spec fn blocks_apart(a: Cell, b: Cell) -> Int {
+  (column_of(a) - column_of(b)).abs() + (row_of(a) - row_of(b)).abs()
 }
+
+pub spec fn share_a_side(a: Cell, b: Cell) -> Bool { blocks_apart(a, b) == 1 }
 
 // Whether a step goes through the corner where two other cells touch.
 pub spec fn passes_between(from: Cell, to: Cell, a: Cell, b: Cell) -> Bool {

@@ -1,14 +1,24 @@
 // The cells under a straight line, for roads and for strokes of the brush.
-import ./grid { Cell, are_touching, cell_at, column_of, row_of }
+import ./grid { Cell, are_touching, blocks_apart, cell_at, column_of, row_of }
+
+// Each cell touches the one before it.
+pub spec fn is_gapless(cells: [Cell]) -> Bool {
+  every i in 1..cells.size { are_touching(cells[i - 1], cells[i]) }
+}
 
 // However fast the pointer moves, the line that it leaves has no gap for a fire to get through.
 pub fn line(from: Cell, to: Cell) -> List<Cell> {
   claim result.first() == from and result.last() == to
-  claim every i in 1..result.size { are_touching(result[i - 1], result[i]) }
+  claim is_gapless(result)
+  claim result.size <= blocks_apart(from, to) + 1
+  claim terminates
+  claim never panics
 
   var cells: List<Cell> = [from], cell = from
   while cell != to {
     invariant cells.first() == from and cells.last() == cell
+    invariant cells.size + blocks_apart(cell, to) <= blocks_apart(from, to) + 1
+    decreases blocks_apart(cell, to)
 
     cell = next_toward(cell, from, to)
     cells.push(cell)
@@ -21,6 +31,7 @@ pub fn line(from: Cell, to: Cell) -> List<Cell> {
 // line.
 fn next_toward(cell: Cell, from: Cell, to: Cell) -> Cell {
   claim are_touching(cell, result)
+  claim cell == to or blocks_apart(result, to) < blocks_apart(cell, to)
 
   column = column_of(cell) + (column_of(to) - column_of(cell)).clamp(-1, 1)
   row = row_of(cell) + (row_of(to) - row_of(cell)).clamp(-1, 1)
