@@ -7,8 +7,15 @@ import ./wind { Wind }
 // The fire's last step into a cell.
 pub data Approach { from: Cell, heading: Direction }
 
-pub data Fire { origin: Cell, times: List<Seconds>, approaches: List<Approach?> }
-  where times.size == cell_count and approaches.size == cell_count
+pub type Fire {
+  pub readonly origin: Cell,
+  pub readonly times: List<Seconds>,
+  pub readonly approaches: List<Approach?>,
+} where times.size == cell_count and approaches.size == cell_count
+  // Each step comes from a cell that burned earlier, so a route can be traced back to its start.
+  claim every cell: Cell {
+    if @approaches[cell] is some(last) { @times[last.from] < @times[cell] }
+  }
 
 // This step wouldn't get anywhere sooner than the fire does.
 pub spec fn is_no_shortcut(
@@ -118,12 +125,36 @@ fn try_step(
   }
 }
 
+// Each cell was lit from the one before it, and the first from none.
+pub spec fn Fire.took(self, route: [Cell]) -> Bool {
+  route.size > 0 and @approaches[route[0]] is none and every i in 1..route.size {
+    @approaches[route[i]] is some(last) and last.from == route[i - 1]
+  }
+}
+
 // The cells that the fire crosses on its way to this one, starting with its origin. It's empty if
 // the fire doesn't get there.
 pub fn Fire.route_to(self, goal: Cell) -> List<Cell> {
+  claim if @times[goal] == unreached {
+    result.is_empty()
+  } else {
+    @took(result) and result.last() == goal
+  }
+
+  claim terminates
+  claim never panics
+
   if @times[goal] == unreached { return [] }
   var route: List<Cell> = [goal], cell = goal
   while @approaches[cell] is some(last) {
+    invariant route.first() == goal and route.last() == cell
+    invariant route.size + @times[cell] <= unreached
+    invariant every i in 1..route.size {
+      @approaches[route[i - 1]] is some(step) and step.from == route[i]
+    }
+
+    decreases @times[cell]
+
     cell = last.from
     route.push(cell)
   }
