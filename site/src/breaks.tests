@@ -1,5 +1,7 @@
 import test_tabs { css, open_tab }
 import ./browsing { open_empty, cleared, draw, ends_of, go_to_year, points_of }
+import ./model/places { Strike }
+import ./model/wind { Wind }
 import ./reference { Work }
 
 with test_tabs
@@ -53,4 +55,31 @@ test "a strip across a corner of the map holds" {
   tab.click("Breaks (1)")
   expect tab.texts(css("[aria-label=Breaks] .name")) == ["A · Never gets behind it"]
   expect tab.count(css(".past-break")) == 0
+}
+
+test "a ring round a neighborhood shuts every fire out, and has a time only for its far side" {
+  set_time_limit(120s)
+  tab = open_empty()
+  draw(tab, [(51, 21), (59, 29), (51, 37), (43, 29), (51, 21)])
+  tab.click("Breaks (1)")
+  tab.click(css("[aria-label=Breaks] button"))
+  ring = Work { name: "clear", age: 0, cells: cleared(tab) }
+  for strike in Strike.all {
+    for wind in Wind.all {
+      tab.click(css(".sidebar .segmented button", text: strike.label))
+      tab.click(css(".sidebar .segmented button", text: wind.label))
+      (start, (column, row)) = ends_of(tab, ".past-break .route")
+      expect start == (Int(strike.column), Int(strike.row))
+        and (column - 51).abs() + (row - 29).abs() > 8
+
+      planned = reference.times_of([ring], Int(strike), Int(wind))[96 * row + column] / 60
+      wild = reference.times_of([], Int(strike), Int(wind))[96 * row + column] / 60
+      expect tab.texts(rows) == [
+        "A · Shut out of some ground behind it 300 m northwest of Alder Flat. Goes around to the rest in {planned} min, was {wild} min",
+      ]
+    }
+  }
+
+  go_to_year(tab, 2)
+  expect not tab.has_text(rows, "Shut out") and tab.count(css("[aria-label=Breaks] .time")) == 1
 }

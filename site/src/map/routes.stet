@@ -19,7 +19,7 @@ pub view Routes() {
     <path class="arrowhead" d="M1 1L9 5L1 9L3 5Z"/>
   </marker>
   for found in results.breaks key found.letter {
-    if found.passage is :by(detour) {
+    if found.passage.detour() is some(detour) {
       is_chosen = viewing.is_on_break(found.cells)
 
       <g class="past-break" class.chosen={is_chosen} data-break={found.letter}>

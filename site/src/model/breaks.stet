@@ -17,13 +17,22 @@ pub fn breaks_in(land: Land, fuel: Fuel) -> List<Area> {
   patches(slowed)
 }
 
-// The fastest route from the strike to the spot behind a break that's sheltered for longest.
+// The fastest route from the strike to a spot behind a break. Of those that the fire reaches, it's
+// the one that's sheltered for longest.
 pub data Detour { route: List<Cell>, goes_through: Bool, delay: Delay }
 
 pub type Passage =
-  | by(Detour)
-  | holds             // The fire never gets behind it.
-  | shelters_nothing  // Even untreated, this fire wouldn't cross it to get anywhere else.
+  | by(Detour)          // The fire reaches all of the ground behind it.
+  | holds_some(Detour)  // The fire is shut out of some of that ground, and reaches the rest.
+  | holds               // The fire never gets behind it.
+  | shelters_nothing    // Even untreated, this fire wouldn't cross it to get anywhere else.
+
+pub fn Passage.detour(self) -> read Detour? {
+  match self {
+    :by(detour) | :holds_some(detour) => detour
+    :holds | :shelters_nothing => none
+  }
+}
 
 // Whether a step goes into or out of a break, or squeezes between two of its cells.
 fn crosses(inside: Set<Cell>, from: Cell, to: Cell) -> Bool {
@@ -47,9 +56,11 @@ pub fn passage(cells: Area, planned: Fire, wild: Fire) -> Passage {
   reached = lee.filter(cell => planned.times[cell] < unreached)
   goal = reached.max_by(cell => planned.times[cell] - wild.times[cell]) else return :holds
   route = planned.route_to(goal)
-  :by(Detour {
+  detour = Detour {
     goes_through: any i in 1..route.size { crosses(inside, route[i - 1], route[i]) },
     delay: Delay { planned: planned.times[goal], wild: wild.times[goal] },
     route,
-  })
+  }
+
+  if reached.size == lee.size { :by(detour) } else { :holds_some(detour) }
 }

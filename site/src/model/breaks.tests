@@ -49,3 +49,16 @@ test "a cell is behind a slanting strip if the untreated fire would squeeze thro
   lee = lee_of(strip, Set.of(strip), spread(land, land.wild_fuel(), :calm, cell_at(10, 10)))
   expect lee.has(cell_at(16, 16)) and not lee.has(cell_at(15, 15))
 }
+
+test "a ring shuts fire out of its middle, though fire goes around to its far side" {
+  land = level(:grass)
+  var fuel = land.wild_fuel()
+  ring: Area = [cell_at(15, 9), cell_at(14, 10), cell_at(16, 10), cell_at(15, 11)]
+  for cell in ring { fuel[cell] = fireproof }
+  origin = cell_at(10, 10)
+  wild = spread(land, land.wild_fuel(), :calm, origin)
+  :holds_some(detour) =
+    passage(ring, spread(land, fuel, :calm, origin), wild) else panic("it's closed")
+  expect not detour.goes_through and detour.route.last() == cell_at(17, 10)
+  expect detour.delay == Delay { planned: 4 * 282 + 3 * 200, wild: 7 * 200 }
+}

@@ -1,5 +1,5 @@
 // How the fire on the map gets past each break.
-import ../model/breaks { Passage }
+import ../model/breaks { Detour, Passage }
 import ../state/editing
 import ../state/results { Break }
 import ../state/viewing
@@ -8,7 +8,7 @@ import ./card { Card }
 
 pub view BreakList() {
   <p class="caption">
-    "The fastest way to the most sheltered spot behind each break, for the fire on the map. "
+    "The fire on the map, and its fastest way to the most sheltered spot that it reaches behind each break. "
     "The gain there is the whole plan's."
   </p>
   if results.breaks.is_empty() {
@@ -22,23 +22,36 @@ pub view BreakList() {
   }
 }
 
+fn way_past(detour: Detour) -> Str {
+  if detour.goes_through { "Burns through" } else { "Goes around" }
+}
+
 fn verdict(passage: Passage) -> Str {
   match passage {
-    :by(detour) => if detour.goes_through { "Burns through" } else { "Goes around" }
+    :by(detour) => way_past(detour)
+    :holds_some(_) => "Shut out of some ground behind it"
     :holds => "Never gets behind it"
     :shelters_nothing => "Not in this fire's way"
   }
 }
 
+fn detail(found: Break) -> Text {
+  place = words.whereabouts(found.middle)
+  :holds_some(rest) = found.passage else return place
+  (planned, wild) = (words.arrival(rest.delay.planned), words.arrival(rest.delay.wild))
+  "{place}. {way_past(rest)} to the rest in {planned}, was {wild}"
+}
+
 view BreakCard(found: Break) {
+  // Where some ground is never reached, no time would be true of all that the break shelters.
   live delay = if found.passage is :by(detour) { some(detour.delay) } else { none }
 
   <Card
     title="{found.letter} · {verdict(found.passage)}"
-    detail={words.whereabouts(found.middle)}
+    detail={detail(found)}
     delay={@delay}
     untreated="was"
     is_chosen={viewing.is_on_break(found.cells)}
-    on.choose={viewing.show_break(found.middle, @delay)}
+    on.choose={viewing.show_break(found.middle, found.passage.detour()?.delay)}
   />
 }
