@@ -11,7 +11,12 @@ fn passage_past(from: Cell, to: Cell, pace: Pace) -> Passage {
   for cell in line(from, to) { fuel[cell] = pace }
   [cells] = breaks_in(land, fuel) else panic("a line is one break")
   origin = cell_at(10, 10)
-  passage(cells, spread(land, fuel, :calm, origin), spread(land, land.wild_fuel(), :calm, origin))
+  passage(
+    land,
+    cells,
+    spread(land, fuel, :calm, origin),
+    spread(land, land.wild_fuel(), :calm, origin),
+  )
 }
 
 test "fire goes around a short strip, and is latest right behind its middle" {
@@ -46,7 +51,7 @@ test "water isn't a break" {
 test "a cell is behind a slanting strip if the untreated fire would squeeze through to it" {
   land = level(:grass)
   strip: Area = [cell_at(15, 16), cell_at(16, 15)]
-  lee = lee_of(strip, Set.of(strip), spread(land, land.wild_fuel(), :calm, cell_at(10, 10)))
+  lee = lee_of(land, strip, Set.of(strip), spread(land, land.wild_fuel(), :calm, cell_at(10, 10)))
   expect lee.has(cell_at(16, 16)) and not lee.has(cell_at(15, 15))
 }
 
@@ -58,7 +63,29 @@ test "a ring shuts fire out of its middle, though fire goes around to its far si
   origin = cell_at(10, 10)
   wild = spread(land, land.wild_fuel(), :calm, origin)
   :holds_some(detour) =
-    passage(ring, spread(land, fuel, :calm, origin), wild) else panic("it's closed")
+    passage(land, ring, spread(land, fuel, :calm, origin), wild) else panic("it's closed")
   expect not detour.goes_through and detour.route.last() == cell_at(17, 10)
   expect detour.delay == Delay { planned: 4 * 282 + 3 * 200, wild: 7 * 200 }
+}
+
+// The map's corner has a pond on one side and a break of one cell, with this pace, on the other.
+fn passage_by_pond(pace: Pace) -> Passage {
+  var land = level(:grass)
+  land.covers[cell_at(1, 0)] = :water
+  var fuel = land.wild_fuel()
+  fuel[cell_at(0, 1)] = pace
+  origin = cell_at(10, 10)
+  passage(
+    land,
+    [cell_at(0, 1)],
+    spread(land, fuel, :calm, origin),
+    spread(land, land.wild_fuel(), :calm, origin),
+  )
+}
+
+test "a break that's tied to water shelters what lies behind the corner where they touch" {
+  expect passage_by_pond(fireproof) == :holds
+  :by(detour) = passage_by_pond(400) else panic("it burns")
+  expect detour.goes_through and not detour.route.has(cell_at(0, 1))
+  expect detour.delay == Delay { planned: 9 * 282 + 2 * 282, wild: 10 * 282 }
 }

@@ -1,7 +1,10 @@
-// The model's promises about the routes that the page draws. Nothing here runs.
-import ./grid { Cell, Direction, neighbor }
+// The model's promises about the routes that the page draws, and its verdicts on breaks. Nothing
+// here runs.
+import ./breaks { is_behind, is_crossing, passage }
+import ./grid { Cell, Direction, cell_count, neighbor, passes_between, share_a_side }
 import ./guarantees { is_open_step, last_step_is_open }
 import ./land { Fuel, Land }
+import ./places { Area }
 import ./plan { Plan, Year }
 import ./regrowth { fuel_in }
 import ./spread { Fire, is_explained, is_fastest, is_no_shortcut }
@@ -74,5 +77,97 @@ proof fn steps_add_up(land: Land, fuel: Fuel, wind: Wind, fire: Fire, route: [Ce
     prove is_no_shortcut(land, fuel, wind, fire, last.from, last.heading)
     prove time_between(land, fuel, wind, last.from, route[end])
       == step_time(land, fuel, wind, last.from, route[end], last.heading)
+  }
+}
+
+// The page never says that fire burns through a break that was all cleared this year.
+pub proof fn a_fresh_strip_is_never_burned_through(
+  land: Land,
+  plan: Plan,
+  year: Year,
+  wind: Wind,
+  cells: Area,
+  planned: Fire,
+  wild: Fire,
+) {
+  require is_fastest(land, fuel_in(land, plan, year), wind, planned)
+    and not cells.has(planned.origin)
+  require every cell in cells { plan.seasons[year].work.get(cell) == :clear }
+  claim if passage(land, cells, planned, wild).detour() is some(detour) { not detour.goes_through }
+
+  prove every cell: Cell {
+    if planned.approaches[cell] is some(last) { not is_crossing(land, cells, last.from, cell) }
+  } by {
+    last_step_is_open(land, plan, year, wind, planned, cell)
+    if planned.approaches[cell] is some(last) {
+      last_step_is_open(land, plan, year, wind, planned, last.from)
+    }
+  }
+}
+
+// Some ground that has only the break, water and the edge of the map around it.
+spec fn is_pocket(land: Land, cells: Area, pocket: [Bool]) -> Bool {
+  pocket.size == cell_count and (every cell in cells { not pocket[cell] }) and every inner: Cell {
+    every outer: Cell {
+      if pocket[inner] and share_a_side(inner, outer) {
+        pocket[outer] or cells.has(outer) or land.covers[outer] == :water
+      }
+    }
+  }
+}
+
+// If a break closes off any ground that would have burned, and now none of that does, the page says
+// that fire is shut out. This doesn't rely on the code's idea of what's behind a break.
+pub proof fn a_spared_pocket_is_never_overlooked(
+  land: Land,
+  wind: Wind,
+  cells: Area,
+  planned: Fire,
+  wild: Fire,
+  pocket: [Bool],
+  home: Cell,
+) {
+  require is_fastest(land, land.wild_fuel(), wind, wild) and land.covers[wild.origin] != :water
+  require is_pocket(land, cells, pocket) and not pocket[wild.origin]
+  require pocket[home] and wild.times[home] < unreached
+  require every cell: Cell {
+    if pocket[cell] { planned.times[cell] == unreached }
+  }
+
+  claim passage(land, cells, planned, wild) is :holds | :holds_some(_)
+
+  a_pocket_is_entered_across_the_break(land, wind, cells, wild, pocket, home)
+}
+
+// This is by induction, back along the untreated fire's route.
+proof fn a_pocket_is_entered_across_the_break(
+  land: Land,
+  wind: Wind,
+  cells: Area,
+  wild: Fire,
+  pocket: [Bool],
+  cell: Cell,
+) {
+  require is_fastest(land, land.wild_fuel(), wind, wild) and land.covers[wild.origin] != :water
+  require is_pocket(land, cells, pocket) and not pocket[wild.origin]
+  require pocket[cell] and wild.times[cell] < unreached
+  claim any entry: Cell { pocket[entry] and is_behind(land, cells, wild, entry) }
+  decreases wild.times[cell]
+
+  prove is_explained(land, land.wild_fuel(), wind, wild, cell)
+
+  if wild.approaches[cell] is some(last) {
+    if pocket[last.from] {
+      a_pocket_is_entered_across_the_break(land, wind, cells, wild, pocket, last.from)
+    } else {
+      prove is_explained(land, land.wild_fuel(), wind, wild, last.from)
+      prove land.covers[last.from] != :water
+      (left, right) = step.flanks(last.from, cell)
+      prove share_a_side(cell, last.from)
+        or passes_between(last.from, cell, left, right)
+          and passes_between(last.from, cell, right, left)
+      prove land.covers[left] != :water or land.covers[right] != :water
+      prove is_behind(land, cells, wild, cell)
+    }
   }
 }

@@ -1,5 +1,5 @@
 // When a fire reaches each cell, and by which route. This is Dijkstra's search for shortest paths.
-import ./grid { Cell, Direction, cell_count, neighbor }
+import ./grid { Cell, Direction, are_touching, cell_count, neighbor }
 import ./land { Fuel, Land }
 import ./step { Seconds, step_time, unreached }
 import ./wind { Wind }
@@ -12,9 +12,12 @@ pub type Fire {
   pub readonly times: List<Seconds>,
   pub readonly approaches: List<Approach?>,
 } where times.size == cell_count and approaches.size == cell_count
-  // Each step comes from a cell that burned earlier, so a route can be traced back to its start.
+  // Each step comes from a neighbor that burned earlier, so a route can be traced back to its
+  // start.
   claim every cell: Cell {
-    if @approaches[cell] is some(last) { @times[last.from] < @times[cell] }
+    if @approaches[cell] is some(last) {
+      @times[last.from] < @times[cell] and are_touching(last.from, cell)
+    }
   }
 
 // This step wouldn't get anywhere sooner than the fire does.

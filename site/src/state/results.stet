@@ -50,7 +50,7 @@ pub live breaks = List.filled_by(@standing.size, i => {
   Break {
     letter: words.letter(i),
     middle: middle_of(cells),
-    passage: passage(cells, @fire, @wild_fire),
+    passage: passage(valley, cells, @fire, @wild_fire),
     cells,
   }
 })
