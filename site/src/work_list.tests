@@ -59,3 +59,15 @@ test "a job's location shows it on the map, in its year" {
   expect tab.attribute(css(".letter.chosen"), "transform") == "translate(575.0 235.0)"
   expect tab.bounding_box(css(".surface")).y >= 0.0
 }
+
+test "sorting the list by cost leaves each subtotal with its own year" {
+  tab = open_with_work()
+  tab.click("Cost")
+  expect tab.texts(rows) == [
+    "Year 2 3.75 $9,000",
+    "2 Grazing 550 m west of Alder Flat 3.00 $3,000",
+    "1 Cleared strip 450 m west of Alder Flat 0.75 $6,000",
+    "Year 10 0.75 $6,000",
+    "3 Cleared strip 400 m northeast of Alder Flat 0.75 $6,000",
+  ]
+}

@@ -8,7 +8,13 @@ import ./treatment { Treatment }
 pub type Job { pub readonly treatment: Treatment, pub readonly cells: Area, pub readonly cost: Int }
   claim @cost == @treatment.price * @cells.size
 
-spec fn charge_for(job: Job, cell: Cell) -> Int { job.treatment.price * times_in(job.cells, cell) }
+pub spec fn Job.is_part_of(self, season: Season) -> Bool {
+  every cell in @cells { season.work.get(cell) == @treatment }
+}
+
+pub spec fn charge_for(job: Job, cell: Cell) -> Int {
+  job.treatment.price * times_in(job.cells, cell)
+}
 
 pub fn jobs_in(season: Season) -> List<Job> {
   // The jobs charge for each treated cell exactly once, at its own price, and for no other cell.
@@ -17,6 +23,8 @@ pub fn jobs_in(season: Season) -> List<Job> {
   }
 
   claim result.sum(job => job.cost) == season.cost()
+  claim result.sum(job => job.cells.size) == season.work.size
+  claim every job in result { job.is_part_of(season) }
 
   jobs_with(season, :clear) + jobs_with(season, :thin) + jobs_with(season, :graze)
 }
@@ -30,10 +38,14 @@ fn jobs_with(season: Season, treatment: Treatment) -> List<Job> {
   claim result.sum(job => job.cost)
     == treatment.price * season.work.values().count(it => it == treatment)
 
+  claim result.sum(job => job.cells.size) == season.work.values().count(it => it == treatment)
+  claim every job in result { job.is_part_of(season) }
+
   treated = season.cells_with(treatment)
   found = patches(treated)
   var jobs = List<Job>()
   for done, cells in found {
+    invariant jobs.sum(job => job.cells.size) == found[..done].sum(patch => patch.size)
     invariant jobs.sum(job => job.cost) == treatment.price * found[..done].sum(patch => patch.size)
     invariant every cell: Cell {
       jobs.sum(job => charge_for(job, cell))

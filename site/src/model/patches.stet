@@ -28,6 +28,10 @@ pub spec fn times_in(cells: [Cell], cell: Cell) -> Int { cells.count(other => ot
 // The patches come in the order of their first cells. No cell is dropped or repeated.
 pub fn patches(cells: [Cell]) -> List<Area> {
   claim result.sum(patch => patch.size) == cells.size
+  claim every patch in result {
+    every cell in patch { cells.has(cell) }
+  }
+
   claim every cell: Cell {
     result.sum(patch => times_in(patch, cell)) == times_in(cells, cell)
   }
@@ -49,6 +53,8 @@ pub fn patches(cells: [Cell]) -> List<Area> {
 
 // The cell of a patch that's nearest to its center of gravity.
 pub fn middle_of(patch: Area) -> Cell {
+  claim patch.has(result)
+
   center = cell_at(
     patch.sum(cell => Int(column_of(cell))) / patch.size,
     patch.sum(cell => Int(row_of(cell))) / patch.size,

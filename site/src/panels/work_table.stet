@@ -6,7 +6,7 @@ import ../state/document
 import ../state/editing
 import ../state/viewing
 import ../words
-import ../work_list { Hectares, Item, as_csv, work_list }
+import ../work_list { Item, as_csv, subtotal, total, work_list }
 
 fn show_on_map(item: Item) {
   editing.choose_year(item.year)
@@ -14,10 +14,9 @@ fn show_on_map(item: Item) {
   viewing.return_to_map()
 }
 
-fn area_of(items: [Item]) -> Hectares { Hectares.units(items.sum(item => item.hectares.units)) }
-
 pub view WorkTable() {
   live items = work_list(document.plan)
+  live whole = total(@items)
   live columns = [
     data_table.column("number", "Job", width: 72),
     data_table.column("year_name", "Year", hidden: true),
@@ -30,8 +29,8 @@ pub view WorkTable() {
 
   <div class="table-heading">
     <p class="total">
-      <strong>{words.dollars(@items.sum(item => item.cost))}</strong>
-      " for {@items.size.with_noun("job", "jobs")}, treating {area_of(@items)} ha"
+      <strong>{words.dollars(@whole.cost)}</strong>
+      " for {@items.size.with_noun("job", "jobs")}, treating {@whole.hectares} ha"
     </p>
     <button
       class="small"
@@ -65,10 +64,11 @@ pub view WorkTable() {
       }
     }
     view subtotal(group, field) {
-      in_year = @table.rows_at(group.positions)
+      first = @table.rows_at(group.positions).first() else return
+      in_year = subtotal(@items, first.year)
       match field {
-        "hectares" => "{area_of(in_year)}"
-        "cost" => "{words.dollars(in_year.sum(item => item.cost))}"
+        "hectares" => "{in_year.hectares}"
+        "cost" => "{words.dollars(in_year.cost)}"
         else => ""
       }
     }
