@@ -169,19 +169,64 @@ proof fn areas_add_up(items: [Item]) {
     == 100 * items.sum(item => item.cells.size)
 }
 
+const csv_heading = "Job,Year,Treatment,Where,Hectares,Cost ($)\r\n"
+
+spec fn csv_line(item: Item) -> [u8] {
+  "{item.number},{item.year + 1},{item.treatment.label},{item.location},{item.hectares},{item.cost}\r\n".bytes
+}
+
 pub fn as_csv(items: [Item]) -> Text {
+  // Apart from any quotes, it's the heading and then a line for each row.
+  claim csv.appends_ignoring_quotes(result, "", csv_heading.bytes + items.flat_map(csv_line))
+
   var out = csv.Writer.for_people(',')
-  out.write_row(["Job", "Year", "Treatment", "Where", "Hectares", "Cost ($)"])
-  for item in items {
-    out.write_row([
-      item.number,
-      "{item.year + 1}",
-      item.treatment.label,
-      item.location,
-      "{item.hectares}",
-      "{item.cost}",
-    ])
+  heading: List<Text> = ["Job", "Year", "Treatment", "Where", "Hectares", "Cost ($)"]
+  out.write_row(heading)
+  proof six_cells_are_joined(heading)
+  prove csv.join_cells(heading, 6, ',') + "\r\n".bytes == csv_heading.bytes
+  for done, item in items {
+    invariant out.separator_byte() == ',' and out.row_ending() == :crlf
+    invariant csv.appends_ignoring_quotes(
+      out.pending_text(),
+      "",
+      csv_heading.bytes + items[..done].flat_map(csv_line),
+    )
+
+    spec before = out.pending_text()
+    spec written = csv_heading.bytes + items[..done].flat_map(csv_line)
+    out.write_row(csv_cells(item))
+    proof appends_join(out.pending_text(), before, written, csv_line(item))
+    prove csv_heading.bytes + items[..done + 1].flat_map(csv_line) == written + csv_line(item)
   }
 
   out.take_text()
+}
+
+fn csv_cells(item: Item) -> List<Text> {
+  claim csv.join_cells(result, result.size, ',') + "\r\n".bytes == csv_line(item)
+
+  cells: List<Text> = [
+    item.number,
+    "{item.year + 1}",
+    item.treatment.label,
+    item.location,
+    "{item.hectares}",
+    "{item.cost}",
+  ]
+  proof six_cells_are_joined(cells)
+  cells
+}
+
+proof fn six_cells_are_joined(cells: [Text]) {
+  require cells.size == 6
+  claim csv.join_cells(cells, 6, ',')
+      == "{cells[0]},{cells[1]},{cells[2]},{cells[3]},{cells[4]},{cells[5]}".bytes by {
+    unfold csv.join_cells(cells, 6, ',') 6
+  }
+}
+
+proof fn appends_join(after: [u8], before: [u8], written: [u8], line: [u8]) {
+  require csv.appends_ignoring_quotes(before, "", written)
+    and csv.appends_ignoring_quotes(after, before, line)
+  claim csv.appends_ignoring_quotes(after, "", written + line)
 }

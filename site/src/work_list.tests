@@ -1,5 +1,9 @@
+import json
 import test_tabs { BrowserTab, css }
 import ./browsing { cleared, draw, go_to_year, open_empty }
+import ./model/grid
+import ./model/painting { can_treat }
+import ./model/valley { valley }
 
 with test_tabs
 
@@ -70,4 +74,39 @@ test "sorting the list by cost leaves each subtotal with its own year" {
     "Year 10 0.75 $6,000",
     "3 Cleared strip 400 m northeast of Alder Flat 0.75 $6,000",
   ]
+}
+
+// In each of the ten years, thirty cells are cleared, and none of them touches another.
+fn open_with_many_jobs() -> BrowserTab {
+  spots =
+    List.filled_by(48, i => grid.cell_at(2 * i, 63)).filter(cell => can_treat(valley, cell, :clear))
+  var plan = Plan.empty()
+  for year in 0..10 {
+    _ = painting.paint(edit plan, valley, year, :clear, spots[..30])
+  }
+
+  tab = open_empty()
+  tab.store(:local, "fuel-break-plan", json.encode(plan))
+  tab
+}
+
+test "a long list is downloaded whole, and a comma in a location doesn't shift its columns" {
+  set_time_limit(120s)
+  tab = open_with_many_jobs()
+  expect tab.texts(css(".total")) == ["$600,000 for 300 jobs, treating 75.00 ha"]
+  tab.click("Download CSV")
+  lines = csv.rows(tab.downloads()[0].text(), ',')
+  expect lines.size == 301 and lines.all(line => line.size == 6)
+  expect lines[300]
+    == ["300", "10", "Cleared strip", "1,500 m southwest of Lakeside", "0.25", "2000"]
+  expect lines[1..].sum(line => line[5].to_int() else 0) == 600_000
+}
+
+test "a long list has all of its rows when it's printed" {
+  set_time_limit(120s)
+  tab = open_with_many_jobs()
+  tab.set_printing(true)
+  printed = tab.texts(rows)
+  expect printed.size == 310 and printed.count(row => row.ends_with(" 7.50 $60,000")) == 10
+  expect printed[309] == "300 Cleared strip 1,500 m southwest of Lakeside 0.25 $2,000"
 }
