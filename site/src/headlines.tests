@@ -116,3 +116,21 @@ test "a place's chart has the gain of each year's headline, and is dimmed until 
   height = tab.attribute(css(".place.lakeside .now .gained"), "height")?.to_float()
   expect height == F64(24 * (fresh - wild)) / 30.0
 }
+
+test "every place's chart agrees with its own card in each of the example's ten years" {
+  set_time_limit(120s)
+  tab = open_tab("/")
+  wait(1s)
+  var gains = List<List<Text>>()
+  for year in 1..=10 {
+    go_to_year(tab, year)
+    gains.push(tab.texts(css(".place .gain")).map(gain => gain.lower_ascii()))
+  }
+
+  for i, place in Place.all {
+    expect tab.attribute(css(".place.{place.name} .decade"), "aria-label")
+      == "By year: " + gains.map(year => year[i]).join(", ")
+  }
+
+  expect gains[0] != gains[1] and gains[0][0] != gains[0][1]
+}

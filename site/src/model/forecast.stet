@@ -79,12 +79,20 @@ pub fn Forecast.worst_case(self, area: Area) -> Scenario {
 pub data Delay { planned: Seconds, wild: Seconds }
 
 // Times are rounded down, so that nobody is told that they have longer than they do.
-pub fn minutes(time: Seconds) -> Int { time / 60 }
+pub fn minutes(time: Seconds) -> Int {
+  claim 60 * result <= time < 60 * (result + 1)
+
+  time / 60
+}
 
 pub fn Delay.is_held_off(self) -> Bool { @planned == unreached }
 
 // This subtracts the whole minutes, so that the figures on the page add up.
-pub fn Delay.minutes_gained(self) -> Int { minutes(@planned) - minutes(@wild) }
+pub fn Delay.minutes_gained(self) -> Int {
+  claim (60 * result - (@planned - @wild)).abs() < 60
+
+  minutes(@planned) - minutes(@wild)
+}
 
 pub data Headline { worst: Scenario, delay: Delay }
 
