@@ -8,6 +8,7 @@ import ./model/example { example }
 import ./panels/findings { Findings }
 import ./panels/guide { Guide }
 import ./panels/reports { Reports }
+import ./panels/saved_plan { SavedPlanAlert }
 import ./panels/years { Years }
 import ./panels/toolbar { Toolbar }
 import ./commands
@@ -19,6 +20,7 @@ const config = site.Config { base: "./", render: :in_browser }
 view Page() {
   <div class="planner" on.keydown={commands.take_key(event)}>
     <Masthead/>
+    <SavedPlanAlert/>
     <main>
       <div class="workbench">
         <Toolbar/>

@@ -12,6 +12,14 @@ pub fn open_empty(has_touch: Bool = false) -> BrowserTab {
   tab
 }
 
+// Opens the page in a browser that has this text as its saved plan.
+pub fn open_saved(text: Str) -> BrowserTab {
+  tab = open_blank_tab()
+  tab.store(:local, "fuel-break-plan", text)
+  tab.visit("/")
+  tab
+}
+
 // The column and the row of each point of an SVG path.
 pub fn points_of(tab: BrowserTab, selector: Str) -> List<(Int, Int)> {
   var path = tab.attribute(css(selector), "d") else panic("{selector} isn't a path")

@@ -1,5 +1,7 @@
 import test_tabs { css, open_blank_tab, open_tab, wait }
-import ./browsing { open_empty, cleared, draw, go_to_year, point_to }
+import ./browsing { open_empty, open_saved, cells_in, cleared, draw, go_to_year, point_to }
+import ./model/places { Place }
+import ./reference
 
 with test_tabs
 
@@ -88,4 +90,38 @@ test "a first visit shows the example plan, which can be brought back without lo
   expect cleared(tab) == strips
   tab.click("Undo")
   expect cleared(tab) == [(38, 28)]
+}
+
+// A saved plan with this work, and only in its first year.
+fn saved_with(work: [(Int, Text)]) -> Text {
+  entries = work.map(((cell, name)) => "[{cell},\"{name}\"]").join(",")
+  `{"seasons":[{"work":[` + entries + "]}" + `,{"work":[]}`.repeat(9) + "]}"
+}
+
+const alert = css(".alert")
+
+test "saved grazing on a neighborhood's homes costs nothing and gains nothing, and the page says so" {
+  tab = open_saved(saved_with(Place.alder_flat.cells().map(cell => (Int(cell), Text("graze")))))
+  expect tab.has_text(alert, "had $17,750 of work on homes")
+  expect tab.texts(css(".total")) == ["$0 for 0 jobs, treating 0.00 ha"]
+  expect tab.texts(css(".place")) == reference.headlines([])
+  expect cells_in(tab, ".fresh.graze .fill") == []
+}
+
+test "of what another tab saves, only the work that can be done is kept, even after an undo" {
+  tab = open_empty()
+  expect tab.count(alert) == 0
+  (grass, lake, strike) = (96 * 28 + 40, 96 * 35 + 68, 96 * 22 + 11)
+  work: List<(Int, Text)> = [
+    (grass, "clear"),
+    (grass + 1, "thin"),
+    (lake, "clear"),
+    (strike, "clear"),
+  ]
+  tab.store(:local, "fuel-break-plan", saved_with(work))
+  expect tab.has_text(alert, "had $4,500 of work")
+  expect cleared(tab) == [(40, 28)] and tab.is_visible("Year 1: $2,000")
+  draw(tab, [(38, 28)])
+  tab.click("Undo")
+  expect tab.count(alert) == 0 and tab.stored(:local, "fuel-break-plan") == saved_with(work[..1])
 }

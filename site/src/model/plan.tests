@@ -26,3 +26,7 @@ test "a saved year that's over budget isn't read" {
   expect json.try_decode<Season>(`{"work":[` + entries[..40].join(",") + "]}") is not none
   expect json.try_decode<Season>(`{"work":[` + entries.join(",") + "]}") is none
 }
+
+test "a saved year that lists a cell twice isn't read" {
+  expect json.try_decode<Season>(`{"work":[[7,"graze"],[7,"clear"]]}`) is none
+}

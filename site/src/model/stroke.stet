@@ -6,6 +6,7 @@ import ./painting { Obstacle, are_to_blame, is_erased, is_painted }
 import ./places { is_roadless }
 import ./plan { Plan, Year }
 import ./treatment { Treatment }
+import ./workable { is_workable }
 
 // `radius` is how many cells the brush reaches beyond the one under the pointer.
 pub table Width | label: Str | radius: Int {
@@ -88,6 +89,7 @@ pub fn Stroke.applied_to(self, take plan: Plan, land: Land) -> Outcome {
   spec before = (old plan).seasons[@year]
   spec swept = @cells.map(cell => cell)
   claim result.plan.differs_only_in(@year, old plan)
+  claim if is_workable(old plan, land) { is_workable(result.plan, land) }
   claim match @ink {
     :treat(treatment) => result.plan.includes(old plan)
       and is_painted(result.plan.seasons[@year], before, land, treatment, swept)

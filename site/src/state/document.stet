@@ -3,13 +3,20 @@ import storage
 import extra/undo
 import ../model/example { example }
 import ../model/plan { Plan }
+import ../model/valley { valley }
+import ../model/workable { workable_part }
 
 var history = undo.History<Plan>.new(max_steps: 200)
 
 // After another tab has changed the plan, Undo would erase that tab's work.
 live saved = storage.slot("fuel-break-plan", example, on.outside_change: @history.clear())
 
-pub live plan = @saved.value
+// Everything that's drawn, costed or changed starts from this, and never from what's saved.
+pub live plan = workable_part(@saved.value, valley)
+
+// What the saved plan would have spent on work that can't be done.
+pub live cost_left_out = @saved.value.cost() - @plan.cost()
+
 pub live can_undo = @history.can_undo()
 pub live can_redo = @history.can_redo()
 
