@@ -1,9 +1,11 @@
-import test_tabs { css, open_blank_tab, open_tab, wait }
+import test_tabs { css, open_blank_tab, open_tab, role, wait }
 import ./browsing { open_empty, open_saved, cells_in, cleared, draw, go_to_year, point_to }
 import ./model/places { Place }
 import ./reference
 
 with test_tabs
+
+const alert = css(".planner > .alert")
 
 test "a stroke is one step to undo, and one that changes nothing isn't a step" {
   tab = open_empty()
@@ -77,11 +79,15 @@ test "the page still works when the saved plan is damaged, or nothing can be sav
   tab.set_storage_full(true)
   draw(tab, [(38, 28)])
   expect cleared(tab).has((38, 28))
+  expect tab.stored(:local, "fuel-break-plan") == `{"seasons":[]}`
+  expect tab.texts(role(:alert)).any(text => text.contains("couldn't be saved"))
+  expect tab.has_text(alert, "couldn't be read") and not tab.has_text(alert, "the example plan")
 }
 
 test "a first visit shows the example plan, which can be brought back without losing one's own" {
   tab = open_tab("/")
   strips = cleared(tab)
+  expect tab.count(alert) == 0
   expect strips.has((58, 24)) and tab.is_disabled("Example plan")
   expect tab.count(css("[aria-label=Neighborhoods] .gain.some")) >= 3
   tab.click("Start over")
@@ -97,8 +103,6 @@ fn saved_with(work: [(Int, Text)]) -> Text {
   entries = work.map(((cell, name)) => "[{cell},\"{name}\"]").join(",")
   `{"seasons":[{"work":[` + entries + "]}" + `,{"work":[]}`.repeat(9) + "]}"
 }
-
-const alert = css(".alert")
 
 test "saved grazing on a neighborhood's homes costs nothing and gains nothing, and the page says so" {
   tab = open_saved(saved_with(Place.alder_flat.cells().map(cell => (Int(cell), Text("graze")))))
@@ -124,4 +128,39 @@ test "of what another tab saves, only the work that can be done is kept, even af
   draw(tab, [(38, 28)])
   tab.click("Undo")
   expect tab.count(alert) == 0 and tab.stored(:local, "fuel-break-plan") == saved_with(work[..1])
+}
+
+test "a saved plan that can't be read is reported, can be downloaded, and outlasts the next change" {
+  set_time_limit(120s)
+  over_budget = saved_with(List.filled_by(41, i => (96 * 36 + i, Text("clear"))))
+  text = each(
+    "",
+    `{"seasons":[{"work":[[27`,
+    `{"seasons":[]}`,
+    saved_with([(6144, "clear")]),
+    over_budget,
+  )
+  tab = open_saved(text)
+  expect tab.has_text(alert, "couldn't be read, so this is the example plan")
+  expect tab.is_disabled("Example plan")
+  tab.reload()
+  tab.click("Download the saved plan")
+  expect tab.downloads().map(file => file.text()) == [Text(text)]
+  expect tab.stored(:local, "fuel-break-plan") == text
+
+  draw(tab, [(38, 28)])
+  tab.reload()
+  expect tab.count(alert) == 0 and cleared(tab).has((38, 28))
+  expect tab.stored(:local, "fuel-break-plan.unread") == text
+}
+
+test "when another tab damages the saved plan, this one says so, and keeps its own" {
+  tab = open_empty()
+  draw(tab, [(38, 28)])
+  tab.store(:local, "fuel-break-plan", "[]")
+  expect tab.has_text(alert, "couldn't be read, so this is the one that this tab had")
+  draw(tab, [(40, 28)])
+  tab.reload()
+  expect tab.count(alert) == 0 and cleared(tab) == [(38, 28), (40, 28)]
+  expect tab.stored(:local, "fuel-break-plan.unread") == "[]"
 }

@@ -6,16 +6,24 @@ import ../model/plan { Plan }
 import ../model/valley { valley }
 import ../model/workable { workable_part }
 
+const key = "fuel-break-plan"
+
 var history = undo.History<Plan>.new(max_steps: 200)
 
 // After another tab has changed the plan, Undo would erase that tab's work.
-live saved = storage.slot("fuel-break-plan", example, on.outside_change: @history.clear())
+live saved = storage.slot(key, example, on.outside_change: @history.clear())
 
 // Everything that's drawn, costed or changed starts from this, and never from what's saved.
 pub live plan = workable_part(@saved.value, valley)
 
 // What the saved plan would have spent on work that can't be done.
 pub live cost_left_out = @saved.value.cost() - @plan.cost()
+
+// While what's saved can't be read, an open tab keeps its plan, and a new one has the example. The
+// next change replaces the text, which the slot first copies to another key.
+pub live is_unreadable = @saved.is_unreadable
+
+pub fn saved_text() -> Text? { Storage.get(:local, key) }
 
 pub live can_undo = @history.can_undo()
 pub live can_redo = @history.can_redo()

@@ -1,0 +1,4 @@
+.alert { display: flex; flex-wrap: wrap; align-items: center; gap: 0.4rem 1rem; margin-bottom: 0.6rem; }
+p { flex: 1 1 20rem; margin: 0; }
+
+@media print { button { display: none; } }
