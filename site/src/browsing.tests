@@ -68,6 +68,12 @@ pub fn cleared(tab: BrowserTab) -> List<(Int, Int)> { cells_in(tab, ".fresh.clea
 
 pub fn go_to_year(tab: BrowserTab, year: Int) { tab.type("Year to show and paint", "{year}") }
 
+// The cells of a route, without the points that only round its corners.
+pub fn route_of(tab: BrowserTab, selector: Str) -> List<(Int, Int)> {
+  points = points_of(tab, selector)
+  points[..1].list() + List.filled_by(points.size / 2, i => points[2 * i + 1])
+}
+
 // The cells at the two ends of a route.
 pub fn ends_of(tab: BrowserTab, selector: Str) -> ((Int, Int), (Int, Int)) {
   points = points_of(tab, selector)

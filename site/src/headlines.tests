@@ -1,5 +1,5 @@
 import test_tabs { wait, css, open_tab }
-import ./browsing { open_empty, cells_in, cleared, draw, ends_of, go_to_year }
+import ./browsing { open_empty, cells_in, cleared, draw, ends_of, go_to_year, route_of }
 import ./model/places { Place }
 import ./reference { Work }
 
@@ -35,6 +35,28 @@ test "choosing a place shows its worst fire as it arrives, and the route that it
     and tab.texts(css(".minute")) == ["59 min"]
   (start, (column, row)) = ends_of(tab, ".to-place .route")
   expect start == (58, 53) and Place.lakeside.cells().has(96 * row + column)
+}
+
+test "the route that's drawn to a place goes round a strip, a cell at a time, in the time shown" {
+  tab = open_empty()
+  draw(tab, [(53, 20), (60, 26), (65, 32)])
+  strip = cleared(tab)
+  tab.click(css(".place.alder_flat button"))
+  tab.click(css(".sidebar .segmented button", text: "Raven Peak"))
+  tab.click(css(".sidebar .segmented button", text: "Northeast gale"))
+  route = route_of(tab, ".to-place .route")
+  all_times = reference.times_of([Work { name: "clear", age: 0, cells: strip }], 0, 0)
+  times = route.map(((column, row)) => all_times[96 * row + column])
+  expect route[0] == (78, 11) and route.any(((column, row)) => column < 53 and row <= 20)
+  for i in 1..route.size {
+    ((from_x, from_y), (x, y)) = (route[i - 1], route[i])
+    expect max((x - from_x).abs(), (y - from_y).abs()) == 1 and times[i - 1] < times[i]
+    expect not strip.has((x, y)) and not (strip.has((from_x, y)) and strip.has((x, from_y)))
+  }
+
+  expect times.last() == Place.alder_flat.cells().map(cell => all_times[cell]).min()
+  expect tab.texts(css(".label.alder_flat .when"))[0]
+    .starts_with("{times[times.size - 1] / 60} min +")
 }
 
 test "the map's labels are for the fire that's shown, and not for the worst" {
