@@ -51,7 +51,8 @@ pub fn patches(cells: [Cell]) -> List<Area> {
   found
 }
 
-// The cell of a patch that's nearest to its center of gravity.
+// The cell of a patch that's nearest to its center of gravity. Of several that tie, it's the first
+// on the map, so that a job and its break are said to be in the same place.
 pub fn middle_of(patch: Area) -> Cell {
   claim patch.has(result)
 
@@ -59,7 +60,7 @@ pub fn middle_of(patch: Area) -> Cell {
     patch.sum(cell => Int(column_of(cell))) / patch.size,
     patch.sum(cell => Int(row_of(cell))) / patch.size,
   )
-  patch.min_by(cell => squared_distance(cell, center)) else panic("a patch has a cell")
+  patch.min_by(cell => (squared_distance(cell, center), cell)) else panic("a patch has a cell")
 }
 
 // How far something is from the middle of the nearest neighborhood, to the nearest 50 meters.

@@ -15,3 +15,39 @@ test "a patch is located by its middle, from the nearest neighborhood" {
     == Bearing { from: :quail_hollow, direction: :west, meters: 500 }
   expect bearing_of(cell_at(80, 50)) == Bearing { from: :lakeside, direction: :south, meters: 400 }
 }
+
+// In a corner of the map that's six cells square, chosen cells often touch.
+type Near = Int where 0 <= it < 6
+
+// Gives each cell the lowest number of any that it's joined to, by passing that between neighbors.
+fn slow_labels(spots: [(Near, Near)]) -> List<Int> {
+  var labels = List.filled_by(spots.size, i => Int(i))
+  for _ in spots {
+    for i, (x, y) in spots {
+      for j, (other_x, other_y) in spots {
+        if (x - other_x).abs() <= 1 and (y - other_y).abs() <= 1 {
+          labels[i] = min(labels[i], labels[j])
+        }
+      }
+    }
+  }
+
+  labels
+}
+
+test "two cells are in one patch just when a chain of cells joins them" (
+  spots: List<(Near, Near)>,
+) {
+  cells = spots.map(((x, y)) => cell_at(x, y))
+  (found, labels) = (patches(cells), slow_labels(spots))
+  for i, a in cells {
+    for j, b in cells {
+      expect found.any(patch => patch.has(a) and patch.has(b)) == (labels[i] == labels[j])
+    }
+  }
+}
+
+test "a patch's middle doesn't depend on the order that it was painted in" {
+  ring: Area = [cell_at(5, 4), cell_at(6, 5), cell_at(5, 6), cell_at(4, 5)]
+  expect middle_of(ring) == cell_at(5, 4) and middle_of(ring.reversed()) == cell_at(5, 4)
+}
