@@ -82,7 +82,6 @@ pub fn work_list(plan: Plan) -> List<Item> {
     }
 
     invariant items.sum(item => item.cost) == plan.seasons[..year].sum(it => it.cost())
-    invariant items.sum(item => item.cells.size) == plan.seasons[..year].sum(it => it.work.size)
 
     items.append(rows_for(plan, year, items.size))
   }
@@ -107,10 +106,6 @@ fn rows_for(plan: Plan, year: Year, rows_before: Size) -> List<Item> {
   var items = List<Item>()
   for done, job in jobs {
     invariant items.size == done
-    invariant every i, item in items {
-      item.number == "{rows_before + i + 1}" and item.year == year and item.is_true_of(plan)
-    }
-
     invariant every cell: Cell {
       items.sum(item => item.charge_for(year, cell)) == jobs[..done].sum(it => charge_for(it, cell))
     }
@@ -182,10 +177,8 @@ pub fn as_csv(items: [Item]) -> Text {
   var out = csv.Writer.for_people(',')
   heading: List<Text> = ["Job", "Year", "Treatment", "Where", "Hectares", "Cost ($)"]
   out.write_row(heading)
-  proof six_cells_are_joined(heading)
   prove csv.join_cells(heading, 6, ',') + "\r\n".bytes == csv_heading.bytes
   for done, item in items {
-    invariant out.separator_byte() == ',' and out.row_ending() == :crlf
     invariant csv.appends_ignoring_quotes(
       out.pending_text(),
       "",
@@ -196,7 +189,6 @@ pub fn as_csv(items: [Item]) -> Text {
     spec written = csv_heading.bytes + items[..done].flat_map(csv_line)
     out.write_row(csv_cells(item))
     proof appends_join(out.pending_text(), before, written, csv_line(item))
-    prove csv_heading.bytes + items[..done + 1].flat_map(csv_line) == written + csv_line(item)
   }
 
   out.take_text()
@@ -205,7 +197,7 @@ pub fn as_csv(items: [Item]) -> Text {
 fn csv_cells(item: Item) -> List<Text> {
   claim csv.join_cells(result, result.size, ',') + "\r\n".bytes == csv_line(item)
 
-  cells: List<Text> = [
+  [
     item.number,
     "{item.year + 1}",
     item.treatment.label,
@@ -213,16 +205,6 @@ fn csv_cells(item: Item) -> List<Text> {
     "{item.hectares}",
     "{item.cost}",
   ]
-  proof six_cells_are_joined(cells)
-  cells
-}
-
-proof fn six_cells_are_joined(cells: [Text]) {
-  require cells.size == 6
-  claim csv.join_cells(cells, 6, ',')
-      == "{cells[0]},{cells[1]},{cells[2]},{cells[3]},{cells[4]},{cells[5]}".bytes by {
-    unfold csv.join_cells(cells, 6, ',') 6
-  }
 }
 
 proof fn appends_join(after: [u8], before: [u8], written: [u8], line: [u8]) {

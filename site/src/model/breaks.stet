@@ -77,11 +77,6 @@ proof fn crosses_when_it_should(
 ) {
   require are_touching(from, to) and every cell: Cell { inside.has(cell) == cells.has(cell) }
   claim crosses(land, inside, from, to) == is_crossing(land, cells, from, to)
-
-  (left, right) = flanks(from, to)
-  prove left == from
-    or left == to
-    or passes_between(from, to, left, right) and passes_between(from, to, right, left)
 }
 
 fn lee_of(land: Land, cells: Area, inside: Set<Cell>, wild: Fire) -> List<Cell> {
@@ -92,18 +87,9 @@ fn lee_of(land: Land, cells: Area, inside: Set<Cell>, wild: Fire) -> List<Cell> 
     if wild.approaches[cell] is some(last) {
       crosses(land, inside, last.from, cell) == is_crossing(land, cells, last.from, cell)
     }
-  } by {
-    if wild.approaches[cell] is some(last) {
-      crosses_when_it_should(land, cells, inside, last.from, cell)
-    }
   }
 
   beside = cells.flat_map(cell => neighbors(cell))
-  prove every cell: Cell {
-    if is_behind(land, cells, wild, cell) {
-      any other in cells { other != cell and are_touching(other, cell) }
-    }
-  }
 
   prove every other in cells {
     every cell: Cell {

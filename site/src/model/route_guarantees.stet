@@ -7,7 +7,7 @@ import ./land { Fuel, Land }
 import ./places { Area }
 import ./plan { Plan, Year }
 import ./regrowth { fuel_in }
-import ./spread { Fire, is_explained, is_fastest, is_no_shortcut }
+import ./spread { Fire, is_explained, is_fastest }
 import ./step { step_time, unreached }
 import ./wind { Wind }
 
@@ -57,9 +57,6 @@ pub proof fn no_route_is_faster(land: Land, fuel: Fuel, wind: Wind, fire: Fire, 
   if other.size > 1 {
     end = other.size - 1
     no_route_is_faster(land, fuel, wind, fire, other[..end])
-    prove every heading: Direction {
-      is_no_shortcut(land, fuel, wind, fire, other[end - 1], heading)
-    }
   }
 }
 
@@ -74,7 +71,6 @@ proof fn steps_add_up(land: Land, fuel: Fuel, wind: Wind, fire: Fire, route: [Ce
   prove is_explained(land, fuel, wind, fire, route[end])
   if end > 0 and fire.approaches[route[end]] is some(last) {
     steps_add_up(land, fuel, wind, fire, route[..end])
-    prove is_no_shortcut(land, fuel, wind, fire, last.from, last.heading)
     prove time_between(land, fuel, wind, last.from, route[end])
       == step_time(land, fuel, wind, last.from, route[end], last.heading)
   }

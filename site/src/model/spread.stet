@@ -151,7 +151,6 @@ pub fn Fire.route_to(self, goal: Cell) -> List<Cell> {
   var route: List<Cell> = [goal], cell = goal
   while @approaches[cell] is some(last) {
     invariant route.first() == goal and route.last() == cell
-    invariant route.size + @times[cell] <= unreached
     invariant every i in 1..route.size {
       @approaches[route[i - 1]] is some(step) and step.from == route[i]
     }
