@@ -78,3 +78,15 @@ pub proof fn no_work_is_where_it_cant_be(
     work is none
   }
 }
+
+// And nothing else is ruled out, so refusing all work wouldn't pass.
+pub proof fn crews_can_work_everywhere_else(land: Land, cell: Cell) {
+  require every strike: Strike {
+    squared_distance(cell, strike.cell()) * cell_meters * cell_meters > 400 * 400
+  }
+
+  spec cover = land.covers[cell]
+  claim if cover is :grass | :brush { can_treat(land, cell, :graze) }
+  claim if cover is :brush | :timber { can_treat(land, cell, :thin) }
+  claim if cover is :grass | :brush | :timber { can_treat(land, cell, :clear) }
+}
