@@ -31,23 +31,38 @@ own gain.
 
 ## The rules, and what's proved
 
-| Rule | Proved, for every plan | In site/src/model |
+The first four rules are the brief's. The files are in site/src/model, apart from work_list.
+
+| Rule | Proved, for every plan | Where |
 |-|-|-|
 | Treatment never makes fire arrive earlier. | No plan brings fire to any cell sooner than no treatment would. Adding work never brings it sooner either, or lowers a headline. Painting only adds work. | guarantees, painting |
-| Fire never slips diagonally through a continuous cleared strip. | If a year's cleared cells and water fence a strike in, even touching only at corners, that year's fire reaches nothing outside the fence. The line between two positions of the pointer has no gaps. | guarantees, line |
-| Each cell is charged once per treatment year. | A year's jobs charge each treated cell once, at its treatment's price, and charge for no other. They add up to the year's cost, which is never over budget. Painting a cell again charges only for an upgrade. | jobs, plan |
-| Each headline comes from the worst tested case. | None of the 12 fires reaches any part of a place sooner than its headline says, and the one that it names arrives just then. The gain is never negative. | forecast, guarantees |
+| Fire never slips diagonally through a continuous cleared strip. | Whatever a strip's shape, that year's fire never steps into it, or between two of its cells that touch at a corner, or between one and water. Nothing else stops a step. If cleared cells and water fence a strike in, nothing outside burns. | guarantees |
+| Each cell is charged once per treatment year. | The work list's rows charge each treated cell once a year, at its treatment's price, and charge for no other. Their hectares and costs, the subtotals and the total are the plan's, and no year is over budget. Apart from quotes, the CSV is a heading and then those rows. Painting a cell again charges only for an upgrade. | jobs, plan, work_list |
+| Each headline comes from the worst tested case. | None of the 12 fires reaches any part of a place sooner than its headline says, and the one that it names arrives just then. The gain is never negative, and minutes are rounded down. Each of the ten figures beside it is the headline of its own year. | forecast, guarantees, outlook |
+| A drag changes just what the brush sweeps. | The brush's trail has no gaps. Each cell under it is treated, unless it has as much already, can't be treated, or costs more than is left, and the stroke reports each kind of obstacle that it met. Erasing takes just those cells. No other cell or year changes. Repeating a year adds only last year's work, and all of it that can be done and paid for. | line, stroke, painting |
+| No work is where crews can't do it. | Neither a drag nor a saved plan puts work on homes, water, unsuited cover or roadless ground. The rest of a saved plan is kept. | workable, stroke |
+| A route is the fire's fastest. | It runs from the strike to its goal, between neighbors, and never into or through that year's cleared cells. Its steps add up to the arrival time, and no other way is quicker. Finding and tracing it always end. | spread, route_guarantees |
+| A break's verdict is true. | It says rightly whether fire reaches all, some or none of the ground behind the break, and whether the route crosses it. The route ends at the most sheltered spot of those reached, and has that spot's times. Ground that's closed off and spared is never overlooked, and a break that was all cleared this year is never burned through. | breaks, route_guarantees |
 
-It's also proved that each arrival time is that of the fastest route, given the time of each step,
-and that the search for it always ends. The claims use the code's own ideas of which cells are
-neighbors, what each treatment costs and which is stronger, so those are only tested.
+**Where the proofs stop.** They're about the model's functions, and most say nothing about a call
+that panics or never ends. Those about the work list's totals assume that it and its sums return.
+The claims take some things from the code as given, so those are only tested: the time of a step,
+the rates of regrowth, the prices, and which cells make up each place.
 
-**The rest is only tested.** That's the time of a step and the rates of regrowth; finding the breaks
-and tracing the routes; grouping cells into jobs, and turning those into the work list's rows and
-CSV; joining a drag's lines into a stroke; undo and saving; and the page itself, with what it passes
-to the rules and what it draws. Page tests compare the arrival times and the fire's front with a
-second model, in site/src/reference.tests, which shares only the valley with the first. The look of
-the page was checked by eye.
+**These are only tested too:**
+- That a break or a job is one connected patch, and the words for where it is.
+- That a line is straight, and which cells go without when the money runs out.
+- The CSV's quotes, which keep a comma in a location from shifting the columns.
+- Undo, saving, and what becomes of a saved plan that can't be read.
+- The page itself: what it passes to the rules, that it takes a saved plan only through the rule
+  above, and all that it words and draws, such as the verdicts, the charts and the routes' curves.
+
+Page tests compare the arrival times, the fire's front and a drawn route with a second model, in
+site/src/reference.tests, which shares only the valley with the first. The look of the page was
+checked by eye.
+
+**Checked at run time.** Each time that a saved plan is read, it must have ten years, each within
+budget, and no cell that's off the map or listed twice in a year.
 
 ## How the model works
 
@@ -63,8 +78,19 @@ the page was checked by eye.
   other treatments do, and less each year. Treatments don't add up: the best that's left counts.
 - A cell has one treatment a year. A stronger one replaces a weaker, and a weaker one changes
   nothing, so erase a cell to downgrade it. Money that isn't spent doesn't carry over.
-- A break is a connected patch where any work still counts. Its route ends at the spot behind it
-  where the plan delays fire the most, and goes through the break if that's faster than going round.
+- A break is a connected patch where any work still counts. The ground behind it is the cells beside
+  it that the untreated fire would come to across it, or between it and water. Its route ends at the
+  one where the plan delays fire the most, of those that fire reaches, and goes through the break if
+  that's faster than going round. If fire never reaches some of that ground, as inside a ring, the
+  break's card says so, and gives a time only for the rest.
+
+## Saved plans
+
+- Saved work that crews couldn't do is left out, and the page says what it would have cost. The next
+  change saves the plan without it.
+- If the saved plan can't be read, the page says so and offers its text as a download. A tab that's
+  open keeps its own plan, and a new one shows the example. The next change replaces the text, which
+  is first copied to the browser's key "fuel-break-plan.unread".
 
 ## The code
 
