@@ -34,6 +34,13 @@ test "the page says why part of a stroke was skipped" {
   expect tab.count(css(".notice")) == 0
 }
 
+test "a strip across homes and into roadless ground is said to have both gaps" {
+  tab = open_empty()
+  draw(tab, [(51, 22), (51, 52)])
+  expect tab.has_text(css(".notice"), "roadless")
+  expect tab.has_text(css(".notice"), "Homes and water")
+}
+
 test "the fire on the map is held by a strip while it's still being drawn, and Escape takes it back" {
   tab = open_empty()
   wild = bounds_of(tab, ".front")
