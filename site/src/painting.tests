@@ -1,5 +1,10 @@
+import random
 import test_tabs { css, open_blank_tab, open_tab, role }
 import ./browsing { open_empty, bounds_of, cells_in, cleared, draw, point_to, surface }
+import ./model/grid { column_of, row_of }
+import ./model/line { line }
+import ./model/places { is_roadless }
+import ./model/valley { valley }
 
 with test_tabs
 
@@ -39,6 +44,35 @@ test "a strip across homes and into roadless ground is said to have both gaps" {
   draw(tab, [(51, 22), (51, 52)])
   expect tab.has_text(css(".notice"), "roadless")
   expect tab.has_text(css(".notice"), "Homes and water")
+}
+
+test "after any strip, the page gives the reason for each of its gaps, and no other" {
+  set_time_limit(180s)
+  tab = open_empty()
+  var rng = random.new(1), most_reasons = 0
+  for _ in 0..24 {
+    trail = line(rng.below(96 * 64), rng.below(96 * 64))
+    spots = trail.map(cell => (Int(column_of(cell)), Int(row_of(cell))))
+    draw(tab, [spots[0], spots[spots.size - 1]])
+    strip = cleared(tab)
+    var reasons = Set<Text>()
+    for i, cell in trail {
+      if strip.has(spots[i]) { continue }
+      is_unsuited = valley.covers[cell] is :homes | :water
+      reasons.add(
+        if is_roadless(cell) { "roadless" } else if is_unsuited { "Homes" } else { "budget" }
+      )
+    }
+
+    for reason in ["roadless", "Homes", "budget"] {
+      expect tab.has_text(css(".advice"), reason) == reasons.has(reason)
+    }
+
+    most_reasons = max(most_reasons, reasons.size)
+    tab.press("ctrl+z")
+  }
+
+  expect most_reasons == 3
 }
 
 test "the fire on the map is held by a strip while it's still being drawn, and Escape takes it back" {
