@@ -37,7 +37,13 @@ pub fn whereabouts(cell: Cell) -> Text {
   "{bearing.meters.with_commas()} m {bearing.direction.name} of {bearing.from.label}"
 }
 
-pub table skipped(obstacle: Obstacle, treatment: Treatment) -> Str {
+// A sentence for each kind of obstacle that a stroke met, or none if it met none.
+pub fn skipped(obstacles: Set<Obstacle>, treatment: Treatment) -> Text? {
+  if obstacles.is_empty() { return none }
+  Obstacle.all.filter(it => obstacles.has(it)).map(it => why_skipped(it, treatment)).join(" ")
+}
+
+table why_skipped(obstacle: Obstacle, treatment: Treatment) -> Str {
   :over_budget | _      => "This year's budget ran out. Erase something, or move on to another year."
   :roadless    | _      => "Crews can't reach the roadless ground around a strike, so it was skipped."
   :unsuited    | :graze => "Goats only graze grass and brush, so the rest was skipped."

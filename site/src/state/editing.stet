@@ -1,7 +1,7 @@
 // The brush, and the other ways of changing the plan.
 import ../model/example { example }
 import ../model/grid { Cell }
-import ../model/painting { Obstacle }
+import ../model/painting
 import ../model/plan { Plan, Year, year_count }
 import ../model/stroke { Ink, Stroke, Width }
 import ../model/valley { valley }
@@ -71,9 +71,7 @@ pub fn finish_stroke() {
   finished = @stroke.take() else return
   outcome = finished.applied_to(document.plan, valley)
   @notice = match finished.ink {
-    :treat(treatment) => Obstacle.all
-      .first_where(it => outcome.obstacles.has(it))
-      .map(it => Text(words.skipped(it, treatment)))
+    :treat(treatment) => words.skipped(outcome.obstacles, treatment)
     :erase if outcome.plan == document.plan =>
       "There's no {words.year_name(@year)} work there. Each year's work is erased in its own year."
     :erase => none
