@@ -127,3 +127,19 @@ test "when the map is zoomed in, the brush still paints under the pointer, and L
   draw(tab, [(40, 34), (43, 34), (46, 34)])
   expect cleared(tab).size == 3 and tab.bounding_box(surface).x > zoomed.x
 }
+
+test "on a small laptop, a dab after a notice paints only what was under the brush" {
+  tab = open_empty()
+  tab.resize(1024, 740)
+  tab.click("Graze")
+  draw(tab, [(51, 29)])
+  expect tab.count(css(".notice")) == 1
+  point_to(tab, 41, 28)
+  brush = tab.bounding_box(css(".brush-tip"))
+  tab.pointer_down()
+
+  // The hand slips by a pixel.
+  tab.point_at(css("html"), brush.x + brush.width / 2.0 + 1.0, brush.y + brush.height / 2.0)
+  tab.pointer_up()
+  expect cells_in(tab, ".fresh.graze .fill").size == 21
+}
