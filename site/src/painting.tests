@@ -143,3 +143,23 @@ test "on a small laptop, a dab after a notice paints only what was under the bru
   tab.pointer_up()
   expect cells_in(tab, ".fresh.graze .fill").size == 21
 }
+
+test "no notice moves the map as it comes or goes, whatever the tool and the window" {
+  set_time_limit(240s)
+  tab = open_empty()
+  for width in [360, 720, 1024, 1280] {
+    tab.resize(width, 900)
+    for tool in ["Erase", "Graze", "Thin", "Clear"] {
+      tab.click(tool)
+      place = tab.bounding_box(surface)
+
+      // This meets roadless ground, homes and the end of the money.
+      draw(tab, [(11, 22), (90, 36)])
+      expect tab.count(css(".notice")) == 1 and tab.bounding_box(surface) == place
+      tab.pointer_down()
+      expect tab.count(css(".notice")) == 0 and tab.bounding_box(surface) == place
+      tab.press("escape")
+      tab.pointer_up()
+    }
+  }
+}
