@@ -1,6 +1,6 @@
 import random
 import test_tabs { css, open_blank_tab, open_tab, role }
-import ./browsing { open_empty, bounds_of, cells_in, cleared, draw, point_to, surface }
+import ./browsing { go_to_year, open_empty, bounds_of, cells_in, cleared, draw, point_to, surface }
 import ./model/grid { column_of, row_of }
 import ./model/line { line }
 import ./model/places { is_roadless }
@@ -147,13 +147,14 @@ test "on a small laptop, a dab after a notice paints only what was under the bru
 test "no notice moves the map as it comes or goes, whatever the tool and the window" {
   set_time_limit(240s)
   tab = open_empty()
-  for width in [360, 720, 1024, 1280] {
+  for i, width in [360, 720, 1024, 1280] {
+    go_to_year(tab, i + 1)
     tab.resize(width, 900)
     for tool in ["Erase", "Graze", "Thin", "Clear"] {
       tab.click(tool)
       place = tab.bounding_box(surface)
 
-      // This meets roadless ground, homes and the end of the money.
+      // This finds nothing to erase, and then meets roadless ground, homes and the budget.
       draw(tab, [(11, 22), (90, 36)])
       expect tab.count(css(".notice")) == 1 and tab.bounding_box(surface) == place
       tab.pointer_down()

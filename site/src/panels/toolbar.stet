@@ -51,8 +51,9 @@ pub view Toolbar() {
       </button>
     </div>
   </div>
-  <p class="advice" class.notice={editing.notice is not none} role="status">
-    {editing.notice else advice(editing.tool)}
+  <p class="advice" role="status">
+    <span class.covered={editing.notice is not none}>{advice(editing.tool)}</span>
+    if editing.notice is some(notice) { <span class="notice">{notice}</span> }
   </p>
 }
 
