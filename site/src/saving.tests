@@ -72,6 +72,14 @@ test "a stroke that's under way when another tab saves is added to that tab's pl
   expect cleared(tab) == [(38, 28), (40, 28)]
 }
 
+test "a tab that missed another's save keeps that work when it next paints" {
+  tab = open_empty()
+  tab.store(:local, "fuel-break-plan", saved_with([(96 * 28 + 38, "clear")]), is_heard: false)
+  draw(tab, [(40, 28)])
+  tab.reload()
+  expect cleared(tab) == [(38, 28), (40, 28)]
+}
+
 test "the page still works when the saved plan is damaged, or nothing can be saved" {
   tab = open_blank_tab()
   tab.store(:local, "fuel-break-plan", `{"seasons":[]}`)
