@@ -80,6 +80,36 @@ test "a tab that missed another's save keeps that work when it next paints" {
   expect cleared(tab) == [(38, 28), (40, 28)]
 }
 
+test "every way of changing the plan does the same whether or not another tab's save was heard" {
+  set_time_limit(240s)
+  way = each("Clear", "Erase", "Repeat last year", "Undo", "Redo", "Start over", "Example plan")
+  var outcomes = List<Text?>()
+  for is_heard in [true, false] {
+    tab = open_empty()
+    draw(tab, [(40, 28)])
+    draw(tab, [(42, 28)])
+    tab.click("Undo")
+    theirs = saved_with([(96 * 28 + 40, "clear"), (96 * 28 + 38, "clear")])
+    tab.store(:local, "fuel-break-plan", theirs, is_heard: is_heard)
+
+    if way == "Repeat last year" { go_to_year(tab, 2) }
+    match way {
+      "Undo" => tab.press("ctrl+z")
+      "Redo" => tab.press("ctrl+shift+z")
+      else => tab.click(way)
+    }
+
+    if way is "Clear" | "Erase" { draw(tab, [(41, 28)]) }
+    changed = tab.stored(:local, "fuel-break-plan")
+    for _ in 0..3 { tab.press("ctrl+z") }
+    expect tab.stored(:local, "fuel-break-plan") == theirs
+    outcomes.push(changed)
+    tab.close()
+  }
+
+  expect outcomes[0] == outcomes[1]
+}
+
 test "the page still works when the saved plan is damaged, or nothing can be saved" {
   tab = open_blank_tab()
   tab.store(:local, "fuel-break-plan", `{"seasons":[]}`)
@@ -90,6 +120,17 @@ test "the page still works when the saved plan is damaged, or nothing can be sav
   expect tab.stored(:local, "fuel-break-plan") == `{"seasons":[]}`
   expect tab.texts(role(:alert)).any(text => text.contains("couldn't be saved"))
   expect tab.has_text(alert, "couldn't be read") and not tab.has_text(alert, "the example plan")
+}
+
+test "while nothing can be saved, strokes still add up and can be undone" {
+  tab = open_empty()
+  tab.set_storage_full(true)
+  for column in [38, 40, 42] { draw(tab, [(column, 28)]) }
+  tab.press("ctrl+z")
+  tab.set_storage_full(false)
+  draw(tab, [(36, 28)])
+  tab.reload()
+  expect cleared(tab) == [(36, 28), (38, 28), (40, 28)]
 }
 
 test "a first visit shows the example plan, which can be brought back without losing one's own" {
