@@ -28,18 +28,27 @@ pub fn saved_text() -> Text? { Storage.get(:local, key) }
 pub live can_undo = @history.can_undo()
 pub live can_redo = @history.can_redo()
 
-pub fn replace(next: Plan) {
+// A frozen tab doesn't hear what the others save, so every change begins by looking.
+fn newest_plan() -> Plan {
+  @saved.read_again()
+  @plan
+}
+
+// Saves a change as one step to undo, unless the plan comes out the same.
+pub fn change(make_change: fn(edit Plan)) {
+  var next = newest_plan()
+  make_change(edit next)
   if next == @plan { return }
   @history.record(@plan)
   @saved.set(next)
 }
 
 pub fn undo_step() {
-  var restored = copy @plan
+  var restored = newest_plan()
   if @history.undo(edit restored) { @saved.set(restored) }
 }
 
 pub fn redo_step() {
-  var restored = copy @plan
+  var restored = newest_plan()
   if @history.redo(edit restored) { @saved.set(restored) }
 }

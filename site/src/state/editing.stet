@@ -69,15 +69,17 @@ pub fn abandon_stroke() {
 
 pub fn finish_stroke() {
   finished = @stroke.take() else return
-  outcome = finished.applied_to(document.plan, valley)
-  @notice = match finished.ink {
-    :treat(treatment) => words.skipped(outcome.obstacles, treatment)
-    :erase if outcome.plan == document.plan =>
-      "There's no {words.year_name(@year)} work there. Each year's work is erased in its own year."
-    :erase => none
-  }
+  document.change(plan => {
+    outcome = finished.applied_to(plan, valley)
+    @notice = match finished.ink {
+      :treat(treatment) => words.skipped(outcome.obstacles, treatment)
+      :erase if outcome.plan == plan =>
+        "There's no {words.year_name(@year)} work there. Each year's work is erased in its own year."
+      :erase => none
+    }
 
-  document.replace(outcome.plan)
+    plan = outcome.plan
+  })
 }
 
 // In the middle of a stroke, that's the step to take back.
@@ -100,13 +102,13 @@ fn step_through_history(take_step: fn()) {
 
 pub fn start_over() {
   choose_year(0)
-  document.replace(Plan.empty())
+  document.change(it => it = Plan.empty())
   @notice = "All ten years are empty now. Undo brings the plan back."
 }
 
 pub fn load_example() {
   choose_year(0)
-  document.replace(example)
+  document.change(it => it = example)
   @notice = "This is the example plan. Undo brings yours back."
 }
 
@@ -114,11 +116,9 @@ pub live can_repeat = @year > 0 and not document.plan.seasons[@year - 1].work.is
 
 pub fn repeat_last_year() {
   abandon_stroke()
-  var repeated = copy document.plan
-  obstacles = painting.repeat_last_year(edit repeated, valley, @year)
-  if obstacles.has(:over_budget) {
-    @notice = "This year's budget only covered some of last year's work."
-  }
-
-  document.replace(repeated)
+  document.change(plan => {
+    if painting.repeat_last_year(edit plan, valley, @year).has(:over_budget) {
+      @notice = "This year's budget only covered some of last year's work."
+    }
+  })
 }
