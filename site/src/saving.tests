@@ -147,6 +147,14 @@ test "a first visit shows the example plan, which can be brought back without lo
   expect cleared(tab) == [(38, 28)]
 }
 
+test "one click on the example doesn't cost the planner their plan" {
+  tab = open_empty()
+  draw(tab, [(38, 28)])
+  tab.click("Example plan")
+  tab.reload()
+  expect cleared(tab) == [(38, 28)]
+}
+
 // A saved plan with this work, and only in its first year.
 fn saved_with(work: [(Int, Text)]) -> Text {
   entries = work.map(((cell, name)) => "[{cell},\"{name}\"]").join(",")
