@@ -155,6 +155,25 @@ test "one click on the example doesn't cost the planner their plan" {
   expect cleared(tab) == [(38, 28)]
 }
 
+test "no button, pressed once, changes a plan that was saved on an earlier visit" {
+  set_time_limit(240s)
+  text = saved_with([(96 * 28 + 38, "clear")])
+  tab = open_saved(text)
+  tab.set_frame_rate(2)
+  var pressed = Set<Text>()
+  for _ in 0..60 {
+    tab.press("tab")
+    if tab.count(css("button:focus")) == 0 { continue }
+    name = tab.name_of(css("button:focus"))
+    pressed.add(name)
+    for key in ["enter", "escape"] { tab.press(key) }
+    expect (name, tab.stored(:local, "fuel-break-plan")) == (name, some(text))
+  }
+
+  // The Tab key got from the first button to the last.
+  expect pressed.has("Example plan") and pressed.any(name => name.starts_with("Lake Road"))
+}
+
 // A saved plan with this work, and only in its first year.
 fn saved_with(work: [(Int, Text)]) -> Text {
   entries = work.map(((cell, name)) => "[{cell},\"{name}\"]").join(",")
