@@ -88,6 +88,8 @@ budget, and no cell that's off the map or listed twice in a year.
 
 - All tabs share one plan. Each change starts from the newest that's saved, even in a tab that slept
   through another's work.
+- "Example plan" and "Start over" replace that plan, so they ask first. Undo goes back 200 steps, and
+  forgets them when the tab is reloaded or another tab saves.
 - Saved work that crews couldn't do is left out, and the page says what it would have cost. The next
   change saves the plan without it.
 - If the saved plan can't be read, the page says so and offers its text as a download. A tab that's

@@ -1,6 +1,7 @@
 // A planner for fuel breaks. The rules are in model/, and what the page remembers is in state/.
 import icons { Icon }
 import site
+import widgets/dialog
 import widgets/tooltips
 import ./state/document
 import ./state/editing
@@ -34,8 +35,32 @@ view Page() {
         <Guide/>
       </div>
     </main>
+    <dialog.ConfirmDialog/>
     <tooltips.Tooltips/>
   </div>
+}
+
+// There's only one saved plan, and Undo's steps aren't saved with it.
+fn agrees_to_lose_plan(question: Str, accept: Str) -> Bool {
+  await dialog.confirm(
+    question,
+    detail: "Undo can bring your plan back, but not once you reload or close this tab, or change the plan in another.",
+    accept: accept,
+    decline: "Keep my plan",
+    is_destructive: true,
+  )
+}
+
+fn offer_example() {
+  if await agrees_to_lose_plan("Replace your plan with the example?", "Replace it") {
+    editing.load_example()
+  }
+}
+
+fn offer_to_start_over() {
+  if await agrees_to_lose_plan("Erase all ten years of your plan?", "Erase it") {
+    editing.start_over()
+  }
 }
 
 view Masthead() {
@@ -46,14 +71,14 @@ view Masthead() {
       <button
         class="ghost small"
         disabled={document.plan == example}
-        on.click={editing.load_example()}
+        on.click={await offer_example()}
       >
         "Example plan"
       </button>
       <button
         class="ghost small"
         disabled={document.plan.is_empty()}
-        on.click={editing.start_over()}
+        on.click={await offer_to_start_over()}
       >
         "Start over"
       </button>

@@ -32,6 +32,7 @@ test "the plan outlasts a reload, and starting over can be undone" {
   draw(tab, [(38, 28), (39, 28)])
   tab.reload()
   tab.click("Start over")
+  tab.click("Erase it")
   expect cleared(tab) == [] and tab.is_disabled("Start over")
   tab.click("Undo")
   expect cleared(tab) == [(38, 28), (39, 28)]
@@ -96,6 +97,8 @@ test "every way of changing the plan does the same whether or not another tab's 
     match way {
       "Undo" => tab.press("ctrl+z")
       "Redo" => tab.press("ctrl+shift+z")
+      "Start over" => for button in [way, "Erase it"] { tab.click(button) }
+      "Example plan" => for button in [way, "Replace it"] { tab.click(button) }
       else => tab.click(way)
     }
 
@@ -140,8 +143,10 @@ test "a first visit shows the example plan, which can be brought back without lo
   expect strips.has((58, 24)) and tab.is_disabled("Example plan")
   expect tab.count(css("[aria-label=Neighborhoods] .gain.some")) >= 3
   tab.click("Start over")
+  tab.click("Erase it")
   draw(tab, [(38, 28)])
   tab.click("Example plan")
+  tab.click("Replace it")
   expect cleared(tab) == strips
   tab.click("Undo")
   expect cleared(tab) == [(38, 28)]
