@@ -95,6 +95,15 @@ test "the keyboard can paint" {
   expect cleared(tab) == [(46, 37), (47, 37), (48, 37)]
 }
 
+test "a strip drawn by keyboard is still there after a look at the next year" {
+  tab = open_empty()
+  tab.focus(surface)
+  for key in ["shift+down", "space", "left", "left"] { tab.press(key) }
+  expect tab.is_visible("Year 1: $6,000")
+  for key in ["]", "["] { tab.press(key) }
+  expect cleared(tab) == [(46, 37), (47, 37), (48, 37)]
+}
+
 test "leaving the map drops a stroke that the keyboard hasn't finished, and puts the brush away" {
   tab = open_empty()
   tab.focus(surface)
