@@ -104,6 +104,30 @@ test "a strip drawn by keyboard is still there after a look at the next year" {
   expect cleared(tab) == [(46, 37), (47, 37), (48, 37)]
 }
 
+test "whatever interrupts a stroke, it's kept as one step, unless it's taken back on purpose" {
+  set_time_limit(240s)
+  tab = open_empty()
+  keys = ["tab", "]", "g", "l", "?", "ctrl+shift+z", "escape", "ctrl+z"]
+  for cause in keys.list() + ["150 m", "Thin", "Still air", "Year 3: $0", "the map"] {
+    tab.focus(surface)
+    for key in ["c", "shift+down", "space", "left"] { tab.press(key) }
+    if keys.has(cause) {
+      tab.press(cause)
+    } else if cause == "the map" {
+      draw(tab, [(51, 29)])  // These are homes, so the click adds nothing.
+    } else {
+      tab.click(cause)
+    }
+
+    // This closes any dialog, and would drop a stroke that was still under way.
+    tab.press("escape")
+    cost = if cause is "escape" | "ctrl+z" { "$0" } else { "$4,000" }
+    expect (cause, tab.name_of(css(".year:first-child"))) == (cause, "Year 1: {cost}")
+    tab.press_in("Keys", "ctrl+z")
+    expect tab.texts(css(".total strong")) == ["$0"] and tab.is_disabled("Undo")
+  }
+}
+
 test "leaving the map drops a stroke that the keyboard hasn't finished, and puts the brush away" {
   tab = open_empty()
   tab.focus(surface)
