@@ -88,6 +88,8 @@ budget, and no cell that's off the map or listed twice in a year.
 
 - All tabs share one plan. Each change starts from the newest that's saved, even in a tab that slept
   through another's work.
+- A stroke is saved when it ends, or when the planner turns to anything else. Escape, Undo and a
+  canceled touch drop it.
 - "Example plan" and "Start over" replace that plan, so they ask first. Undo goes back 200 steps, and
   forgets them when the tab is reloaded or another tab saves.
 - Saved work that crews couldn't do is left out, and the page says what it would have cost. The next

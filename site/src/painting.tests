@@ -128,13 +128,13 @@ test "whatever interrupts a stroke, it's kept as one step, unless it's taken bac
   }
 }
 
-test "leaving the map drops a stroke that the keyboard hasn't finished, and puts the brush away" {
+test "leaving the map finishes the keyboard's stroke, and puts the brush away" {
   tab = open_empty()
   tab.focus(surface)
   for key in ["shift+down", "space", "left"] { tab.press(key) }
   expect cleared(tab).size == 2 and tab.count(css(".brush-tip")) == 1
   tab.press("tab")
-  expect cleared(tab) == [] and tab.count(css(".brush-tip")) == 0
+  expect cleared(tab) == [(47, 37), (48, 37)] and tab.count(css(".brush-tip")) == 0
 }
 
 test "a second finger doesn't steer a stroke, and a touch that's canceled paints nothing" {

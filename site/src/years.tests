@@ -51,13 +51,13 @@ test "the fire on the map is that of the chosen year" {
   expect bounds_of(tab, ".front") == wild and tab.count(css(".old")) == 0
 }
 
-test "changing the year in the middle of a stroke drops the stroke" {
+test "changing the year in the middle of a stroke finishes it in its own year" {
   tab = open_empty()
   point_to(tab, 40, 28)
   tab.pointer_down()
   go_to_year(tab, 2)
   tab.pointer_up()
-  expect tab.is_visible("Year 1: $0") and tab.is_visible("Year 2: $0")
+  expect tab.is_visible("Year 1: $2,000") and tab.is_visible("Year 2: $0")
   expect tab.texts(css(".years h2")) == ["Year 2"]
 }
 

@@ -87,7 +87,7 @@ pub view Surface(children: view()) {
     on.dblclick={if editing.tool != :look { event.stop_propagation() }}
     on.keydown={take_key(event)}
     on.blur={
-      if editing.stroke is not none { editing.abandon_stroke() }
+      editing.finish_stroke()
       editing.move_cursor(none)
     }
   >

@@ -35,18 +35,24 @@ pub live draft = if @stroke is some(stroke) {
 // A word about the last change, such as why some of a stroke was skipped.
 pub var notice: Text? = none
 
+// A stroke that's under way already looks like part of the plan, so doing something else keeps it.
+fn move_on() {
+  @notice = none
+  finish_stroke()
+}
+
 pub fn choose_year(chosen: Year) {
-  abandon_stroke()
+  move_on()
   @year = chosen
 }
 
 pub fn choose_tool(chosen: Tool) {
-  abandon_stroke()
+  move_on()
   (@tool, @width) = (chosen, chosen.usual_width)
 }
 
 pub fn choose_width(chosen: Width) {
-  abandon_stroke()
+  move_on()
   @width = chosen
 }
 
@@ -57,9 +63,9 @@ pub fn move_cursor(to: Cell?) {
 
 pub fn begin_stroke(at: Cell) {
   ink = @tool.ink else return
+  move_on()
   @stroke = Stroke(ink, @year, @width, at)
   @cursor = at
-  @notice = none
 }
 
 pub fn abandon_stroke() {
@@ -91,7 +97,7 @@ pub fn redo() { step_through_history(() => document.redo_step()) }
 
 // Goes to a year that the step changed, since it could otherwise pass unseen.
 fn step_through_history(take_step: fn()) {
-  abandon_stroke()
+  move_on()
   before = copy document.plan
   take_step()
   changed = List
@@ -115,7 +121,7 @@ pub fn load_example() {
 pub live can_repeat = @year > 0 and not document.plan.seasons[@year - 1].work.is_empty()
 
 pub fn repeat_last_year() {
-  abandon_stroke()
+  move_on()
   document.change(plan => {
     if painting.repeat_last_year(edit plan, valley, @year).has(:over_budget) {
       @notice = "This year's budget only covered some of last year's work."
