@@ -1,5 +1,5 @@
 import random
-import test_tabs { css, open_blank_tab, open_tab, role }
+import test_tabs { BrowserTab, css, open_blank_tab, open_tab, role }
 import ./browsing { go_to_year, open_empty, bounds_of, cells_in, cleared, draw, point_to, surface }
 import ./model/grid { column_of, row_of }
 import ./model/line { line }
@@ -159,6 +159,19 @@ test "when the map is zoomed in, the brush still paints under the pointer, and L
   tab.click("Look")
   draw(tab, [(40, 34), (43, 34), (46, 34)])
   expect cleared(tab).size == 3 and tab.bounding_box(surface).x > zoomed.x
+}
+
+fn is_brush_in_sight(tab: BrowserTab) -> Bool {
+  (brush, frame) = (tab.bounding_box(css(".brush-tip")), tab.bounding_box(css(".frame")))
+  frame.x <= brush.x <= frame.x + frame.width - brush.width
+    and frame.y <= brush.y <= frame.y + frame.height - brush.height
+}
+
+test "when the map is zoomed in, it follows the keyboard's brush" {
+  tab = open_empty()
+  tab.click("Zoom in")
+  for _ in 0..7 { tab.press_in(surface, "shift+left") }
+  expect is_brush_in_sight(tab)
 }
 
 test "on a small laptop, a dab after a notice paints only what was under the brush" {
