@@ -174,6 +174,27 @@ test "when the map is zoomed in, it follows the keyboard's brush" {
   expect is_brush_in_sight(tab)
 }
 
+test "at each zoom, the keyboard's brush starts in sight, and stays so all round the map" {
+  set_time_limit(240s)
+  tab = open_empty()
+  for _ in 0..each(0, 1, 2) { tab.click("Zoom in") }
+  test_tabs.wait(1s)
+  tab.click("Look")
+  draw(tab, [(40, 30), (45, 32), (58, 38)])
+  tab.click("Graze")
+  panned = tab.bounding_box(surface)
+  for key in ["space", "escape"] { tab.press_in(surface, key) }
+  expect is_brush_in_sight(tab) and tab.bounding_box(surface) == panned
+  for (key, presses) in [("left", 10), ("up", 7), ("right", 19), ("down", 13)] {
+    for _ in 0..presses {
+      tab.press("shift+{key}")
+      expect is_brush_in_sight(tab)
+    }
+  }
+
+  expect (tab.bounding_box(surface).width - panned.width).abs() < 1.0
+}
+
 test "on a small laptop, a dab after a notice paints only what was under the brush" {
   tab = open_empty()
   tab.resize(1024, 740)
