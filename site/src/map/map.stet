@@ -1,5 +1,5 @@
 // The map, with all of its layers.
-import extra/zoomable { Zoomable }
+import extra/zoomable { Zoom, Zoomable }
 import ../state/results
 import ./burn { Burn, WildFront }
 import ./markers { ScaleBar, Strikes, WindVane }
@@ -11,11 +11,13 @@ import ./terrain { Settlements, Terrain }
 import ./work { Brush, FreshWork, Hatching, OldWork }
 
 pub view ValleyMap() {
+  var zoom = Zoom.new()
+
   <div class="frame">
-    <Zoomable label="Map" most={4.0}>
+    <Zoomable label="Map" most={4.0} zoom={edit @zoom}>
       <div class="map">
         <Terrain/>
-        <Surface>
+        <Surface zoom={edit @zoom}>
           <Hatching/>
           <Burn fire={results.fire}>
             <OldWork/>

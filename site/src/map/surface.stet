@@ -1,15 +1,38 @@
 // The part of the map that takes the pointer and the keys.
-import ../model/grid { Cell, cell_at, columns, rows, shifted }
+import extra/zoomable { Zoom }
+import ../model/grid { Cell, cell_at, column_of, columns, row_of, rows, shifted }
 import ../state/editing
 import ./paths
 
-const middle = cell_at(columns / 2, rows / 2)
+// `x` and `y` go from 0 to 1 across the map.
+fn cell_near(x: F64, y: F64) -> Cell {
+  column = (x * columns).floor().to_int_clamped(0, columns - 1)
+  row = (y * rows).floor().to_int_clamped(0, rows - 1)
+  cell_at(column, row)
+}
 
 // A drag that strays off the map carries on along its edge.
 fn cell_under(event: PointerEvent) -> Cell {
-  column = (event.x / event.width * columns).floor().to_int_clamped(0, columns - 1)
-  row = (event.y / event.height * rows).floor().to_int_clamped(0, rows - 1)
-  cell_at(column, row)
+  cell_near(event.x / event.width, event.y / event.height)
+}
+
+// This many cells stay in sight around the keyboard's cursor, which fits the widest brush.
+const margin = 3
+
+// Pans no further than it takes to bring a cell into sight.
+fn showing(zoom: Zoom, cell: Cell) -> Zoom {
+  Zoom.new(
+    scale: zoom.scale,
+    x: middle_showing(zoom.x, zoom.scale, column_of(cell), columns),
+    y: middle_showing(zoom.y, zoom.scale, row_of(cell), rows),
+  )
+}
+
+fn middle_showing(middle: F64, scale: F64, position: Int, count: Int) -> F64 {
+  reach = 0.5 / scale
+  start = F64(max(position - margin, 0)) / F64(count)
+  end = F64(min(position + 1 + margin, count)) / F64(count)
+  min(max(middle, end - reach), start + reach)
 }
 
 table arrow(key: Str) -> (Int, Int)? {
@@ -20,30 +43,7 @@ table arrow(key: Str) -> (Int, Int)? {
   else         => none
 }
 
-fn take_key(event: KeyEvent) {
-  if event.ctrl or event.meta or event.alt { return }
-  cell = editing.cursor else middle
-  if arrow(event.key) is some((across, down)) {
-    stride = if event.shift { 5 } else { 1 }
-    editing.move_cursor(shifted(cell, across * stride, down * stride) else cell)
-  } else if event.key is " " | "Enter" {
-    if event.repeat {
-      event.prevent_default()
-      return
-    }
-
-    if editing.stroke is none { editing.begin_stroke(cell) } else { editing.finish_stroke() }
-  } else if event.key == "Escape" {
-    editing.abandon_stroke()
-  } else {
-    return
-  }
-
-  event.prevent_default()
-  event.stop_propagation()
-}
-
-pub view Surface(children: view()) {
+pub view Surface(edit zoom: Zoom, children: view()) {
   // The pointer that's painting. A second finger doesn't steer its stroke.
   var painter: Int? = none
 
@@ -68,6 +68,30 @@ pub view Surface(children: view()) {
     if @painter != event.id { return }
     @painter = none
     if is_finished { editing.finish_stroke() } else { editing.abandon_stroke() }
+  }
+
+  fn take_key(event: KeyEvent) {
+    if event.ctrl or event.meta or event.alt { return }
+    cell = editing.cursor else cell_near(@zoom.x, @zoom.y)
+    if arrow(event.key) is some((across, down)) {
+      stride = if event.shift { 5 } else { 1 }
+      editing.move_cursor(shifted(cell, across * stride, down * stride) else cell)
+    } else if event.key is " " | "Enter" {
+      if event.repeat {
+        event.prevent_default()
+        return
+      }
+
+      if editing.stroke is none { editing.begin_stroke(cell) } else { editing.finish_stroke() }
+    } else if event.key == "Escape" {
+      editing.abandon_stroke()
+    } else {
+      return
+    }
+
+    if editing.cursor is some(cursor) { @zoom = showing(@zoom, cursor) }
+    event.prevent_default()
+    event.stop_propagation()
   }
 
   <svg
