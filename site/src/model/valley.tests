@@ -1,3 +1,7 @@
+import ./forecast { Forecast, Scenario, headline }
+import ./grid { cell_at }
+import ./plan { Plan }
+import ./regrowth { fuel_in }
 import ./places { Strike, is_roadless }
 import ./spread { spread }
 import ./step { unreached }
@@ -16,4 +20,16 @@ test "no place is under water, or where crews can't go" {
   for place in Place.all {
     expect place.cells().all(cell => valley.covers[cell] != :water and not is_roadless(cell))
   }
+}
+
+test "Lake Road's headline isn't later than a fire that has crossed it beside some grazing" {
+  var plan = Plan.empty()
+  for cell in [cell_at(87, 47), cell_at(88, 47), cell_at(89, 48), cell_at(90, 49)] {
+    expect plan.seasons[0].treat(cell, :graze)
+  }
+
+  planned = Forecast(valley, fuel_in(valley, plan, 0))
+  fire = planned.fire(Scenario { strike: :coyote, wind: :west })
+  far_side = cell_at(87, 46)
+  expect headline(planned, planned, Place.lake_road.cells()).delay.planned <= fire.times[far_side]
 }
