@@ -1,5 +1,5 @@
 import ./forecast { Forecast, Scenario, headline }
-import ./grid { cell_at }
+import ./grid { cell_at, columns, rows }
 import ./plan { Plan }
 import ./regrowth { fuel_in }
 import ./places { Strike, is_roadless }
@@ -32,4 +32,16 @@ test "Lake Road's headline isn't later than a fire that has crossed it beside so
   fire = planned.fire(Scenario { strike: :coyote, wind: :west })
   far_side = cell_at(87, 46)
   expect headline(planned, planned, Place.lake_road.cells()).delay.planned <= fire.times[far_side]
+}
+
+// The places are fixed, so this tries every corner of every one.
+test "no fire can step between two cells of a place without being in it" {
+  cells = Set.of(Place.all[each(0..Place.all.size)].cells())
+  for row in 1..rows {
+    for column in 1..columns {
+      falling = [cell_at(column - 1, row - 1), cell_at(column, row)].count(it => cells.has(it))
+      rising = [cell_at(column - 1, row), cell_at(column, row - 1)].count(it => cells.has(it))
+      expect (falling, rising) is not (2, 0) | (0, 2)
+    }
+  }
 }
