@@ -70,7 +70,7 @@ budget, and no cell that's off the map or listed twice in a year.
   that depends on the fuel, the slope and the wind. A diagonal step is no quicker than burning
   across the quicker of the two cells that it passes between.
 - A fire is followed for 24 hours. It has reached a neighborhood or a road once it's in any cell of
-  it. Minutes are rounded down.
+  it. A road is in every cell that it touches, even at a corner, so fire can't step over it.
 - Grazing suits grass and brush, thinning suits brush and timber, and clearing suits all three. A
   road's verges can be treated. Homes, water and the 400 m around each strike can't, since a tiny
   ring round a known strike would beat every honest plan.

@@ -1,6 +1,7 @@
 // The named things in the valley: what the district protects, and where lightning strikes.
 import ./grid { Cell, Column, Row, cell_at, cell_count, column_of, row_of, squared_distance }
 import ./line
+import ./step { flanks }
 
 pub table Strike | label: Str      | column: Column | row: Row {
   raven          | "Raven Peak"    | 78             | 11
@@ -54,11 +55,23 @@ fn is_in_neighborhood(cell: Cell, place: Place) -> Bool {
 
 pub type Area = List<Cell> where it.size > 0
 
+// Where a road runs through a corner it's in all four cells, or fire could step over it unnoticed.
+fn with_corners(road: [Cell]) -> List<Cell> {
+  var cells = Set.of(road)
+  for i in 1..road.size {
+    (left, right) = flanks(road[i - 1], road[i])
+    cells.add(left)
+    cells.add(right)
+  }
+
+  cells.map(cell => cell)
+}
+
 fn find_cells(place: Place) -> Area {
   match place.kind {
     :neighborhood =>
       List.filled_by(cell_count, cell => Cell(cell)).filter(cell => is_in_neighborhood(cell, place))
-    :road => line.through(place.bends())
+    :road => with_corners(line.through(place.bends()))
   }
 }
 
