@@ -1,8 +1,11 @@
+import ./forecast { arrival }
 import ./grid { cell_at, rows }
 import ./land { Pace, fireproof }
 import ./line { line }
+import ./places { Place, Strike }
 import ./samples { level }
 import ./spread { spread }
+import ./valley { valley }
 
 // A fire at (10, 10) on level grass in still air meets one break, which has this pace.
 fn passage_past(from: Cell, to: Cell, pace: Pace) -> Passage {
@@ -88,4 +91,14 @@ test "a break that's tied to water shelters what lies behind the corner where th
   :by(detour) = passage_by_pond(400) else panic("it burns")
   expect detour.goes_through and not detour.route.has(cell_at(0, 1))
   expect detour.delay == Delay { planned: 9 * 282 + 2 * 282, wild: 10 * 282 }
+}
+
+test "a cleared cell that buys Quail Hollow over two minutes isn't said to shelter nothing" {
+  var fuel = valley.wild_fuel()
+  fuel[cell_at(18, 32)] = fireproof
+  planned = spread(valley, fuel, :northeast, Strike.lookout.cell())
+  wild = spread(valley, valley.wild_fuel(), :northeast, Strike.lookout.cell())
+  homes = Place.quail_hollow.cells()
+  expect arrival(planned, homes) > arrival(wild, homes) + 120
+  expect passage(valley, [cell_at(18, 32)], planned, wild) is :by(_)
 }
