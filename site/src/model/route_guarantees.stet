@@ -7,7 +7,7 @@ import ./land { Fuel, Land }
 import ./places { Area }
 import ./plan { Plan, Year }
 import ./regrowth { fuel_in }
-import ./spread { Fire, is_explained, is_fastest }
+import ./spread { Fire, is_explained, is_fastest, is_no_shortcut }
 import ./step { step_time, unreached }
 import ./wind { Wind }
 
@@ -98,6 +98,44 @@ pub proof fn a_fresh_strip_is_never_burned_through(
     if planned.approaches[cell] is some(last) {
       last_step_is_open(land, plan, year, wind, planned, last.from)
     }
+  }
+}
+
+// If the page says that a break shelters nothing, then with no other work, fire would come no later
+// to any cell outside it. This doesn't rely on the code's idea of what's behind a break.
+pub proof fn a_break_that_shelters_nothing_buys_no_time(
+  land: Land,
+  wind: Wind,
+  cells: Area,
+  planned: Fire,
+  wild: Fire,
+  fuel: Fuel,
+  alone: Fire,
+  cell: Cell,
+) {
+  require passage(land, cells, planned, wild) is :shelters_nothing
+  require every other: Cell { cells.has(other) or fuel[other] == land.covers[other].pace }
+  require is_fastest(land, land.wild_fuel(), wind, wild) and is_fastest(land, fuel, wind, alone)
+  require alone.origin == wild.origin and not cells.has(cell)
+  claim alone.times[cell] <= wild.times[cell]
+  decreases wild.times[cell]
+
+  prove is_explained(land, land.wild_fuel(), wind, wild, cell)
+
+  if wild.approaches[cell] is some(last) {
+    prove not is_behind(land, cells, wild, cell)
+    a_break_that_shelters_nothing_buys_no_time(
+      land, wind, cells, planned, wild, fuel, alone, last.from,
+    )
+    (left, right) = step.flanks(last.from, cell)
+    prove share_a_side(cell, last.from)
+      or passes_between(last.from, cell, left, right)
+        and passes_between(last.from, cell, right, left)
+
+    // The fire could still take the same last step, and no more slowly.
+    prove is_no_shortcut(land, fuel, wind, alone, last.from, last.heading)
+    prove step_time(land, fuel, wind, last.from, cell, last.heading)
+      <= step_time(land, land.wild_fuel(), wind, last.from, cell, last.heading)
   }
 }
 

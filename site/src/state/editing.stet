@@ -79,8 +79,7 @@ pub fn finish_stroke() {
     outcome = finished.applied_to(plan, valley)
     @notice = match finished.ink {
       :treat(treatment) => words.skipped(outcome.obstacles, treatment)
-      :erase if outcome.plan == plan =>
-        "There's no {words.year_name(@year)} work there. Each year's work is erased in its own year."
+      :erase if outcome.plan == plan => "There's no {words.year_name(@year)} work there. Each year's work is erased in its own year."
       :erase => none
     }
 
