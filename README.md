@@ -79,8 +79,8 @@ budget, and no cell that's off the map or listed twice in a year.
 - A cell has one treatment a year. A stronger one replaces a weaker, and a weaker one changes
   nothing, so erase a cell to downgrade it. Money that isn't spent doesn't carry over.
 - A break is a connected patch where any work still counts. The ground behind it is the cells beside
-  it that the untreated fire would come to across it, or between it and water. Its route ends at the
-  one where the plan delays fire the most, of those that fire reaches, and goes through the break if
+  it that the untreated fire would come to across it, or across a corner of it. Its route ends at
+  the one where the plan delays fire the most, of those that fire reaches, and goes through the break if
   that's faster than going round. If fire never reaches some of that ground, as inside a ring, the
   break's card says so, and gives a time only for the rest.
 

@@ -53,11 +53,22 @@ pub spec fn is_crossing(land: Land, cells: [Cell], from: Cell, to: Cell) -> Bool
   }
 }
 
+// A diagonal step burns across the quicker of the two cells that it passes between. With no
+// treatment, that would be one of the break's.
+spec fn is_cutting_corner(land: Land, cells: [Cell], from: Cell, to: Cell) -> Bool {
+  any a in cells {
+    any b: Cell {
+      passes_between(from, to, a, b) and land.covers[a].pace < land.covers[b].pace
+    }
+  }
+}
+
 // The cells behind a break are those beside it that the untreated fire would come to across it.
 pub spec fn is_behind(land: Land, cells: [Cell], wild: Fire, cell: Cell) -> Bool {
   not cells.has(cell)
     and wild.approaches[cell] is some(last)
-    and is_crossing(land, cells, last.from, cell)
+    and (is_crossing(land, cells, last.from, cell)
+      or is_cutting_corner(land, cells, last.from, cell))
 }
 
 fn crosses(land: Land, inside: Set<Cell>, from: Cell, to: Cell) -> Bool {
@@ -66,6 +77,12 @@ fn crosses(land: Land, inside: Set<Cell>, from: Cell, to: Cell) -> Bool {
     or inside.has(to)
     or inside.has(left) and (inside.has(right) or land.covers[right] == :water)
     or inside.has(right) and land.covers[left] == :water
+}
+
+fn cuts_corner(land: Land, inside: Set<Cell>, from: Cell, to: Cell) -> Bool {
+  (left, right) = flanks(from, to)
+  (left_pace, right_pace) = (land.covers[left].pace, land.covers[right].pace)
+  inside.has(left) and left_pace < right_pace or inside.has(right) and right_pace < left_pace
 }
 
 proof fn crosses_when_it_should(
@@ -77,6 +94,8 @@ proof fn crosses_when_it_should(
 ) {
   require are_touching(from, to) and every cell: Cell { inside.has(cell) == cells.has(cell) }
   claim crosses(land, inside, from, to) == is_crossing(land, cells, from, to)
+  claim crosses(land, inside, from, to)
+    or cuts_corner(land, inside, from, to) == is_cutting_corner(land, cells, from, to)
 }
 
 fn lee_of(land: Land, cells: Area, inside: Set<Cell>, wild: Fire) -> List<Cell> {
@@ -85,7 +104,14 @@ fn lee_of(land: Land, cells: Area, inside: Set<Cell>, wild: Fire) -> List<Cell> 
 
   prove every cell: Cell {
     if wild.approaches[cell] is some(last) {
-      crosses(land, inside, last.from, cell) == is_crossing(land, cells, last.from, cell)
+      is_behind(land, cells, wild, cell)
+        == (not inside.has(cell)
+          and (crosses(land, inside, last.from, cell)
+            or cuts_corner(land, inside, last.from, cell)))
+    }
+  } by {
+    if wild.approaches[cell] is some(last) {
+      crosses_when_it_should(land, cells, inside, last.from, cell)
     }
   }
 
@@ -102,7 +128,7 @@ fn lee_of(land: Land, cells: Area, inside: Set<Cell>, wild: Fire) -> List<Cell> 
   beside.filter(cell => {
     not inside.has(cell)
       and wild.approaches[cell] is some(last)
-      and crosses(land, inside, last.from, cell)
+      and (crosses(land, inside, last.from, cell) or cuts_corner(land, inside, last.from, cell))
   })
 }
 

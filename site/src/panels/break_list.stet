@@ -31,7 +31,7 @@ fn verdict(passage: Passage) -> Str {
     :by(detour) => way_past(detour)
     :holds_some(_) => "Shut out of some ground behind it"
     :holds => "Never gets behind it"
-    :shelters_nothing => "Not in this fire's way"
+    :shelters_nothing => "Shelters nothing by itself"
   }
 }
 
