@@ -252,6 +252,23 @@ pub proof fn only_bare_ground_stops_a_step(
     == is_open_step(land, plan, year, from, to)
 }
 
+// A strip that only slows fire, such as an old one, has no gap at its corners either. Passing
+// between two cells takes at least as long as it would if all the ground were like the quicker one.
+pub proof fn a_corner_is_no_shortcut(
+  land: Land,
+  fuel: Fuel,
+  wind: Wind,
+  from: Cell,
+  to: Cell,
+  heading: Direction,
+  a: Cell,
+  b: Cell,
+) {
+  require neighbor(from, heading) == some(to) and passes_between(from, to, a, b)
+  claim step_time(land, fuel, wind, from, to, heading)
+    >= step_time(land, List.filled(cell_count, min(fuel[a], fuel[b])), wind, from, to, heading)
+}
+
 // Whether someone walking north, south, east and west from the cells marked `inside` would have to
 // cross this year's cleared strips, or water, to get out. Strips whose cells touch only at their
 // corners are enough for that.
