@@ -30,6 +30,18 @@ pub fn fuel_in(land: Land, plan: Plan, now: Year) -> Fuel {
   List.filled_by(cell_count, cell => pace_in(land.covers[cell], plan, cell, now))
 }
 
+// Only ground that has been paid for slows a fire, and not before the work is done. Fresh work
+// always does, so a model that ignored the plan wouldn't pass.
+pub proof fn only_work_slows_fire(land: Land, plan: Plan, now: Year, cell: Cell) {
+  spec cover = land.covers[cell]
+  spec pace = fuel_in(land, plan, now)[cell]
+  claim if pace != cover.pace {
+    any done: Year { done <= now and plan.seasons[done].work.has(cell) }
+  }
+
+  claim if plan.seasons[now].work.has(cell) and cover != :water { pace > cover.pace }
+}
+
 // The work that still sets a cell's pace, and how many more years it will have any effect for.
 pub data Remnant { treatment: Treatment, done: Year, years_left: Int }
 
