@@ -117,6 +117,14 @@ pub fn repeat_last_year(edit plan: Plan, land: Land, year: Year) -> Set<Obstacle
     is_repeated(plan.seasons[year], (old plan).seasons[year], land, plan.seasons[year - 1])
   }
 
+  // It says that the money ran out just when some work that could be done was left out.
+  claim result.has(:over_budget)
+    == (year > 0 and any cell: Cell {
+      plan.seasons[year - 1].work.get(cell) is some(earlier)
+        and can_treat(land, cell, earlier)
+        and not plan.seasons[year].has_at_least(cell, earlier)
+    })
+
   var obstacles = Set<Obstacle>()
   if year == 0 { return obstacles }
   for left, treatment in reverse Treatment.all {
@@ -131,8 +139,22 @@ pub fn repeat_last_year(edit plan: Plan, land: Land, year: Year) -> Set<Obstacle
       }
     }
 
+    invariant obstacles.has(:over_budget) == (any cell: Cell {
+      plan.seasons[year - 1].work.get(cell) is some(earlier)
+        and Int(earlier) >= left
+        and can_treat(land, cell, earlier)
+        and not plan.seasons[year].has_at_least(cell, earlier)
+    })
+
     cells = plan.seasons[year - 1].cells_with(treatment)
-    for obstacle in paint(edit plan, land, year, treatment, cells) { obstacles.add(obstacle) }
+    met = paint(edit plan, land, year, treatment, cells)
+    spec had_run_out = obstacles.has(:over_budget)
+    for obstacle in met {
+      invariant obstacles.has(:over_budget)
+        == (had_run_out or met.has(:over_budget) and not _rest.has(:over_budget))
+
+      obstacles.add(obstacle)
+    }
   }
 
   obstacles
