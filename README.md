@@ -8,7 +8,8 @@ three escape roads, against three lightning strikes in each of four winds.
 2. **Drag on the map** to treat the ground. The fire changes course as you paint, and a dashed arrow
    shows its fastest way past each break.
 3. **Move the year slider** to let the plants grow back, and to spend each year's budget.
-4. **Take the work list** to the meeting, on paper or as CSV.
+4. **Take the work list** to the meeting, on paper or as CSV. A year that's folded in the list
+   prints as its subtotal alone.
 
 The page opens on an example plan, and keeps yours in the browser. Press `?` for the keys.
 
@@ -21,13 +22,21 @@ It's a toy for starting a discussion. Its numbers are invented, and its fire thr
 
 It's written in Stet, whose pages are experimental. It has been tried only in Chromium.
 
-## An open question
+## Open questions
 
-The brief takes each headline from a neighborhood's "worst tested case". Here that's the fire that
-**arrives soonest**, and the gain is that time less the soonest arrival with no treatment. The two
-may be different fires. It could instead mean the fire with the smallest gain, but that's usually
-one that the work isn't aimed at, so most plans would score zero. "All 12 fires" shows each fire's
-own gain.
+1. **What's a "worst tested case"?** Here it's the fire that **arrives soonest**, and the gain is
+   that time less the soonest arrival with no treatment. The two may be different fires: in the
+   example's first year, Lakeside has "+16 min" beside a fire that the plan doesn't delay there. It
+   could instead be that fire's own gain, or the smallest of the 12, which in that year is zero at
+   every place. "All 12 fires" shows each fire's own gain.
+2. **Should a strip stop fire for more than a year?** Here it only slows fire after the year that
+   it's cut, so a strip that's cut over two years is never a whole fence.
+3. **Is a road open while fire burns beside it?** Here it is, if its own cells are cleared. It could
+   instead count as cut once fire is in the next cell.
+4. **Must a route go around a break?** Here it goes through if that's faster, and treatments that
+   touch are one break, with one route.
+5. **Is one saved plan enough?** It can't be saved as a file, and the CSV can't rebuild it. Clearing
+   the browser's data loses it, and a browser that crashes may lose the last minute.
 
 ## The rules, and what's proved
 
@@ -35,24 +44,27 @@ The first four rules are the brief's. The files are in site/src/model, apart fro
 
 | Rule | Proved, for every plan | Where |
 |-|-|-|
-| Treatment never makes fire arrive earlier. | No plan brings fire to any cell sooner than no treatment would. Adding work never brings it sooner either, or lowers a headline. Painting only adds work. | guarantees, painting |
-| Fire never slips diagonally through a continuous cleared strip. | Whatever a strip's shape, that year's fire never steps into it, or between two of its cells that touch at a corner, or between one and water. Nothing else stops a step. If cleared cells and water fence a strike in, nothing outside burns. | guarantees |
+| Treatment never makes fire arrive earlier. | No plan brings fire to any cell sooner than no treatment would. Adding work never brings it sooner either, or lowers a headline. Painting only adds work. A cell is slowed only if it has been treated by then, and always in the year that it's treated. | guarantees, painting, regrowth |
+| Fire never slips diagonally through a continuous cleared strip. | Whatever a strip's shape, that year's fire never steps into it, or between two of its cells that touch at a corner, or between one and water. Nothing else stops a step. If cleared cells and water fence a strike in, nothing outside burns. In later years, a step between two cells is no quicker than one over ground like the quicker of them. | guarantees |
 | Each cell is charged once per treatment year. | The work list's rows charge each treated cell once a year, at its treatment's price, and charge for no other. Their hectares and costs, the subtotals and the total are the plan's, and no year is over budget. Apart from quotes, the CSV is a heading and then those rows. Painting a cell again charges only for an upgrade. | jobs, plan, work_list |
-| Each headline comes from the worst tested case. | None of the 12 fires reaches any part of a place sooner than its headline says, and the one that it names arrives just then. The gain is never negative, and minutes are rounded down. Each of the ten figures beside it is the headline of its own year. | forecast, guarantees, outlook |
-| A drag changes just what the brush sweeps. | The brush's trail has no gaps. Each cell under it is treated, unless it has as much already, can't be treated, or costs more than is left, and the stroke reports each kind of obstacle that it met. Erasing takes just those cells. No other cell or year changes. Repeating a year adds only last year's work, and all of it that can be done and paid for. | line, stroke, painting |
+| Each headline comes from the worst tested case. | None of the 12 fires reaches any part of a place sooner than its headline says, and the one that it names arrives just then. Times are rounded down to the minute. The gain is never negative, and is less than a minute from the true one, either way. Each of the ten figures beside it is the headline of its own year. | forecast, guarantees, outlook |
+| A drag changes just what the brush sweeps. | The brush's trail has no gaps. Each cell under it is treated, unless it has as much already, can't be treated, or costs more than is left, and the stroke reports each kind of obstacle that it met. Erasing takes just those cells. No other cell or year changes. Repeating a year adds only last year's work, and all of it that can be done and paid for, and reports whether the money ran out. | line, stroke, painting |
 | No work is where crews can't do it. | Neither a drag nor a saved plan puts work on homes, water, unsuited cover or roadless ground. The rest of a saved plan is kept. | workable, stroke |
 | A route is the fire's fastest. | It runs from the strike to its goal, between neighbors, and never into or through that year's cleared cells. Its steps add up to the arrival time, and no other way is quicker. Finding and tracing it always end. | spread, route_guarantees |
-| A break's verdict is true. | It says rightly whether fire reaches all, some or none of the ground behind the break, and whether the route crosses it. The route ends at the most sheltered spot of those reached, and has that spot's times. Ground that's closed off and spared is never overlooked, and a break that was all cleared this year is never burned through. | breaks, route_guarantees |
+| A break's verdict is true. | It says rightly whether fire reaches all, some or none of the ground behind the break, and whether the route crosses it. The route ends at the most sheltered spot of those reached, and has that spot's times. Ground that's closed off and spared is never overlooked, and a break that was all cleared this year is never burned through. One that "shelters nothing by itself" would, with no other work, delay that fire nowhere outside it. | breaks, route_guarantees |
 
 **Where the proofs stop.** They're about the model's functions, and most say nothing about a call
 that panics or never ends. Those about the work list's totals assume that it and its sums return.
 The claims take some things from the code as given, so those are only tested: the time of a step,
-the rates of regrowth, the prices, and which cells make up each place.
+the rates of regrowth, the prices, and which cells make up each place. Wherever the page says that fire
+doesn't get somewhere, that means within 24 hours. Years of thinning in one far corner can slow it
+for longer than that.
 
 **These are only tested too:**
 - That a break or a job is one connected patch, and the words for where it is.
 - That a line is straight, and which cells go without when the money runs out.
 - The CSV's quotes, which keep a comma in a location from shifting the columns.
+- That fire can't step between two cells of a road or a neighborhood without being in it.
 - Undo, saving, and what becomes of a saved plan that can't be read.
 - The page itself: what it passes to the rules, that it takes a saved plan only through the rule
   above, and all that it words and draws, such as the verdicts, the charts and the routes' curves.
