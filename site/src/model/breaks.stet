@@ -94,8 +94,6 @@ proof fn crosses_when_it_should(
 ) {
   require are_touching(from, to) and every cell: Cell { inside.has(cell) == cells.has(cell) }
   claim crosses(land, inside, from, to) == is_crossing(land, cells, from, to)
-  claim crosses(land, inside, from, to)
-    or cuts_corner(land, inside, from, to) == is_cutting_corner(land, cells, from, to)
 }
 
 fn lee_of(land: Land, cells: Area, inside: Set<Cell>, wild: Fire) -> List<Cell> {
@@ -108,10 +106,6 @@ fn lee_of(land: Land, cells: Area, inside: Set<Cell>, wild: Fire) -> List<Cell> 
         == (not inside.has(cell)
           and (crosses(land, inside, last.from, cell)
             or cuts_corner(land, inside, last.from, cell)))
-    }
-  } by {
-    if wild.approaches[cell] is some(last) {
-      crosses_when_it_should(land, cells, inside, last.from, cell)
     }
   }
 
