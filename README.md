@@ -22,22 +22,6 @@ It's a toy for starting a discussion. Its numbers are invented, and its fire thr
 
 It's written in Stet, whose pages are experimental. It has been tried only in Chromium.
 
-## Open questions
-
-1. **What's a "worst tested case"?** Here it's the fire that **arrives soonest**, and the gain is
-   that time less the soonest arrival with no treatment. The two may be different fires: in the
-   example's first year, Lakeside has "+16 min" beside a fire that the plan doesn't delay there. It
-   could instead be that fire's own gain, or the smallest of the 12, which in that year is zero at
-   every place. "All 12 fires" shows each fire's own gain.
-2. **Should a strip stop fire for more than a year?** Here it only slows fire after the year that
-   it's cut, so a strip that's cut over two years is never a whole fence.
-3. **Is a road open while fire burns beside it?** Here it is, if its own cells are cleared. It could
-   instead count as cut once fire is in the next cell.
-4. **Must a route go around a break?** Here it goes through if that's faster, and treatments that
-   touch are one break, with one route.
-5. **Is one saved plan enough?** It can't be saved as a file, and the CSV can't rebuild it. Clearing
-   the browser's data loses it, and a browser that crashes may lose the last minute.
-
 ## The rules, and what's proved
 
 The first four rules are the brief's. The files are in site/src/model, apart from work_list.
@@ -82,12 +66,18 @@ budget, and no cell that's off the map or listed twice in a year.
   that depends on the fuel, the slope and the wind. A diagonal step is no quicker than burning
   across the quicker of the two cells that it passes between.
 - A fire is followed for 24 hours. It has reached a neighborhood or a road once it's in any cell of
-  it. A road is in every cell that it touches, even at a corner, so fire can't step over it.
+  it, so a road is open until fire is in it, even while the next cell burns. A road is in every cell
+  that it touches, even at a corner, so fire can't step over it.
+- A place's worst case is the fire that arrives soonest, and its gain is that time less the soonest
+  arrival with no treatment. The two may be different fires: in the example's first year, Lakeside
+  has "+16 min" beside a fire that the plan doesn't delay there. "All 12 fires" shows each fire's own
+  gain.
 - Grazing suits grass and brush, thinning suits brush and timber, and clearing suits all three. A
   road's verges can be treated. Homes, water and the 400 m around each strike can't, since a tiny
   ring round a known strike would beat every honest plan.
-- A cleared strip can't burn in the year that it's cut. From then on it only slows fire, as the
-  other treatments do, and less each year. Treatments don't add up: the best that's left counts.
+- A cleared strip stops fire for one year, the one in which it's cut. From then on it only slows fire,
+  as the other treatments do, and less each year, so a strip that's cut over two years is never a
+  whole fence. Treatments don't add up: the best that's left counts.
 - A cell has one treatment a year. A stronger one replaces a weaker, and a weaker one changes
   nothing, so erase a cell to downgrade it. Money that isn't spent doesn't carry over.
 - A break is a connected patch where any work still counts. The ground behind it is the cells beside
@@ -96,10 +86,32 @@ budget, and no cell that's off the map or listed twice in a year.
   that's faster than going round. If fire never reaches some of that ground, as inside a ring, the
   break's card says so, and gives a time only for the rest.
 
+## What a job buys
+
+- Take one job out, and leave the rest. At each of the seven places, in each of the ten years, the job
+  buys the headline time with it less the headline time without it, both in whole minutes. "Not
+  reached" counts as 1,440, and a figure is marked "Held off" if the job is what keeps fire out. A
+  job's minutes are the sum of those 70 figures.
+- Jobs lean on each other and cover for each other, so minutes have no subtotal or total.
+- The cost per minute is to the nearest dollar, with halves going up. A job that buys nothing sorts as
+  the dearest. A row that's still being worked out sorts last, and its three fields are empty in the
+  CSV.
+- No job's figure is shown, printed or downloaded for any plan but the current one. They're all worked
+  out again after each change, and never hold up the brush, the slider or the charts.
+- Dropping a job erases just its cells in its own year, as one step to undo. The other jobs keep their
+  order. If the list turns out to be behind another tab's plan, nothing is dropped and the page says
+  so, since the job may no longer buy what its row said.
+- Trim takes the jobs dearest first, and of equal costs the higher number first. It drops each that
+  buys nothing in the plan as it stands by then, all as one step to undo. If it's stopped, or the plan
+  changes meanwhile in any tab, it drops nothing. If a stroke is under way, it waits to see whether
+  that changes the plan.
+
 ## Saved plans
 
-- All tabs share one plan. Each change starts from the newest that's saved, even in a tab that slept
-  through another's work.
+- There's one saved plan, which all tabs share. Each change starts from the newest that's saved, even
+  in a tab that slept through another's work.
+- It can't be saved as a file, and the CSV can't rebuild it. Clearing the browser's data loses it, and
+  a browser that crashes may lose the last minute.
 - A stroke is saved when it ends, or when the planner turns to anything else. Escape, Undo and a
   canceled touch drop it.
 - "Example plan" and "Start over" replace that plan, so they ask first. Undo goes back 200 steps, and
