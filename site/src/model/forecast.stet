@@ -2,7 +2,7 @@
 import ./grid { Cell }
 import ./land { Fuel, Land }
 import ./places { Area, Strike }
-import ./spread { Fire, is_fastest, spread }
+import ./spread { Fire, hasten, is_fastest, is_quickened, spread }
 import ./step { Seconds, unreached }
 import ./wind { Wind }
 
@@ -46,6 +46,16 @@ pub fn Forecast.new(land: Land, fuel: Fuel) -> Forecast {
   }
 
   Forecast { fires }
+}
+
+// Mends a forecast that was made for slower fuel in these cells.
+pub fn Forecast.hasten(edit self, land: Land, fuel: Fuel, slower: Fuel, cells: [Cell]) {
+  proved require @is_for(land, slower) and is_quickened(fuel, slower, cells)
+  claim @is_for(land, fuel)
+
+  for position in 0..scenario_count {
+    hasten(land, fuel, scenario_at(position).wind, edit @fires[position], slower, cells)
+  }
 }
 
 // The cell of an area that a fire gets to first.

@@ -1,5 +1,5 @@
 // When a fire reaches each cell, and by which route. This is Dijkstra's search for shortest paths.
-import ./grid { Cell, Direction, are_touching, cell_count, neighbor }
+import ./grid { Cell, Direction, are_touching, cell_count, neighbor, neighbors }
 import ./land { Fuel, Land }
 import ./step { Seconds, step_time, unreached }
 import ./wind { Wind }
@@ -73,9 +73,48 @@ pub fn spread(land: Land, fuel: Fuel, wind: Wind, origin: Cell) -> Fire {
   var front = Heap<Lit>()
   fire.times[origin] = 0
   front.push(Lit { time: 0, cell: origin }, is_sooner)
+  burn_out(land, fuel, wind, edit fire, edit front)
+  fire
+}
+
+// The fuel is the same as the slower one, except that it's quicker in some of these cells.
+pub spec fn is_quickened(fuel: Fuel, slower: Fuel, cells: [Cell]) -> Bool {
+  every cell: Cell {
+    fuel[cell] == slower[cell] or cells.has(cell) and fuel[cell] < slower[cell]
+  }
+}
+
+// Mends a fire that was run in slower fuel. That's far less work than running it again, since it
+// only searches the ground that now burns sooner.
+pub fn hasten(land: Land, fuel: Fuel, wind: Wind, edit fire: Fire, slower: Fuel, cells: [Cell]) {
+  proved require is_fastest(land, slower, wind, fire) and is_quickened(fuel, slower, cells)
+  claim fire.origin == old fire.origin and is_fastest(land, fuel, wind, fire)
+
+  // A step only depends on the fuel around the cell that it starts from.
+  var front = Heap<Lit>()
+  for changed in cells {
+    for cell in neighbors(changed) + [changed] {
+      front.push(Lit { time: fire.times[cell], cell }, is_sooner)
+    }
+  }
+
+  burn_out(land, fuel, wind, edit fire, edit front)
+}
+
+// Spreads the fire from the cells that are queued, until there's no faster way to anywhere.
+fn burn_out(land: Land, fuel: Fuel, wind: Wind, edit fire: Fire, edit front: Heap<Lit>) {
+  proved require fire.times[fire.origin] == 0
+  proved require every cell: Cell { is_explained(land, fuel, wind, fire, cell) }
+  proved require every cell: Cell {
+    is_queued(fire, front, cell) or has_no_shortcut(land, fuel, wind, fire, cell)
+  }
+
+  claim fire.origin == old fire.origin and is_fastest(land, fuel, wind, fire)
+  claim terminates
+  claim never panics
 
   while front.pop(is_sooner) is some(lit) {
-    invariant fire.origin == origin and fire.times[origin] == 0
+    invariant fire.origin == old fire.origin and fire.times[fire.origin] == 0
     invariant every cell: Cell { is_explained(land, fuel, wind, fire, cell) }
     invariant every cell: Cell {
       is_queued(fire, front, cell) or has_no_shortcut(land, fuel, wind, fire, cell)
@@ -102,8 +141,6 @@ pub fn spread(land: Land, fuel: Fuel, wind: Wind, origin: Cell) -> Fire {
       try_step(land, fuel, wind, lit.cell, heading, edit fire, edit front)
     }
   }
-
-  fire
 }
 
 spec fn is_queued(fire: Fire, front: Heap<Lit>, cell: Cell) -> Bool {

@@ -57,15 +57,46 @@ fn slow_times(land: Land, fuel: Fuel, wind: Wind, origin: Cell) -> List<Int> {
   times
 }
 
-test "the search agrees with a slow one on rough ground" (seed: u8, wind: Wind, origin: Cell) {
-  set_time_limit(120s)
+fn rough_ground(seed: u8) -> Land {
   var rng = random.new(seed), land = level(:grass)
   for cell in 0..cell_count {
     land.heights[cell] = rng.below(40)
     land.covers[cell] = Cover.all[rng.below(Cover.all.size)]
   }
 
+  land
+}
+
+test "the search agrees with a slow one on rough ground" (seed: u8, wind: Wind, origin: Cell) {
+  set_time_limit(120s)
+  land = rough_ground(seed)
   fuel = land.wild_fuel()
   expect spread(land, fuel, wind, origin).times.map(time => Int(time))
     == slow_times(land, fuel, wind, origin)
+}
+
+test "a mended fire is the same as a new one" (
+  seed: u8,
+  wind: Wind,
+  origin: Cell,
+  cells: List<Cell>,
+) {
+  set_time_limit(120s)
+  land = rough_ground(seed)
+  var slower = land.wild_fuel()
+  for cell in cells { slower[cell] = fireproof }
+  var fire = spread(land, slower, wind, origin)
+  hasten(land, land.wild_fuel(), wind, edit fire, slower, cells)
+  expect fire.times == spread(land, land.wild_fuel(), wind, origin).times
+}
+
+test "a fire that was fenced in gets out when it's mended for a gap" {
+  land = level(:grass)
+  var fenced = land.wild_fuel()
+  for i in 0..=20 { fenced[cell_at(i, 20 - i)] = fireproof }
+  var fire = spread(land, fenced, :west, cell_at(2, 2)), gapped = copy fenced
+  gapped[cell_at(4, 16)] = 200
+  hasten(land, gapped, :west, edit fire, fenced, [cell_at(4, 16)])
+  expect fire.times[cell_at(30, 30)] < unreached
+  expect fire.times == spread(land, gapped, :west, cell_at(2, 2)).times
 }
