@@ -2,6 +2,7 @@
 // one, and nothing else: its rules and its numbers are written out again.
 import ./model/places { Place }
 import ./model/valley { valley }
+import ./work_list { Item }
 
 // Some cells that were treated so many years ago.
 pub data Work { name: Text, age: Int, cells: List<(Int, Int)> }
@@ -92,5 +93,20 @@ pub fn headlines(works: [Work]) -> List<Text> {
     before = (wild.map(row => row[Int(place)]).min() else 0) / 60
     gain = if soonest / 60 == before { "No gain" } else { "+{soonest / 60 - before} min" }
     "{place.label} {soonest / 60} min {gain} {strikes[worst / 4].0}, {winds[worst % 4].0} worst was {before} min"
+  })
+}
+
+// Each place's soonest arrival in each year, in whole minutes, if just these jobs are done.
+pub fn minutes_by_year(jobs: [Item]) -> List<List<Int>> {
+  wild = arrivals([])
+  List.filled_by(10, year => {
+    works = jobs.filter(job => job.year <= year).map(job => Work {
+      name: job.treatment.name,
+      age: year - job.year,
+      cells: job.cells.map(cell => (cell % 96, cell / 96)),
+    })
+
+    rows = if works.is_empty() { wild } else { arrivals(works) }
+    Place.all.map(place => (rows.map(row => row[Int(place)]).min() else 0) / 60)
   })
 }

@@ -71,6 +71,8 @@ pub fn Season.erase(edit self, cell: Cell) {
   @work.swap_remove(cell)
 }
 
+fn Season.erase_all(edit self, cells: [Cell]) { @work.retain((cell, _) => not cells.has(cell)) }
+
 pub data Plan { seasons: List<Season> } where seasons.size == year_count
 
 pub Season is Json
@@ -85,6 +87,19 @@ pub fn Plan.empty() -> Plan {
 pub fn Plan.is_empty(self) -> Bool { @seasons.all(season => season.work.is_empty()) }
 
 pub fn Plan.cost(self) -> Int { @seasons.sum(season => season.cost()) }
+
+// Takes some cells out of one year. The rest stay in order, since that's what numbers the jobs.
+pub fn Plan.without(self, year: Year, cells: [Cell]) -> Plan {
+  claim result.differs_only_in(year, self)
+  claim every cell: Cell {
+    result.seasons[year].work.get(cell)
+      == if cells.has(cell) { none } else { @seasons[year].work.get(cell) }
+  }
+
+  var rest = copy self
+  rest.seasons[year].erase_all(cells)
+  rest
+}
 
 // Whether this plan does all that the other does, or better, in the same years.
 pub spec fn Plan.includes(self, other: Plan) -> Bool {

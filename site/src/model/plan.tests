@@ -30,3 +30,13 @@ test "a saved year that's over budget isn't read" {
 test "a saved year that lists a cell twice isn't read" {
   expect json.try_decode<Season>(`{"work":[[7,"graze"],[7,"clear"]]}`) is none
 }
+
+test "taking cells out of a year leaves the rest in order, and the other years alone" {
+  var plan = Plan.empty()
+  for cell in [5, 1, 9, 3, 7] {
+    expect plan.seasons[2].treat(cell, :graze) and plan.seasons[3].treat(cell, :graze)
+  }
+
+  rest = plan.without(2, [1, 5])
+  expect rest.seasons[2].work.keys() == [9, 3, 7] and rest.seasons[3] == plan.seasons[3]
+}
