@@ -48,6 +48,38 @@
 .reports td { padding-block: 0.3rem; height: auto; }
 /* Beside "Year 1", a bare count of its jobs reads as part of the number. */
 .work-table .table-count { display: none; }
+
+/* The work list has too many columns for the table's usual spacing. */
+.work-table { font-size: 0.82rem; }
+.work-table table.table-fixed { min-width: 0; font-size: inherit; }
+.work-table :is(th, td) { padding-inline: 0.25rem; }
+.work-table td.wrap { min-width: 0; }
+.work-table .numeric + :not(.numeric, .table-actions) { padding-inline-start: 0.8rem; }
+.work-table th .table-sort { height: auto; gap: 0.1rem; padding-block: 0.25rem; line-height: 1.2; white-space: normal; }
+.work-table th.numeric .table-sort span { max-width: 3.4rem; text-align: end; }
+
+/* Rows have room for two lines, so that most stay where they are as their figures come in. */
+.work-table tr:not(.table-group) > td { height: 2.8rem; }
+
+/* The rows turn into cards beside the sidebar on a small laptop, as well as on a phone. */
+@media screen and (max-width: 1240px) { .work-table { container: data-table / inline-size; } }
+
+/* A card has its four numbers side by side, and keeps the places of those that it lacks. */
+@container data-table (max-width: 48rem) {
+  .work-table tbody tr { gap: 0; padding-block: 0.4rem 0.6rem; }
+  .reports .work-table tbody tr > td:nth-child(n) { height: auto; padding: 0; }
+  .work-table tr:not(.table-group) > td { display: block; }
+  .work-table tr:not(.table-group) > td:first-child { flex: 0 0 3.25rem; }
+  .work-table tr:not(.table-group) > td:empty::after { content: "–" / ""; color: var(--muted-foreground); }
+  .work-table td.card-top { flex: 1; }
+  .reports .work-table tbody tr > td.wrap:nth-child(n) { padding-inline-start: 3.25rem; }
+  .work-table td.wrap::before { width: 3rem; margin-inline-start: -3.25rem; }
+  .work-table td.numeric { flex: 1 0 29%; }
+  .work-table td:nth-child(1 of .numeric) { flex: 0 0 3.25rem; }
+  .work-table td:nth-child(2 of .numeric) { flex-basis: 20%; }
+  .work-table td.numeric::before { float: none; width: auto; margin: 0; font-size: 0.72rem; }
+}
+
 .fire-table :is(th, td) { padding-inline: 0.2rem; font-size: 0.8rem; }
 
 .swatch { display: inline-block; flex: none; width: 0.95rem; height: 0.95rem; border: 1px solid #8888; border-radius: 3px; }

@@ -1,6 +1,6 @@
 // What the page tests share.
 import json
-import test_tabs { BrowserTab, css, open_blank_tab }
+import test_tabs { BrowserTab, becomes_true, css, open_blank_tab }
 import ./model/plan { Plan }
 
 // Opens the page for someone who has already cleared away the example plan.
@@ -78,4 +78,13 @@ pub fn route_of(tab: BrowserTab, selector: Str) -> List<(Int, Int)> {
 pub fn ends_of(tab: BrowserTab, selector: Str) -> ((Int, Int), (Int, Int)) {
   points = points_of(tab, selector)
   (points[0], points[points.size - 1])
+}
+
+// What each job's row has under one of the work list's headings.
+pub fn listed_under(tab: BrowserTab, heading: Str) -> List<Text> {
+  tab.texts(css(".work-table tr:not(.table-group) > td[data-label='{heading}']"))
+}
+
+pub fn wait_for_figures(tab: BrowserTab) {
+  expect becomes_true(10s, () => not tab.has_text(css(".reports"), "Working out"))
 }

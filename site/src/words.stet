@@ -4,6 +4,7 @@ import ./model/step { Seconds, unreached }
 import ./model/grid { Cell }
 import ./model/patches { bearing_of }
 import ./model/painting { Obstacle }
+import ./model/places { Place }
 import ./model/plan { Year }
 import ./model/treatment { Treatment }
 
@@ -23,6 +24,8 @@ pub fn gain(delay: Delay) -> Text {
 pub fn scenario(shown: Scenario) -> Text {
   "{shown.strike.label}, {shown.wind.label.lower_ascii()}"
 }
+
+pub fn places(named: [Place]) -> Text { named.map(place => place.label).join(", ") }
 
 // Breaks are lettered as a spreadsheet's columns are.
 pub fn letter(index: Int) -> Text {

@@ -2,12 +2,13 @@
 import csv
 import fields
 import ./words
-import ./model/grid { Cell, cells_a_hectare }
+import ./model/grid { Cell, cell_count, cells_a_hectare }
 import ./model/jobs { charge_for, jobs_in }
 import ./model/patches { middle_of, times_in }
 import ./model/places { Area }
 import ./model/plan { Plan, Year, yearly_budget }
 import ./model/treatment { Treatment }
+import ./model/worth { Worth }
 
 pub type Hectares = Decimal(2)
 
@@ -25,6 +26,12 @@ pub data Item {
 }
 
 pub Item is fields.Fields
+
+// This tells a plan's jobs apart. Unlike a job's number, it doesn't depend on the other jobs.
+pub fn Item.id(self) -> Int { @year * cell_count + @middle }
+
+// What each job buys, by its id. A job that's still being worked out is missing.
+pub type Worths = Map<Int, Worth>
 
 // A row gives the area and the price of cells that get its treatment in its year.
 spec fn Item.is_true_of(self, plan: Plan) -> Bool {

@@ -1,6 +1,6 @@
 import json
 import test_tabs { BrowserTab, css }
-import ./browsing { cleared, draw, go_to_year, open_empty }
+import ./browsing { cleared, draw, go_to_year, open_empty, wait_for_figures }
 import ./model/grid
 import ./model/painting { can_treat }
 import ./model/valley { valley }
@@ -20,6 +20,7 @@ fn open_with_work() -> BrowserTab {
   draw(tab, [(40, 29), (42, 29)])
   tab.click("Clear")
   draw(tab, [(41, 29), (43, 29), (41, 29)])
+  wait_for_figures(tab)
   tab
 }
 
@@ -34,10 +35,10 @@ test "the work list has each job under its year, with subtotals and a total" {
   tab = open_with_work()
   expect tab.texts(rows) == [
     "Year 2 3.75 $9,000",
-    "1 Cleared strip 450 m west of Alder Flat 0.75 $6,000",
-    "2 Grazing 550 m west of Alder Flat 3.00 $3,000",
+    "1 Cleared strip 450 m west of Alder Flat 0.75 $6,000 Buys nothing",
+    "2 Grazing 550 m west of Alder Flat 3.00 $3,000 Buys nothing",
     "Year 10 0.75 $6,000",
-    "3 Cleared strip 400 m northeast of Alder Flat 0.75 $6,000",
+    "3 Cleared strip 400 m northeast of Alder Flat 0.75 $6,000 Buys nothing",
   ]
   expect tab.texts(css(".total")) == ["$15,000 for 3 jobs, treating 4.50 ha"]
 }
@@ -69,10 +70,10 @@ test "sorting the list by cost leaves each subtotal with its own year" {
   tab.click("Cost")
   expect tab.texts(rows) == [
     "Year 2 3.75 $9,000",
-    "2 Grazing 550 m west of Alder Flat 3.00 $3,000",
-    "1 Cleared strip 450 m west of Alder Flat 0.75 $6,000",
+    "2 Grazing 550 m west of Alder Flat 3.00 $3,000 Buys nothing",
+    "1 Cleared strip 450 m west of Alder Flat 0.75 $6,000 Buys nothing",
     "Year 10 0.75 $6,000",
-    "3 Cleared strip 400 m northeast of Alder Flat 0.75 $6,000",
+    "3 Cleared strip 400 m northeast of Alder Flat 0.75 $6,000 Buys nothing",
   ]
 }
 
@@ -87,6 +88,7 @@ fn open_with_many_jobs() -> BrowserTab {
 
   tab = open_empty()
   tab.store(:local, "fuel-break-plan", json.encode(plan))
+  wait_for_figures(tab)
   tab
 }
 
@@ -108,5 +110,5 @@ test "a long list has all of its rows when it's printed" {
   tab.set_printing(true)
   printed = tab.texts(rows)
   expect printed.size == 310 and printed.count(row => row.ends_with(" 7.50 $60,000")) == 10
-  expect printed[309] == "300 Cleared strip 1,500 m southwest of Lakeside 0.25 $2,000"
+  expect printed[309] == "300 Cleared strip 1,500 m southwest of Lakeside 0.25 $2,000 Buys nothing"
 }

@@ -40,7 +40,13 @@ pub fn Survey.without(self, done: Year, cells: [Cell]) -> Survey {
   Survey { land: @land, plan, years }
 }
 
-fn mended(before: Frozen<Prospect>, land: Land, plan: Plan, year: Year, cells: [Cell]) -> Frozen<Prospect> {
+fn mended(
+  before: Frozen<Prospect>,
+  land: Land,
+  plan: Plan,
+  year: Year,
+  cells: [Cell],
+) -> Frozen<Prospect> {
   changed = cells.filter(cell => pace_in(land.covers[cell], plan, cell, year) != before.fuel[cell])
   if changed.is_empty() { return before }
   var fuel = copy before.fuel, fires = copy before.fires

@@ -2,6 +2,10 @@
 .total { margin: 0 auto 0 0; }
 .total strong { font-size: 1.25rem; }
 
-.treatment { display: inline-flex; align-items: center; gap: 0.5rem; }
+/* This keeps its room when it's empty, so that the rows don't jump. */
+.progress { min-height: 1.5em; margin: 0.3rem 0 0; }
+
+.treatment { display: inline-flex; align-items: center; gap: 0.35rem; vertical-align: middle; }
+.buys-nothing { color: light-dark(#9a3412, #fdba74); font-weight: 600; }
 
 @media print { .table-heading button { display: none; } }

@@ -1,12 +1,29 @@
 // The work list, a year at a time.
 import browser
+import fields
 import icons { Icon }
 import extra/data_table
+import ../model/plan { yearly_budget }
+import ../state/buying
 import ../state/document
 import ../state/editing
 import ../state/viewing
 import ../words
-import ../work_list { Item, as_csv, subtotal, total, work_list }
+import ../work_list { Item, Worths, as_csv, subtotal, total, work_list }
+
+// The two numbers are what the table sorts by. They're none until the job has been worked out.
+data Row { item: Item, minutes: Int?, dearness: Int? }
+Row is fields.Fields
+
+// No job costs more than a year's budget, so one that buys nothing comes out the dearest.
+fn row_for(item: Item, worths: Worths) -> Row {
+  worth = worths.get(item.id()) else return Row { item, minutes: none, dearness: none }
+  Row {
+    item,
+    minutes: worth.minutes,
+    dearness: worth.cost_per_minute(item.cost) else yearly_budget + 1,
+  }
+}
 
 fn show_on_map(item: Item) {
   editing.choose_year(item.year)
@@ -17,15 +34,23 @@ fn show_on_map(item: Item) {
 pub view WorkTable() {
   live items = work_list(document.plan)
   live whole = total(@items)
+  live rows = {
+    worths = buying.worths
+    @items.map(item => row_for(item, worths))
+  }
+
   live columns = [
-    data_table.column("number", "Job", width: 72),
-    data_table.column("year_name", "Year", hidden: true),
-    data_table.column("treatment", "Treatment", width: 170),
-    data_table.column("location", "Where"),
-    data_table.column("hectares", "Hectares", width: 110, numeric: true),
-    data_table.column("cost", "Cost", width: 120, numeric: true),
+    data_table.column("item.number", "Job", width: 48),
+    data_table.column("item.year_name", "Year", hidden: true),
+    data_table.column("item.treatment", "Treatment", width: 110, cell_class: "card-top"),
+    data_table.column("item.location", "Where", cell_class: "wrap"),
+    data_table.column("item.hectares", "Hectares", width: 78, numeric: true),
+    data_table.column("item.cost", "Cost", width: 64, numeric: true),
+    data_table.column("minutes", "Minutes bought", width: 94, numeric: true),
+    data_table.column("dearness", "Cost per minute", width: 78, numeric: true),
+    data_table.column("helps", "Helps", cell_class: "wrap", has_data: false),
   ]
-  live table = data_table.table(@items, item => "{item.number}", @columns, is_paged: false)
+  live table = data_table.table(@rows, row => "{row.item.id()}", @columns, is_paged: false)
 
   <div class="table-heading">
     <p class="total">
@@ -44,33 +69,72 @@ pub view WorkTable() {
       <Icon name={icons.printer}/>"Print"
     </button>
   </div>
+  <p class="caption">
+    "A job's minutes are what the seven places would lose without it, over all ten years. Only their "
+    "worst cases count. Jobs lean on each other and cover for each other, so minutes have no total."
+  </p>
+  <Progress rows_left={@rows.count(row => row.minutes is none)}/>
   <data_table.GroupedTable
     table={@table}
     label="Work list"
-    group_by="year_name"
+    group_by="item.year_name"
     class="work-table"
     empty="There's no work yet. Whatever you paint on the map is costed here."
   >
-    view cell(item, field) {
+    view cell(row, field) {
+      item = row.item
       match field {
-        "treatment" => <span class="treatment">
+        "item.treatment" => <span class="treatment">
           <span class="swatch {item.treatment.name}"></span>{item.treatment.label}
         </span>
-        "location" => <button class="link" data-tip="Show on the map" on.click={show_on_map(item)}>
+        "item.location" => <button
+          class="link"
+          data-tip="Show on the map"
+          on.click={show_on_map(item)}
+        >
           {item.location}
         </button>
-        "cost" => "{words.dollars(item.cost)}"
-        else => "{@table.cell_text(item, field)}"
+        "item.cost" => "{words.dollars(item.cost)}"
+        "minutes" => <Minutes minutes={row.minutes}/>
+        "dearness" => if buying.worths.get(item.id())?.cost_per_minute(item.cost) is some(price) {
+          "{words.dollars(price)}"
+        }
+        "helps" => if buying.worths.get(item.id()) is some(worth) {
+          "{words.places(worth.places_helped())}"
+        }
+        else => "{@table.cell_text(row, field)}"
       }
     }
     view subtotal(group, field) {
       first = @table.rows_at(group.positions).first() else return
-      in_year = subtotal(@items, first.year)
+      in_year = subtotal(@items, first.item.year)
       match field {
-        "hectares" => "{in_year.hectares}"
-        "cost" => "{words.dollars(in_year.cost)}"
+        "item.hectares" => "{in_year.hectares}"
+        "item.cost" => "{words.dollars(in_year.cost)}"
         else => ""
       }
     }
   </data_table.GroupedTable>
+}
+
+view Minutes(minutes: Int?) {
+  match minutes {
+    none => <span class="muted">
+      if buying.has_failed { "Not worked out" } else { "Working out…" }
+    </span>
+    some(0) => <strong class="buys-nothing">"Buys nothing"</strong>
+    some(bought) => "{bought.with_commas()}"
+  }
+}
+
+view Progress(rows_left: Int) {
+  <p class="progress">
+    if buying.has_failed {
+      <span class="danger" role="alert">
+        "The jobs' figures couldn't be worked out. Reload the page to try again."
+      </span>
+    } else if rows_left > 0 {
+      "Working out what the jobs buy: {rows_left.with_commas()} left"
+    }
+  </p>
 }

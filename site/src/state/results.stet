@@ -25,6 +25,8 @@ pub live headlines = Place.all.map(place => headline(@planned, @wild, place.cell
 pub var outlook: Outlook? = none
 pub var is_outlook_stale = true
 
+pub live is_looking_ahead = look_ahead.running
+
 task look_ahead {
   restart on document.plan
 

@@ -1,0 +1,81 @@
+import json
+import test_tabs { css, open_tab }
+import ./browsing { listed_under, draw, go_to_year, open_saved, wait_for_figures }
+import ./model/example { example }
+import ./plans { plan_of_strips, ring }
+
+with test_tabs
+
+const rows = css(".work-table tbody tr")
+const progress = css(".progress")
+
+test "each row of the example says what its job buys, whatever the map shows" {
+  set_time_limit(120s)
+  tab = open_tab("/")
+  wait_for_figures(tab)
+  expect listed_under(tab, "Minutes bought").join(" ")
+    == "20 80 29 21 50 62 1 18 3 18 21 50 8 Buys nothing 18 1 26 21 33"
+
+  listed = tab.texts(rows)
+  expect listed[..4] == [
+    "Year 1 37.00 $66,000",
+    "1 Cleared strip 400 m northeast of Alder Flat 3.50 $28,000 20 $1,400 Alder Flat, Valley Road",
+    "2 Thinning 400 m west of Pinecrest 4.50 $9,000 80 $113 Pinecrest, North Grade",
+    "3 Grazing 350 m south of Alder Flat 13.50 $13,500 29 $466 Alder Flat, North Grade, Valley Road",
+  ]
+  expect listed.has("14 Thinning 300 m southeast of Pinecrest 9.75 $19,500 Buys nothing")
+  expect tab.has_text(css(".reports"), "Only their worst cases count")
+    and tab.has_text(css(".reports"), "so minutes have no total")
+
+  go_to_year(tab, 7)
+  tab.click("Coyote Knob")
+  tab.click("Still air")
+  expect tab.texts(rows) == listed
+}
+
+test "the list sorts by either number, and a job that buys nothing is the dearest per minute" {
+  set_time_limit(120s)
+  tab = open_tab("/")
+  wait_for_figures(tab)
+  for (heading, order) in [
+    ("Cost per minute", "15 13 14"),
+    ("Cost per minute", "14 13 15"),
+    ("Minutes bought", "14 13 15"),
+    ("Minutes bought", "15 13 14"),
+  ] {
+    tab.click(heading)
+    expect listed_under(tab, "Job").filter(job => job is "13" | "14" | "15").join(" ") == order
+  }
+}
+
+test "a ring that holds fire off has its minutes in thousands" {
+  tab = open_saved(json.encode(plan_of_strips([ring])))
+  wait_for_figures(tab)
+  expect tab.texts(rows)[1].ends_with(" 8.00 $64,000 1,393 $46 Alder Flat, Valley Road")
+}
+
+test "a change takes every figure away at once, however it's made" {
+  set_time_limit(120s)
+  tab = open_tab("/")
+  wait_for_figures(tab)
+  match each("brush", "other tab") {
+    "brush" => draw(tab, [(38, 28)])
+    else => tab.store(:local, "fuel-break-plan", json.encode(example.without(4, [96 * 42 + 72])))
+  }
+
+  count = listed_under(tab, "Job").size
+  expect listed_under(tab, "Minutes bought") == List.filled(count, Text("Working out…"))
+  expect (listed_under(tab, "Cost per minute") + listed_under(tab, "Helps")).all(text => text == "")
+  expect tab.texts(progress) == ["Working out what the jobs buy: {count} left"]
+  wait_for_figures(tab)
+  expect not listed_under(tab, "Minutes bought").has("Working out…")
+}
+
+test "a figure stays with its job when another tab saves the same work in another order" {
+  lines = [ring, plans.twin_strips[0]]
+  tab = open_saved(json.encode(plan_of_strips(lines)))
+  wait_for_figures(tab)
+  tab.store(:local, "fuel-break-plan", json.encode(plan_of_strips(lines.reversed())))
+  wait_for_figures(tab)
+  expect tab.texts(rows).count(row => row.ends_with(" $14,000 3 $4,667 Lakeside")) == 1
+}
