@@ -1,8 +1,9 @@
+import csv
 import json
-import test_tabs { css, open_tab }
+import test_tabs { BrowserTab, css, open_tab }
 import ./browsing { listed_under, draw, go_to_year, open_saved, wait_for_figures }
 import ./model/example { example }
-import ./plans { plan_of_strips, ring }
+import ./plans { plan_of_strips, ring, twin_strips }
 
 with test_tabs
 
@@ -72,10 +73,41 @@ test "a change takes every figure away at once, however it's made" {
 }
 
 test "a figure stays with its job when another tab saves the same work in another order" {
-  lines = [ring, plans.twin_strips[0]]
+  lines = [ring, twin_strips[0]]
   tab = open_saved(json.encode(plan_of_strips(lines)))
   wait_for_figures(tab)
   tab.store(:local, "fuel-break-plan", json.encode(plan_of_strips(lines.reversed())))
   wait_for_figures(tab)
   expect tab.texts(rows).count(row => row.ends_with(" $14,000 3 $4,667 Lakeside")) == 1
+}
+
+// The last three fields of each line of a new download.
+fn download_figures(tab: BrowserTab) -> List<List<Text>> {
+  tab.click("Download CSV")
+  file = tab.downloads().last() else panic("nothing was downloaded")
+  csv.rows(file.text(), ',').map(line => line[6..].list())
+}
+
+test "the download ends with the figures, which are empty until they're known" {
+  set_time_limit(120s)
+  tab = open_tab("/")
+  expect download_figures(tab)[1..] == List.filled(19, List.filled(3, Text("")))
+  wait_for_figures(tab)
+  lines = download_figures(tab)
+  expect lines[0] == ["Minutes bought", "Cost per minute ($)", "Helps"]
+  expect lines[1] == ["20", "1400", "Alder Flat, Valley Road"]
+  expect lines[6] == ["62", "315", "Quail Hollow"] and lines[14] == ["0", "", ""]
+}
+
+test "a tab that missed another's save doesn't download or print the old plan's figures" {
+  tab = open_saved(json.encode(plan_of_strips([twin_strips[0]])))
+  wait_for_figures(tab)
+  expect download_figures(tab)[1] == ["3", "4667", "Lakeside"]
+  tab.store(:local, "fuel-break-plan", json.encode(plan_of_strips(twin_strips)), is_heard: false)
+  if each(true, false) {
+    expect download_figures(tab)[1..] == [["", "", ""], ["", "", ""]]
+  } else {
+    tab.set_printing(true)
+    expect listed_under(tab, "Minutes bought") == ["Working out…", "Working out…"]
+  }
 }

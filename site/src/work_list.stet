@@ -171,39 +171,63 @@ proof fn areas_add_up(items: [Item]) {
     == 100 * items.sum(item => item.cells.size)
 }
 
-const csv_heading = "Job,Year,Treatment,Where,Hectares,Cost ($)\r\n"
+const csv_heading =
+  "Job,Year,Treatment,Where,Hectares,Cost ($),Minutes bought,Cost per minute ($),Helps\r\n"
 
-spec fn csv_line(item: Item) -> [u8] {
-  "{item.number},{item.year + 1},{item.treatment.label},{item.location},{item.hectares},{item.cost}\r\n".bytes
+spec fn csv_line(item: Item, worths: Worths) -> [u8] {
+  (minutes, price, helps) = worth_fields(item, worths)
+  "{item.number},{item.year + 1},{item.treatment.label},{item.location},{item.hectares},{item.cost},{minutes},{price},{helps}\r\n".bytes
 }
 
-pub fn as_csv(items: [Item]) -> Text {
+// A job's minutes, its cost per minute and the places that it helps.
+fn worth_fields(item: Item, worths: Worths) -> (Text, Text, Text) {
+  worth = worths.get(item.id()) else return ("", "", "")
+  price = worth.cost_per_minute(item.cost) else return ("0", "", "")
+  ("{worth.minutes}", "{price}", words.places(worth.places_helped()))
+}
+
+pub fn as_csv(items: [Item], worths: Worths) -> Text {
   // Apart from any quotes, it's the heading and then a line for each row.
-  claim csv.appends_ignoring_quotes(result, "", csv_heading.bytes + items.flat_map(csv_line))
+  claim csv.appends_ignoring_quotes(
+    result,
+    "",
+    csv_heading.bytes + items.flat_map(it => csv_line(it, worths)),
+  )
 
   var out = csv.Writer.for_people(',')
-  heading: List<Text> = ["Job", "Year", "Treatment", "Where", "Hectares", "Cost ($)"]
+  heading: List<Text> = [
+    "Job",
+    "Year",
+    "Treatment",
+    "Where",
+    "Hectares",
+    "Cost ($)",
+    "Minutes bought",
+    "Cost per minute ($)",
+    "Helps",
+  ]
   out.write_row(heading)
-  prove csv.join_cells(heading, 6, ',') + "\r\n".bytes == csv_heading.bytes
+  prove csv.join_cells(heading, 9, ',') + "\r\n".bytes == csv_heading.bytes
   for done, item in items {
     invariant csv.appends_ignoring_quotes(
       out.pending_text(),
       "",
-      csv_heading.bytes + items[..done].flat_map(csv_line),
+      csv_heading.bytes + items[..done].flat_map(it => csv_line(it, worths)),
     )
 
     spec before = out.pending_text()
-    spec written = csv_heading.bytes + items[..done].flat_map(csv_line)
-    out.write_row(csv_cells(item))
-    proof appends_join(out.pending_text(), before, written, csv_line(item))
+    spec written = csv_heading.bytes + items[..done].flat_map(it => csv_line(it, worths))
+    out.write_row(csv_cells(item, worths))
+    proof appends_join(out.pending_text(), before, written, csv_line(item, worths))
   }
 
   out.take_text()
 }
 
-fn csv_cells(item: Item) -> List<Text> {
-  claim csv.join_cells(result, result.size, ',') + "\r\n".bytes == csv_line(item)
+fn csv_cells(item: Item, worths: Worths) -> List<Text> {
+  claim csv.join_cells(result, result.size, ',') + "\r\n".bytes == csv_line(item, worths)
 
+  (minutes, price, helps) = worth_fields(item, worths)
   [
     item.number,
     "{item.year + 1}",
@@ -211,6 +235,9 @@ fn csv_cells(item: Item) -> List<Text> {
     item.location,
     "{item.hectares}",
     "{item.cost}",
+    minutes,
+    price,
+    helps,
   ]
 }
 

@@ -48,10 +48,10 @@ test "the download has the same jobs" {
   tab.click("Download CSV")
   expect tab.downloads().map(file => file.text().lines().join("\n")) == [
     """
-      Job,Year,Treatment,Where,Hectares,Cost ($)
-      1,2,Cleared strip,450 m west of Alder Flat,0.75,6000
-      2,2,Grazing,550 m west of Alder Flat,3.00,3000
-      3,10,Cleared strip,400 m northeast of Alder Flat,0.75,6000
+      Job,Year,Treatment,Where,Hectares,Cost ($),Minutes bought,Cost per minute ($),Helps
+      1,2,Cleared strip,450 m west of Alder Flat,0.75,6000,0,,
+      2,2,Grazing,550 m west of Alder Flat,3.00,3000,0,,
+      3,10,Cleared strip,400 m northeast of Alder Flat,0.75,6000,0,,
       """,
   ]
 }
@@ -98,9 +98,9 @@ test "a long list is downloaded whole, and a comma in a location doesn't shift i
   expect tab.texts(css(".total")) == ["$600,000 for 300 jobs, treating 75.00 ha"]
   tab.click("Download CSV")
   lines = csv.rows(tab.downloads()[0].text(), ',')
-  expect lines.size == 301 and lines.all(line => line.size == 6)
+  expect lines.size == 301 and lines.all(line => line.size == 9)
   expect lines[300]
-    == ["300", "10", "Cleared strip", "1,500 m southwest of Lakeside", "0.25", "2000"]
+    == ["300", "10", "Cleared strip", "1,500 m southwest of Lakeside", "0.25", "2000", "0", "", ""]
   expect lines[1..].sum(line => line[5].to_int() else 0) == 600_000
 }
 

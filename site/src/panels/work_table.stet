@@ -31,6 +31,11 @@ fn show_on_map(item: Item) {
   viewing.return_to_map()
 }
 
+fn download() {
+  items = work_list(document.newest_plan())
+  Files.download(File([as_csv(items, buying.worths)], "work-list.csv"))
+}
+
 pub view WorkTable() {
   live items = work_list(document.plan)
   live whole = total(@items)
@@ -60,7 +65,7 @@ pub view WorkTable() {
     <button
       class="small"
       disabled={@items.is_empty()}
-      on.click={Files.download(File([as_csv(@items)], "work-list.csv"))}
+      on.click={download()}
     >
       <Icon name={icons.download}/>
       "Download CSV"

@@ -29,9 +29,17 @@ pub live can_undo = @history.can_undo()
 pub live can_redo = @history.can_redo()
 
 // A frozen tab doesn't hear what the others save, so every change begins by looking.
-fn newest_plan() -> Plan {
+pub fn newest_plan() -> Plan {
   @saved.read_again()
   @plan
+}
+
+// So does every printout, which would otherwise have an old plan's figures.
+task look_before_printing {
+  loop {
+    await Window.wait_for(["beforeprint"])
+    @saved.read_again()
+  }
 }
 
 // Saves a change as one step to undo, unless the plan comes out the same.
