@@ -80,7 +80,9 @@
   .work-table td.numeric::before { float: none; width: auto; margin: 0; font-size: 0.72rem; }
 }
 
-.fire-table :is(th, td) { padding-inline: 0.2rem; font-size: 0.8rem; }
+:is(.fire-table, .figure-table) :is(th, td) { padding-inline: 0.2rem; font-size: 0.8rem; }
+.figure-table td { height: 2.3rem; padding-block: 0; }
+.job-figures { --row-background: var(--popover); width: 45.5rem; }
 
 .swatch { display: inline-block; flex: none; width: 0.95rem; height: 0.95rem; border: 1px solid #8888; border-radius: 3px; }
 .swatch.graze { background: radial-gradient(var(--graze) 28%, #c9a6e8 32%) 0 0 / 5px 5px; }

@@ -1,6 +1,6 @@
 import csv
 import json
-import test_tabs { BrowserTab, css, open_tab }
+import test_tabs { BrowserTab, css, open_tab, role }
 import ./browsing { listed_under, draw, go_to_year, open_saved, wait_for_figures }
 import ./model/example { example }
 import ./plans { plan_of_strips, ring, twin_strips }
@@ -110,4 +110,48 @@ test "a tab that missed another's save doesn't download or print the old plan's 
     tab.set_printing(true)
     expect listed_under(tab, "Minutes bought") == ["Working out…", "Working out…"]
   }
+}
+
+const figures = css(".figure-table tbody tr")
+
+test "opening a job shows what it buys by place and year" {
+  set_time_limit(120s)
+  tab = open_tab("/")
+  tab.click("Open job 6")
+  expect tab.texts(css(".job-figures .verdict")) == ["Working out what it buys…"]
+  wait_for_figures(tab)
+  expect tab.texts(css(".job-figures .verdict")) == ["Buys 62 minutes, at $315 a minute."]
+  expect tab.texts(css(".figure-table th"))
+    == [Text("Place")] + List.filled_by(10, i => "Year {i + 1}")
+  expect tab.texts(figures) == [
+    "Alder Flat 0 0 0 0 0 0 0 0 0 0",
+    "Pinecrest 0 0 0 0 0 0 0 0 0 0",
+    "Quail Hollow 0 14 14 14 13 7 0 0 0 0",
+    "Lakeside 0 0 0 0 0 0 0 0 0 0",
+    "North Grade 0 0 0 0 0 0 0 0 0 0",
+    "Valley Road 0 0 0 0 0 0 0 0 0 0",
+    "Lake Road 0 0 0 0 0 0 0 0 0 0",
+  ]
+
+  tab.press("escape")
+  tab.press_in("Open job 17", "enter")
+  expect tab.texts(figures).filter(row => not row.ends_with(" 0".repeat(10)))
+    == ["Alder Flat 0 0 0 0 9 3 0 0 0 0", "Valley Road 0 0 0 0 9 5 0 0 0 0"]
+  tab.click("Close")
+  expect tab.count(role(:dialog)) == 0 and tab.is_focused("Open job 17")
+}
+
+test "an open job says where it holds fire off, and follows another tab's changes" {
+  saved = json.encode(plan_of_strips([ring]))
+  tab = open_saved(saved)
+  wait_for_figures(tab)
+  tab.click("Open job 1")
+  expect tab.texts(figures).filter(row => not row.ends_with(" 0".repeat(10)))
+    == ["Alder Flat 0 0 0 0 0 0 0 0 0 1,392 Held off", "Valley Road 0 0 0 0 0 0 0 0 0 1"]
+
+  tab.store(:local, "fuel-break-plan", json.encode(plan_of_strips([twin_strips[0], ring])))
+  expect tab.texts(css(".job-figures h2")) == ["Job 2"] and tab.count(figures) == 0
+  tab.store(:local, "fuel-break-plan", json.encode(plan_of_strips(twin_strips)))
+  tab.store(:local, "fuel-break-plan", saved)
+  expect tab.count(role(:dialog)) == 0
 }

@@ -5,7 +5,11 @@
 /* This keeps its room when it's empty, so that the rows don't jump. */
 .progress { min-height: 1.5em; margin: 0.3rem 0 0; }
 
+.open { min-width: 2rem; padding-inline: 0.25rem; }
 .treatment { display: inline-flex; align-items: center; gap: 0.35rem; vertical-align: middle; }
 .buys-nothing { color: light-dark(#9a3412, #fdba74); font-weight: 600; }
 
-@media print { .table-heading button { display: none; } }
+@media print {
+  .table-heading button, .hint { display: none; }
+  .open { min-width: 0; min-height: 0; padding: 0; background: none; font: inherit; }
+}

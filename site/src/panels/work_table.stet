@@ -9,6 +9,7 @@ import ../state/document
 import ../state/editing
 import ../state/viewing
 import ../words
+import ./job_figures { JobFigures }
 import ../work_list { Item, Worths, as_csv, subtotal, total, work_list }
 
 // The two numbers are what the table sorts by. They're none until the job has been worked out.
@@ -37,6 +38,8 @@ fn download() {
 }
 
 pub view WorkTable() {
+  var opened_id: Int? = none
+
   live items = work_list(document.plan)
   live whole = total(@items)
   live rows = {
@@ -56,17 +59,21 @@ pub view WorkTable() {
     data_table.column("helps", "Helps", cell_class: "wrap", has_data: false),
   ]
   live table = data_table.table(@rows, row => "{row.item.id()}", @columns, is_paged: false)
+  live opened = @items.first_where(item => item.id() == @opened_id)
+
+  // If another tab takes the open job away, it shouldn't spring open when it comes back.
+  task forget_opened {
+    run while @opened is none
+
+    @opened_id = none
+  }
 
   <div class="table-heading">
     <p class="total">
       <strong>{words.dollars(@whole.cost)}</strong>
       " for {@items.size.with_noun("job", "jobs")}, treating {@whole.hectares} ha"
     </p>
-    <button
-      class="small"
-      disabled={@items.is_empty()}
-      on.click={download()}
-    >
+    <button class="small" disabled={@items.is_empty()} on.click={download()}>
       <Icon name={icons.download}/>
       "Download CSV"
     </button>
@@ -77,6 +84,7 @@ pub view WorkTable() {
   <p class="caption">
     "A job's minutes are what the seven places would lose without it, over all ten years. Only their "
     "worst cases count. Jobs lean on each other and cover for each other, so minutes have no total."
+    <span class="hint">" Open a job by its number to see them by place and year."</span>
   </p>
   <Progress rows_left={@rows.count(row => row.minutes is none)}/>
   <data_table.GroupedTable
@@ -89,6 +97,14 @@ pub view WorkTable() {
     view cell(row, field) {
       item = row.item
       match field {
+        "item.number" => <button
+          class="small open"
+          aria-label="Open job {item.number}"
+          data-tip="Open by place and year"
+          on.click={@opened_id = item.id()}
+        >
+          {item.number}
+        </button>
         "item.treatment" => <span class="treatment">
           <span class="swatch {item.treatment.name}"></span>{item.treatment.label}
         </span>
@@ -120,6 +136,7 @@ pub view WorkTable() {
       }
     }
   </data_table.GroupedTable>
+  if @opened is some(job) { <JobFigures job={job} on.close={@opened_id = none}/> }
 }
 
 view Minutes(minutes: Int?) {
