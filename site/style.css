@@ -57,6 +57,8 @@
 .work-table .numeric + :not(.numeric, .table-actions) { padding-inline-start: 0.8rem; }
 .work-table th .table-sort { height: auto; gap: 0.1rem; padding-block: 0.25rem; line-height: 1.2; white-space: normal; }
 .work-table th.numeric .table-sort span { max-width: 3.4rem; text-align: end; }
+.work-table th:last-child { width: 2.1rem; }
+.work-table td.table-actions { padding: 0; }
 
 /* Rows have room for two lines, so that most stay where they are as their figures come in. */
 .work-table tr:not(.table-group) > td { height: 2.8rem; }
@@ -106,5 +108,6 @@
 @media print {
   .planner { print-color-adjust: exact; }
   .masthead .actions, .frame button, [role="tab"][aria-selected="false"] { display: none; }
+  .work-table tr > :last-child { display: none; }
   .fire-controls, .findings, .guide { break-inside: avoid; }
 }

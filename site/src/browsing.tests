@@ -1,6 +1,6 @@
 // What the page tests share.
 import json
-import test_tabs { BrowserTab, becomes_true, css, open_blank_tab }
+import test_tabs { BrowserTab, css, open_blank_tab, wait }
 import ./model/plan { Plan }
 
 // Opens the page for someone who has already cleared away the example plan.
@@ -86,5 +86,18 @@ pub fn listed_under(tab: BrowserTab, heading: Str) -> List<Text> {
 }
 
 pub fn wait_for_figures(tab: BrowserTab) {
-  expect becomes_true(10s, () => not tab.has_text(css(".reports"), "Working out"))
+  for _ in 0..20 {
+    if tab.count(css(".progress"), showing: "Working out") == 0 { return }
+    wait(500ms)
+  }
+
+  panic("the figures never came")
+}
+
+// The seven cards' times in each of the ten years.
+pub fn all_headlines(tab: BrowserTab) -> List<List<Text>> {
+  List.filled_by(10, year => {
+    go_to_year(tab, year + 1)
+    tab.texts(css(".place .time"))
+  })
 }

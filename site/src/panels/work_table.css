@@ -2,14 +2,21 @@
 .total { margin: 0 auto 0 0; }
 .total strong { font-size: 1.25rem; }
 
-/* This keeps its room when it's empty, so that the rows don't jump. */
-.progress { min-height: 1.5em; margin: 0.3rem 0 0; }
+/* This keeps its room when it's empty, so that the rows don't jump, and stays in sight. */
+.goings-on {
+  position: sticky; top: 0; z-index: 1; display: flex; flex-wrap: wrap; justify-content: space-between;
+  column-gap: 1rem; min-height: 1.6em; margin-top: 0.3rem;
+}
+.goings-on:has(p:not(:empty)) { background: var(--card); }
+.goings-on p { margin: 0; }
+.news { font-weight: 600; }
 
 .open { min-width: 2rem; padding-inline: 0.25rem; }
 .treatment { display: inline-flex; align-items: center; gap: 0.35rem; vertical-align: middle; }
 .buys-nothing { color: light-dark(#9a3412, #fdba74); font-weight: 600; }
 
 @media print {
-  .table-heading button, .hint { display: none; }
+  .table-heading button, .hint, .news { display: none; }
+  .goings-on { position: static; min-height: 0; }
   .open { min-width: 0; min-height: 0; padding: 0; background: none; font: inherit; }
 }

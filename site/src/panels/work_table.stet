@@ -6,6 +6,7 @@ import extra/data_table
 import ../model/plan { yearly_budget }
 import ../state/buying
 import ../state/document
+import ../state/dropping
 import ../state/editing
 import ../state/viewing
 import ../words
@@ -57,6 +58,7 @@ pub view WorkTable() {
     data_table.column("minutes", "Minutes bought", width: 94, numeric: true),
     data_table.column("dearness", "Cost per minute", width: 78, numeric: true),
     data_table.column("helps", "Helps", cell_class: "wrap", has_data: false),
+    data_table.actions_column("Drop", width: 48),
   ]
   live table = data_table.table(@rows, row => "{row.item.id()}", @columns, is_paged: false)
   live opened = @items.first_where(item => item.id() == @opened_id)
@@ -66,6 +68,15 @@ pub view WorkTable() {
     run while @opened is none
 
     @opened_id = none
+  }
+
+  // The keyboard goes on to the year's next job, or else to the one before.
+  fn drop(job: Item) {
+    ids = @table.matching_rows().filter(row => row.item.year == job.year).map(row => row.item.id())
+    if dropping.drop(job) and ids.find(job.id()) is some(at) {
+      neighbor = ids.get(at + 1) else ids[..at].last() else return
+      Window.focus("drop-{neighbor}")
+    }
   }
 
   <div class="table-heading">
@@ -86,7 +97,10 @@ pub view WorkTable() {
     "worst cases count. Jobs lean on each other and cover for each other, so minutes have no total."
     <span class="hint">" Open a job by its number to see them by place and year."</span>
   </p>
-  <Progress rows_left={@rows.count(row => row.minutes is none)}/>
+  <div class="goings-on">
+    <p class="news" role="status">{dropping.news}</p>
+    <Progress rows_left={@rows.count(row => row.minutes is none)}/>
+  </div>
   <data_table.GroupedTable
     table={@table}
     label="Work list"
@@ -123,6 +137,15 @@ pub view WorkTable() {
         "helps" => if buying.worths.get(item.id()) is some(worth) {
           "{words.places(worth.places_helped())}"
         }
+        "actions" => <button
+          id="drop-{item.id()}"
+          class="ghost icon small"
+          aria-label="Drop job {item.number}"
+          data-tip="Drop this job"
+          on.click={drop(item)}
+        >
+          <Icon name={icons.trash_2}/>
+        </button>
         else => "{@table.cell_text(row, field)}"
       }
     }

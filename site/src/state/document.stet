@@ -51,6 +51,17 @@ pub fn change(make_change: fn(edit Plan)) {
   @saved.set(next)
 }
 
+// For a change that only makes sense for one plan. Returns false if that's no longer the newest.
+pub fn replace_if_still(expected: Plan, next: Plan) -> Bool {
+  var is_expected = false
+  change(newest => {
+    is_expected = newest == expected
+    if is_expected { newest = next }
+  })
+
+  is_expected
+}
+
 pub fn undo_step() {
   var restored = newest_plan()
   if @history.undo(edit restored) { @saved.set(restored) }

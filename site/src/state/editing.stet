@@ -36,7 +36,7 @@ pub live draft = if @stroke is some(stroke) {
 pub var notice: Text? = none
 
 // A stroke that's under way already looks like part of the plan, so doing something else keeps it.
-fn move_on() {
+pub fn move_on() {
   @notice = none
   finish_stroke()
 }
