@@ -1,6 +1,6 @@
 import json
-import test_tabs { css, open_tab }
-import ./browsing { all_headlines, listed_under, open_saved, wait_for_figures }
+import test_tabs { css, open_tab, wait }
+import ./browsing { all_headlines, draw, listed_under, open_saved, point_to, wait_for_figures }
 import ./plans { plan_of_strips, ring, twin_strips }
 
 with test_tabs
@@ -62,4 +62,88 @@ test "a job that was said to buy nothing isn't dropped once another tab has drop
   tab.click("Drop job 1")
   expect tab.texts(news) == ["The plan had just changed, so nothing was dropped."]
   expect tab.stored(:local, "fuel-break-plan") == theirs and tab.is_disabled("Undo")
+}
+
+const overtaken = "The plan changed during the trim, so it dropped nothing."
+
+test "trimming the example saves job 14's cost, changes no headline, and is one step to undo" {
+  set_time_limit(240s)
+  tab = open_tab("/")
+  headlines = all_headlines(tab)
+  tab.click("Trim")
+  expect tab.texts(news) == ["Trimming…"] and tab.is_focused("Stop trim")
+  wait(100ms)
+  expect tab.texts(news)
+    == ["The trim dropped 1 job, which saves $19,500. No headline time has changed."]
+  expect tab.texts(total) == ["$261,750 for 18 jobs, treating 198.50 ha"]
+  expect all_headlines(tab) == headlines
+
+  tab.click("Trim")
+  wait(100ms)
+  expect tab.texts(news) == ["There's nothing to trim, since every job buys some time."]
+  tab.click("Undo")
+  expect tab.is_disabled("Example plan") and tab.is_disabled("Undo")
+}
+
+test "a trim of several jobs keeps one of two twins, and is still one step to undo" {
+  tab = open_saved(json.encode(plan_of_strips(twin_strips + [[(2, 62)]])))
+  wait_for_figures(tab)
+  expect listed_under(tab, "Minutes bought") == List.filled(3, Text("Buys nothing"))
+  expect tab.texts(css(".total strong")) == ["$30,000"]
+  tab.double_click("Trim")
+  wait(100ms)
+  wait_for_figures(tab)
+  expect tab.has_text(news, "dropped 2 jobs, which saves $16,000")
+  expect tab.texts(rows)[1].ends_with(" $14,000 3 $4,667 Lakeside")
+  expect all_headlines(tab)[9][3] == "61 min"
+  tab.click("Undo")
+  expect tab.texts(css(".total strong")) == ["$30,000"] and tab.is_disabled("Undo")
+}
+
+test "a trim that's stopped drops nothing" {
+  tab = open_saved(json.encode(plan_of_strips(twin_strips)))
+  tab.press_in("Trim", "enter")
+  tab.press("enter")
+  wait(1s)
+  expect tab.texts(news) == ["The trim was stopped, so it dropped nothing."]
+  expect listed_under(tab, "Job") == ["1", "2"] and tab.is_disabled("Undo")
+}
+
+test "a trim drops nothing if the plan changes meanwhile, however it's changed" {
+  set_time_limit(240s)
+  tab = open_saved(json.encode(plan_of_strips(twin_strips)))
+  tab.click("Trim")
+  way = each("drop", "stroke and undo", "other tab", "other tab, unheard")
+  match way {
+    "drop" => tab.click("Drop job 1")
+    "stroke and undo" => {
+      draw(tab, [(38, 28)])
+      tab.click("Undo")
+    }
+    else => tab.store(
+      :local,
+      "fuel-break-plan",
+      json.encode(plan_of_strips(twin_strips[1..])),
+      is_heard: way == "other tab",
+    )
+  }
+
+  changed = tab.stored(:local, "fuel-break-plan")
+  wait(1s)
+  expect tab.texts(news) == [overtaken] and tab.stored(:local, "fuel-break-plan") == changed
+}
+
+test "a trim waits to see whether a stroke that's under way is kept" {
+  set_time_limit(120s)
+  tab = open_saved(json.encode(plan_of_strips(twin_strips)))
+  tab.click("Trim")
+  point_to(tab, 38, 28)
+  tab.pointer_down()
+  wait(1s)
+  expect tab.texts(news) == ["Trimming…"]
+  is_kept = each(true, false)
+  if not is_kept { tab.press("escape") }
+  tab.pointer_up()
+  expect listed_under(tab, "Job").size == if is_kept { 3 } else { 1 }
+  expect (tab.texts(news) == [overtaken]) == is_kept
 }

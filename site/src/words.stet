@@ -27,6 +27,14 @@ pub fn scenario(shown: Scenario) -> Text {
 
 pub fn places(named: [Place]) -> Text { named.map(place => place.label).join(", ") }
 
+pub fn trimmed(jobs: Int, saved: Int) -> Text {
+  if jobs == 0 {
+    return "There's nothing to trim, since every job buys some time."
+  }
+
+  "The trim dropped {jobs.with_noun("job", "jobs")}, which saves {dollars(saved)}. No headline time has changed."
+}
+
 // Breaks are lettered as a spreadsheet's columns are.
 pub fn letter(index: Int) -> Text {
   last = "{Char(u8(65 + index % 26))}"

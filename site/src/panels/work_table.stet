@@ -84,6 +84,7 @@ pub view WorkTable() {
       <strong>{words.dollars(@whole.cost)}</strong>
       " for {@items.size.with_noun("job", "jobs")}, treating {@whole.hectares} ha"
     </p>
+    <TrimButton has_jobs={not @items.is_empty()}/>
     <button class="small" disabled={@items.is_empty()} on.click={download()}>
       <Icon name={icons.download}/>
       "Download CSV"
@@ -160,6 +161,25 @@ pub view WorkTable() {
     }
   </data_table.GroupedTable>
   if @opened is some(job) { <JobFigures job={job} on.close={@opened_id = none}/> }
+}
+
+// It's one button, so that it keeps the focus. A double click would start a trim only to stop it.
+view TrimButton(has_jobs: Bool) {
+  <button
+    class="small"
+    disabled={not has_jobs}
+    data-tip={if dropping.run_trim.running { none } else { "Drop the jobs that buy nothing" }}
+    on.click={
+      if event.click_count > 1 { return }
+      if dropping.run_trim.running { dropping.stop_trim() } else { dropping.run_trim() }
+    }
+  >
+    if dropping.run_trim.running {
+      <span class="spinner" aria-hidden="true"></span>"Stop trim"
+    } else {
+      <Icon name={icons.scissors}/>"Trim"
+    }
+  </button>
 }
 
 view Minutes(minutes: Int?) {

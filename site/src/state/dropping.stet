@@ -1,15 +1,24 @@
-// Takes whole jobs off the plan.
+// Takes whole jobs off the plan, one at a time or by trimming.
+import tasks
+import worker
 import ../model/plan { Plan }
+import ../model/valley { valley }
+import ../trim { Trimmed, trim }
 import ../words
 import ../work_list { Item }
 import ./document
 import ./editing
 
-// A word about the last try, with the plan that it left. It's shown until that changes.
-data News { text: Text, plan: Plan }
+// A word about the last try. If it's only true of one plan, it's shown until that changes.
+data News { text: Text, plan: Plan? }
 
 var latest: News? = none
-pub live news = if @latest is some(latest) and latest.plan == document.plan { latest.text } else { "" }
+
+pub live news = match @latest {
+  _ if run_trim.running => "Trimming…"
+  some(latest) if latest.plan is none or latest.plan == document.plan => latest.text
+  else => ""
+}
 
 fn say(text: Str) { @latest = News { text, plan: document.plan } }
 
@@ -24,4 +33,43 @@ pub fn drop(job: Item) -> Bool {
 
   say("Dropped job {job.number}, which saves {words.dollars(job.cost)}. Undo brings it back.")
   true
+}
+
+type Ending = finished(Trimmed) | overtaken | failed
+
+pub action run_trim() {
+  skip if running
+
+  editing.move_on()
+  plan = document.newest_plan()
+  match await race(() => await trim_in_worker(plan), () => await change_from(plan)) {
+    :finished(trimmed) if document.replace_if_still(plan, trimmed.plan) =>
+      say(words.trimmed(trimmed.dropped.size, plan.cost() - trimmed.plan.cost()))
+
+    // Whoever changed the plan may make several more strokes before they look here.
+    :finished(_) | :overtaken => @latest = News {
+      text: "The plan changed during the trim, so it dropped nothing.",
+      plan: none,
+    }
+    :failed => say("The trim couldn't be worked out, so it dropped nothing.")
+  }
+}
+
+fn trim_in_worker(plan: Plan) -> Ending {
+  found = await tasks.isolated(() => await worker.run(() => trim(valley, plan))) catch _ { none }
+  trimmed = found else return :failed
+
+  // A stroke that's under way may be about to change the plan.
+  await until editing.stroke is none
+  :finished(trimmed)
+}
+
+fn change_from(plan: Plan) -> Ending {
+  await until document.plan != plan
+  :overtaken
+}
+
+pub fn stop_trim() {
+  run_trim.stop()
+  say("The trim was stopped, so it dropped nothing.")
 }
