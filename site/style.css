@@ -71,13 +71,13 @@
   .work-table tbody tr { gap: 0; padding-block: 0.4rem 0.6rem; }
   .reports .work-table tbody tr > td:nth-child(n) { height: auto; padding: 0; }
   .work-table tr:not(.table-group) > td { display: block; }
-  .work-table tr:not(.table-group) > td:first-child { flex: 0 0 3.25rem; }
+  .work-table tr:not(.table-group) > td:first-child { flex: 0 0 3.6rem; }
   .work-table tr:not(.table-group) > td:empty::after { content: "–" / ""; color: var(--muted-foreground); }
   .work-table td.card-top { flex: 1; }
-  .reports .work-table tbody tr > td.wrap:nth-child(n) { padding-inline-start: 3.25rem; }
-  .work-table td.wrap::before { width: 3rem; margin-inline-start: -3.25rem; }
+  .reports .work-table tbody tr > td.wrap:nth-child(n) { padding-inline-start: 3.6rem; }
+  .work-table td.wrap::before { width: 3rem; margin-inline-start: -3.6rem; }
   .work-table td.numeric { flex: 1 0 29%; }
-  .work-table td:nth-child(1 of .numeric) { flex: 0 0 3.25rem; }
+  .work-table td:nth-child(1 of .numeric) { flex: 0 0 3.6rem; }
   .work-table td:nth-child(2 of .numeric) { flex-basis: 20%; }
   .work-table td.numeric::before { float: none; width: auto; margin: 0; font-size: 0.72rem; }
 }

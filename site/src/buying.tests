@@ -67,7 +67,7 @@ test "a change takes every figure away at once, however it's made" {
   count = listed_under(tab, "Job").size
   expect listed_under(tab, "Minutes bought") == List.filled(count, Text("Working out…"))
   expect (listed_under(tab, "Cost per minute") + listed_under(tab, "Helps")).all(text => text == "")
-  expect tab.texts(progress) == ["Working out what the jobs buy: {count} left"]
+  expect tab.texts(progress) == ["Working out the figures: {count} left"]
   wait_for_figures(tab)
   expect not listed_under(tab, "Minutes bought").has("Working out…")
 }
@@ -154,4 +154,22 @@ test "an open job says where it holds fire off, and follows another tab's change
   tab.store(:local, "fuel-break-plan", json.encode(plan_of_strips(twin_strips)))
   tab.store(:local, "fuel-break-plan", saved)
   expect tab.count(role(:dialog)) == 0
+}
+
+test "the figures fit a phone, a laptop and a sheet of paper, and all of them print" {
+  set_time_limit(120s)
+  tab = open_tab("/")
+  wait_for_figures(tab)
+  for (width, is_paper) in [(360, false), (1024, false), (1280, false), (680, true)] {
+    tab.resize(width, 800)
+    tab.set_printing(is_paper)
+    expect not tab.overflows_horizontally(css("html"))
+      and not tab.overflows_horizontally(css(".work-table"))
+      and not tab.overflows_horizontally(css(".work-table td.numeric"))
+  }
+
+  expect tab.texts(css(".work-table th"))[5..] == ["Minutes bought", "Cost per minute", "Helps"]
+  expect tab.texts(rows)[3].ends_with(" $13,500 29 $466 Alder Flat, North Grade, Valley Road")
+  expect not tab.is_visible("Drop job 1") and not tab.is_visible("Trim")
+  expect tab.has_text(css(".reports"), "so minutes have no total")
 }

@@ -1,7 +1,9 @@
 import json
 import test_tabs { css, open_tab, wait }
-import ./browsing { all_headlines, draw, listed_under, open_saved, point_to, wait_for_figures }
-import ./plans { plan_of_strips, ring, twin_strips }
+import ./browsing {
+  all_headlines, draw, go_to_year, listed_under, open_saved, point_to, wait_for_figures,
+}
+import ./plans { longest_plan, plan_of_strips, ring, twin_strips }
 
 with test_tabs
 
@@ -73,8 +75,7 @@ test "trimming the example saves job 14's cost, changes no headline, and is one 
   tab.click("Trim")
   expect tab.texts(news) == ["Trimming…"] and tab.is_focused("Stop trim")
   wait(100ms)
-  expect tab.texts(news)
-    == ["The trim dropped 1 job, which saves $19,500. No headline time has changed."]
+  expect tab.texts(news) == ["The trim dropped 1 job and saved $19,500. No headline changed."]
   expect tab.texts(total) == ["$261,750 for 18 jobs, treating 198.50 ha"]
   expect all_headlines(tab) == headlines
 
@@ -93,7 +94,7 @@ test "a trim of several jobs keeps one of two twins, and is still one step to un
   tab.double_click("Trim")
   wait(100ms)
   wait_for_figures(tab)
-  expect tab.has_text(news, "dropped 2 jobs, which saves $16,000")
+  expect tab.has_text(news, "dropped 2 jobs and saved $16,000")
   expect tab.texts(rows)[1].ends_with(" $14,000 3 $4,667 Lakeside")
   expect all_headlines(tab)[9][3] == "61 min"
   tab.click("Undo")
@@ -146,4 +147,26 @@ test "a trim waits to see whether a stroke that's under way is kept" {
   tab.pointer_up()
   expect listed_under(tab, "Job").size == if is_kept { 3 } else { 1 }
   expect (tab.texts(news) == [overtaken]) == is_kept
+}
+
+test "the longest list fills in as the planner works, and an erased cell overtakes its trim" {
+  set_time_limit(300s)
+  tab = open_saved(json.encode(longest_plan()))
+  expect tab.texts(css(".progress")) == ["Working out the figures: 3,200 left"]
+
+  // In a test, each job takes 10 ms, and the list is drawn after each 300.
+  wait(600ms)
+  expect tab.texts(css(".progress")) == ["Working out the figures: 3,170 left"]
+  go_to_year(tab, 2)
+  expect tab.texts(css(".years h2")) == ["Year 2"]
+  wait(300ms)
+  expect tab.texts(css(".progress")) == ["Working out the figures: 3,140 left"]
+
+  tab.click("Trim")
+  tab.click("Erase")
+  tab.click("50 m")
+  draw(tab, [(30, 2)])
+  wait(100ms)
+  expect tab.texts(news) == [overtaken]
+  expect tab.texts(total) == ["$799,750 for 3,199 jobs, treating 799.75 ha"]
 }

@@ -1,6 +1,7 @@
 // Plans that several files' tests start from.
 import random
 import ./model/grid { Column, Row, cell_at }
+import ./model/painting
 import ./model/plan { Plan, Year }
 import ./model/stroke { Stroke, Width }
 import ./model/treatment { Treatment }
@@ -36,5 +37,13 @@ pub fn scattered_plan(seed: u8) -> Plan {
     paint(edit plan, 7 + rng.below(3), Treatment.all[rng.below(3)], Width.all[rng.below(2)], line)
   }
 
+  plan
+}
+
+// Each year's whole budget goes on 320 grazed cells, none of which touches another.
+pub fn longest_plan() -> Plan {
+  spots = List.filled_by(48 * 32, i => cell_at(2 * (i % 48), 2 * (i / 48)))
+  var plan = Plan.empty()
+  for year in 0..10 { _ = painting.paint(edit plan, valley, year, :graze, spots) }
   plan
 }

@@ -32,7 +32,7 @@ pub fn trimmed(jobs: Int, saved: Int) -> Text {
     return "There's nothing to trim, since every job buys some time."
   }
 
-  "The trim dropped {jobs.with_noun("job", "jobs")}, which saves {dollars(saved)}. No headline time has changed."
+  "The trim dropped {jobs.with_noun("job", "jobs")} and saved {dollars(saved)}. No headline changed."
 }
 
 // Breaks are lettered as a spreadsheet's columns are.

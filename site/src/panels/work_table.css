@@ -1,4 +1,5 @@
 .table-heading { display: flex; flex-wrap: wrap; align-items: center; gap: 0.5rem; margin-bottom: 0.6rem; }
+.buttons { display: flex; flex-wrap: wrap; gap: 0.35rem; }
 .total { margin: 0 auto 0 0; }
 .total strong { font-size: 1.25rem; }
 
@@ -16,7 +17,7 @@
 .buys-nothing { color: light-dark(#9a3412, #fdba74); font-weight: 600; }
 
 @media print {
-  .table-heading button, .hint, .news { display: none; }
+  .buttons, .hint, .news { display: none; }
   .goings-on { position: static; min-height: 0; }
   .open { min-width: 0; min-height: 0; padding: 0; background: none; font: inherit; }
 }

@@ -84,14 +84,16 @@ pub view WorkTable() {
       <strong>{words.dollars(@whole.cost)}</strong>
       " for {@items.size.with_noun("job", "jobs")}, treating {@whole.hectares} ha"
     </p>
-    <TrimButton has_jobs={not @items.is_empty()}/>
-    <button class="small" disabled={@items.is_empty()} on.click={download()}>
-      <Icon name={icons.download}/>
-      "Download CSV"
-    </button>
-    <button class="small" disabled={@items.is_empty()} on.click={Window.print()}>
-      <Icon name={icons.printer}/>"Print"
-    </button>
+    <div class="buttons">
+      <TrimButton has_jobs={not @items.is_empty()}/>
+      <button class="small" disabled={@items.is_empty()} on.click={download()}>
+        <Icon name={icons.download}/>
+        "Download CSV"
+      </button>
+      <button class="small" disabled={@items.is_empty()} on.click={Window.print()}>
+        <Icon name={icons.printer}/>"Print"
+      </button>
+    </div>
   </div>
   <p class="caption">
     "A job's minutes are what the seven places would lose without it, over all ten years. Only their "
@@ -199,7 +201,7 @@ view Progress(rows_left: Int) {
         "The jobs' figures couldn't be worked out. Reload the page to try again."
       </span>
     } else if rows_left > 0 {
-      "Working out what the jobs buy: {rows_left.with_commas()} left"
+      "Working out the figures: {rows_left.with_commas()} left"
     }
   </p>
 }
