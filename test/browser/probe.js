@@ -1,0 +1,55 @@
+// Plays one of built_site.py's scenes from inside the page, and posts back what the page showed.
+const scene = location.hash.slice(1);
+const text = selector => document.querySelector(selector)?.textContent;
+const charts = () => [...document.querySelectorAll(".decade")].map(chart => chart.ariaLabel).join();
+
+async function until(condition) {
+  while (!condition()) await new Promise(resolve => setTimeout(resolve, 20));
+}
+
+async function trim() {
+  [...document.querySelectorAll("button")].find(button => button.textContent == "Trim").click();
+  await until(() => /dropped|nothing/.test(text(".news")));
+}
+
+// Every other cell of these runs can be grazed. Each is a row, a first column and a count.
+const runs = [
+  [2, 28, 16], [4, 28, 15], [20, 38, 16], [22, 38, 17], [24, 26, 26], [28, 58, 17], [32, 18, 11],
+  [38, 4, 30], [40, 0, 33], [52, 0, 26], [54, 0, 21], [56, 0, 24], [58, 6, 21], [60, 0, 25],
+  [62, 10, 22],
+];
+
+async function longestPlan() {
+  const work = runs.flatMap(([row, column, count]) =>
+    Array.from({ length: count }, (_, i) => [96 * row + column + 2 * i, "graze"]));
+  localStorage["fuel-break-plan"] = JSON.stringify({ seasons: Array(10).fill({ work }) });
+  await until(() => text(".total"));
+
+  const before = text(".total"), counts = new Set();
+  await until(() => counts.add(text(".progress")).has(""));
+  const chartsBefore = charts();
+  await trim();
+  await until(() => text(".progress") == "");
+  return {
+    before,
+    counted_down: counts.size > 2,
+    trimmed: text(".total") != before && !document.querySelector(".buys-nothing"),
+    same_charts: charts() == chartsBefore,
+  };
+}
+
+async function withoutWorkers() {
+  if (scene == "broken_worker") Worker.prototype.postMessage = () => { throw Error("broken"); };
+  await until(() => text(".progress")?.includes("couldn't"));
+  await trim();
+  return {
+    progress: text(".progress"),
+    news: text(".news"),
+    total: text(".total"),
+    minutes: text(".work-table tr:not(.table-group) [data-label='Minutes bought']"),
+  };
+}
+
+(scene == "longest_plan" ? longestPlan() : withoutWorkers())
+  .catch(error => `${error}`)
+  .then(report => fetch("/report", { method: "POST", body: JSON.stringify(report) }));
