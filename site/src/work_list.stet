@@ -34,7 +34,7 @@ pub fn Item.id(self) -> Int { @year * cell_count + @middle }
 pub type Worths = Map<Int, Worth>
 
 // A row gives the area and the price of cells that get its treatment in its year.
-spec fn Item.is_true_of(self, plan: Plan) -> Bool {
+pub spec fn Item.is_true_of(self, plan: Plan) -> Bool {
   (every cell in @cells { plan.seasons[@year].work.get(cell) == @treatment })
     and @cost == @treatment.price * @cells.size
     and @hectares.units * cells_a_hectare == 100 * @cells.size
@@ -42,7 +42,7 @@ spec fn Item.is_true_of(self, plan: Plan) -> Bool {
     and @cells.has(@middle)
 }
 
-spec fn Item.charge_for(self, year: Year, cell: Cell) -> Int {
+pub spec fn Item.charge_for(self, year: Year, cell: Cell) -> Int {
   if @year == year { @treatment.price * times_in(@cells, cell) } else { 0 }
 }
 
@@ -175,7 +175,16 @@ const csv_heading =
   "Job,Year,Treatment,Where,Hectares,Cost ($),Minutes bought,Cost per minute ($),Helps\r\n"
 
 spec fn csv_line(item: Item, worths: Worths) -> [u8] {
-  (minutes, price, helps) = worth_fields(item, worths)
+  (minutes, price, helps): (Text, Text, Text) = match worths.get(item.id()) {
+    none => ("", "", "")
+    some(worth) if worth.minutes == 0 => ("0", "", "")
+    some(worth) => (
+      "{worth.minutes}",
+      "{worth.cost_per_minute(item.cost) else 0}",
+      words.places(worth.places_helped()),
+    )
+  }
+
   "{item.number},{item.year + 1},{item.treatment.label},{item.location},{item.hectares},{item.cost},{minutes},{price},{helps}\r\n".bytes
 }
 

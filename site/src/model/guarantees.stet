@@ -104,7 +104,7 @@ pub proof fn no_headline_is_a_loss(
   slower_fuel_gains_time(land, land.wild_fuel(), fuel_in(land, plan, year), wild, planned, area)
 }
 
-proof fn slower_fuel_gains_time(
+pub proof fn slower_fuel_gains_time(
   land: Land,
   quick: Fuel,
   slow: Fuel,
@@ -137,7 +137,7 @@ proof fn slower_fuel_gains_time(
   }
 }
 
-proof fn more_work_is_slower(land: Land, less: Plan, more: Plan, now: Year, cell: Cell) {
+pub proof fn more_work_is_slower(land: Land, less: Plan, more: Plan, now: Year, cell: Cell) {
   require more.includes(less)
   claim pace_in(land.covers[cell], more, cell, now) >= pace_in(land.covers[cell], less, cell, now)
 

@@ -90,7 +90,7 @@ pub fn Plan.cost(self) -> Int { @seasons.sum(season => season.cost()) }
 
 // Takes some cells out of one year. The rest stay in order, since that's what numbers the jobs.
 pub fn Plan.without(self, year: Year, cells: [Cell]) -> Plan {
-  claim result.differs_only_in(year, self)
+  claim result.differs_only_in(year, self) and @includes(result)
   claim every cell: Cell {
     result.seasons[year].work.get(cell)
       == if cells.has(cell) { none } else { @seasons[year].work.get(cell) }

@@ -92,13 +92,43 @@ pub fn hasten(land: Land, fuel: Fuel, wind: Wind, edit fire: Fire, slower: Fuel,
 
   // A step only depends on the fuel around the cell that it starts from.
   var front = Heap<Lit>()
-  for changed in cells {
-    for cell in neighbors(changed) + [changed] {
-      front.push(Lit { time: fire.times[cell], cell }, is_sooner)
+  around = cells.flat_map(cell => neighbors(cell) + [cell])
+  for done, cell in around {
+    invariant every queued in around[..done] { is_queued(fire, front, queued) }
+
+    front.push(Lit { time: fire.times[cell], cell }, is_sooner)
+  }
+
+  prove every from: Cell { is_explained(land, fuel, wind, fire, from) }
+  prove every from: Cell {
+    around.has(from) or has_no_shortcut(land, fuel, wind, fire, from)
+  } by {
+    if not around.has(from) {
+      prove every near: Cell {
+        if are_touching(near, from) { not cells.has(near) }
+      }
+
+      same_fuel_same_steps(land, fuel, slower, wind, fire, from)
     }
   }
 
   burn_out(land, fuel, wind, edit fire, edit front)
+}
+
+proof fn same_fuel_same_steps(
+  land: Land,
+  fuel: Fuel,
+  other: Fuel,
+  wind: Wind,
+  fire: Fire,
+  from: Cell,
+) {
+  require every near: Cell {
+    if are_touching(near, from) { fuel[near] == other[near] }
+  }
+
+  require has_no_shortcut(land, other, wind, fire, from)
+  claim has_no_shortcut(land, fuel, wind, fire, from)
 }
 
 // Spreads the fire from the cells that are queued, until there's no faster way to anywhere.
