@@ -68,7 +68,8 @@ pub fn trim(land: Land, plan: Plan) -> Trimmed {
   for done, job in jobs {
     invariant identical(survey.land, land) and has_same_cards(survey, first)
     invariant lacks_just(survey.plan, plan, dropped)
-    invariant every gone in dropped { jobs.has(gone) }
+
+    // This is why no job has to be tried twice.
     invariant every tried in jobs[..done] {
       dropped.has(tried) or is_needed(tried, survey.plan, first)
     }

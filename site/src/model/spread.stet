@@ -93,11 +93,7 @@ pub fn hasten(land: Land, fuel: Fuel, wind: Wind, edit fire: Fire, slower: Fuel,
   // A step only depends on the fuel around the cell that it starts from.
   var front = Heap<Lit>()
   around = cells.flat_map(cell => neighbors(cell) + [cell])
-  for done, cell in around {
-    invariant every queued in around[..done] { is_queued(fire, front, queued) }
-
-    front.push(Lit { time: fire.times[cell], cell }, is_sooner)
-  }
+  for cell in around { front.push(Lit { time: fire.times[cell], cell }, is_sooner) }
 
   prove every from: Cell { is_explained(land, fuel, wind, fire, from) }
   prove every from: Cell {
