@@ -173,3 +173,12 @@ test "the figures fit a phone, a laptop and a sheet of paper, and all of them pr
   expect not tab.is_visible("Drop job 1") and not tab.is_visible("Trim")
   expect tab.has_text(css(".reports"), "so minutes have no total")
 }
+
+test "a tab that slept through another's save doesn't show the old plan's figures when it wakes" {
+  tab = open_saved(json.encode(plan_of_strips([twin_strips[0]])))
+  wait_for_figures(tab)
+  tab.hide()
+  tab.store(:local, "fuel-break-plan", json.encode(plan_of_strips(twin_strips)), is_heard: false)
+  tab.show()
+  expect listed_under(tab, "Minutes bought") == ["Working out…", "Working out…"]
+}

@@ -34,10 +34,10 @@ pub fn newest_plan() -> Plan {
   @plan
 }
 
-// So does every printout, which would otherwise have an old plan's figures.
-task look_before_printing {
+// So does waking up or printing, which would otherwise show an old plan's figures.
+task look_before_showing {
   loop {
-    await Window.wait_for(["beforeprint"])
+    await Window.wait_for(["visibilitychange", "pageshow", "beforeprint"])
     @saved.read_again()
   }
 }
