@@ -14,7 +14,9 @@
 
 .open { min-width: 2rem; padding-inline: 0.25rem; }
 .treatment { display: inline-flex; align-items: center; gap: 0.35rem; vertical-align: middle; }
-.buys-nothing { color: light-dark(#9a3412, #fdba74); font-weight: 600; }
+.buys-nothing { color: light-dark(#9a3412, #fdba74); font-weight: 600; white-space: nowrap; }
+.buys-nothing, .muted { font-size: 0.82rem; }
+.muted { white-space: normal; }
 
 @media print {
   .buttons, .hint, .news { display: none; }
