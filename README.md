@@ -8,7 +8,9 @@ three escape roads, against three lightning strikes in each of four winds.
 2. **Drag on the map** to treat the ground. The fire changes course as you paint, and a dashed arrow
    shows its fastest way past each break.
 3. **Move the year slider** to let the plants grow back, and to spend each year's budget.
-4. **Take the work list** to the meeting, on paper or as CSV. A year that's folded in the list
+4. **See what each job buys** in the work list. Open one by its number, drop one, or trim all those
+   that buy nothing.
+5. **Take the work list** to the meeting, on paper or as CSV. A year that's folded in the list
    prints as its subtotal alone.
 
 The page opens on an example plan, and keeps yours in the browser. Press `?` for the keys.
@@ -18,13 +20,15 @@ It's a toy for starting a discussion. Its numbers are invented, and its fire thr
     stet run --watch    # serves it at http://127.0.0.1:8080
     stet prove          # proves the claims
     stet test           # runs the tests, many of them in Chromium
+    stet test --scripts # also runs the built site on the longest plan, and with broken workers
     stet release        # writes the site to site/dist
 
 It's written in Stet, whose pages are experimental. It has been tried only in Chromium.
 
 ## The rules, and what's proved
 
-The first four rules are the brief's. The files are in site/src/model, apart from work_list.
+The first four rules are the brief's. The files are in site/src/model, apart from work_list,
+appraisal and trim.
 
 | Rule | Proved, for every plan | Where |
 |-|-|-|
@@ -36,9 +40,12 @@ The first four rules are the brief's. The files are in site/src/model, apart fro
 | No work is where crews can't do it. | Neither a drag nor a saved plan puts work on homes, water, unsuited cover or roadless ground. The rest of a saved plan is kept. | workable, stroke |
 | A route is the fire's fastest. | It runs from the strike to its goal, between neighbors, and never into or through that year's cleared cells. Its steps add up to the arrival time, and no other way is quicker. Finding and tracing it always end. | spread, route_guarantees |
 | A break's verdict is true. | It says rightly whether fire reaches all, some or none of the ground behind the break, and whether the route crosses it. The route ends at the most sheltered spot of those reached, and has that spot's times. Ground that's closed off and spared is never overlooked, and a break that was all cleared this year is never burned through. One that "shelters nothing by itself" would, with no other work, delay that fire nowhere outside it. | breaks, route_guarantees |
+| Dropping a job costs just what it was said to buy. | Each of a job's 70 figures is what that headline loses, in whole minutes, when the job's cells go from its own year and nothing else changes. None is negative, and "Held off" is on just those where fire comes only without the job. Its minutes are their sum, its places are those with any, and its cost per minute is to the nearest dollar, halves up. | appraisal, worth, survey, plan |
+| Trimming loses no time, and leaves no idle job. | All 70 headlines keep their whole minutes. Each job either goes whole or stays whole, and nothing else changes. Each that stays would cost some headline a minute if it were dropped from the trimmed plan. | trim |
 
 **Where the proofs stop.** They're about the model's functions, and most say nothing about a call
-that panics or never ends. Those about the work list's totals assume that it and its sums return.
+that panics or never ends. Those about the work list's totals, its CSV, its figures and trimming
+assume that the list, its sums and the fires that they're compared with return.
 The claims take some things from the code as given, so those are only tested: the time of a step,
 the rates of regrowth, the prices, and which cells make up each place. Wherever the page says that fire
 doesn't get somewhere, that means within 24 hours. Years of thinning in one far corner can slow it
@@ -49,13 +56,16 @@ for longer than that.
 - That a line is straight, and which cells go without when the money runs out.
 - The CSV's quotes, which keep a comma in a location from shifting the columns.
 - That fire can't step between two cells of a road or a neighborhood without being in it.
+- The order in which a trim takes the jobs, and that the list then has the jobs that stayed.
+- That no figure outlives its plan, and that a trim which is stopped or overtaken drops nothing.
 - Undo, saving, and what becomes of a saved plan that can't be read.
 - The page itself: what it passes to the rules, that it takes a saved plan only through the rule
   above, and all that it words and draws, such as the verdicts, the charts and the routes' curves.
 
-Page tests compare the arrival times, the fire's front and a drawn route with a second model, in
-site/src/reference.tests, which shares only the valley with the first. The look of the page was
-checked by eye.
+Tests compare the arrival times, the fire's front, a drawn route, the jobs' figures and a trim with a
+second model, in site/src/reference.tests, which shares only the valley and the list of jobs with the
+first. The look of the page was checked by eye, and its speed by hand: 3,200 jobs take 3 to 7 seconds
+to work out, and about 4 to trim.
 
 **Checked at run time.** Each time that a saved plan is read, it must have ten years, each within
 budget, and no cell that's off the map or listed twice in a year.
@@ -97,7 +107,7 @@ budget, and no cell that's off the map or listed twice in a year.
   the dearest. A row that's still being worked out sorts last, and its three fields are empty in the
   CSV.
 - No job's figure is shown, printed or downloaded for any plan but the current one. They're all worked
-  out again after each change, and never hold up the brush, the slider or the charts.
+  out again after each change, once the ten-year charts are drawn, and off the page's thread.
 - Dropping a job erases just its cells in its own year, as one step to undo. The other jobs keep their
   order. If the list turns out to be behind another tab's plan, nothing is dropped and the page says
   so, since the job may no longer buy what its row said.
@@ -125,8 +135,9 @@ budget, and no cell that's off the map or listed twice in a year.
 ## The code
 
 In site/src, model/ has the rules, with no vars or views. state/ has what the page remembers, map/
-draws the map in SVG, and panels/ has the rest of the page.
+draws the map in SVG, and panels/ has the rest of the page. The jobs' figures come from a worker that
+keeps all ten years' fires, and for each job reruns only the parts that would burn sooner without it.
 
 It uses Stet's look, icons, data_table, zoomable, undo, tabs, dialog, tooltips and shortcuts. It
 leaves out toasts, since a word about a stroke belongs in the line above the map, where the painter
-is looking, and panes, since the map's shape is fixed and the window's height sets its size.
+is looking, and one about a drop or a trim above the list. It leaves out panes, since the map's shape is fixed and the window's height sets its size.
