@@ -8,8 +8,8 @@ three escape roads, against three lightning strikes in each of four winds.
 2. **Drag on the map** to treat the ground. The fire changes course as you paint, and a dashed arrow
    shows its fastest way past each break.
 3. **Move the year slider** to let the plants grow back, and to spend each year's budget.
-4. **See what each job buys** in the work list. Open one by its number, drop one, or trim all those
-   that buy nothing.
+4. **See what each job buys** in the work list. Open one by its number to see more or to move it to
+   another year. Drop one, or trim all those that buy nothing.
 5. **Take the work list** to the meeting, on paper or as CSV. A year that's folded in the list
    prints as its subtotal alone.
 
@@ -115,6 +115,26 @@ budget, and no cell that's off the map or listed twice in a year.
   buys nothing in the plan as it stands by then, all as one step to undo. If it's stopped, or the plan
   changes meanwhile in any tab, it drops nothing. If a stroke is under way, it waits to see whether
   that changes the plan.
+
+## Moving a job
+
+- An open job can be moved to any other year, with or without its figures. Nothing changes until the
+  planner has picked the year and pressed "Move job".
+- A move takes the whole job or none of it, changes no year but those two, and is one step to undo.
+- The job keeps its cells and its treatment, and grows back from its new year. It's listed as the last
+  of its treatment there, unless it touches work of that treatment and so joins that job. The other
+  jobs keep their order.
+- The job then closes, and the line above the list gives its old and new years and numbers. The focus
+  stays in the list, and the slider and the fire stay where they were.
+
+The ticket didn't say what happens in these cases, so they follow the rules for painting and dropping:
+- **The new year already has the same or weaker work on some of its cells.** The job takes those cells
+  over, which may shrink or split a weaker job. Each is charged once, so the plan gets cheaper, and the
+  line says by how much. Undo brings that work back, but moving the job again doesn't.
+- **It has stronger work on any of them.** The move is refused, since the job wouldn't arrive whole.
+- **It would go over its budget.** The move is refused, and the page says by how much. After either
+  refusal the job stays open, so that another year can be tried.
+- **The list is behind another tab's plan.** Nothing is moved, the job closes, and the line says so.
 
 ## Saved plans
 
