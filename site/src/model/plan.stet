@@ -73,6 +73,13 @@ pub fn Season.erase(edit self, cell: Cell) {
 
 fn Season.erase_all(edit self, cells: [Cell]) { @work.retain((cell, _) => not cells.has(cell)) }
 
+// Changes only the order of the work, which is what numbers the jobs.
+pub fn Season.put_last(edit self, cell: Cell) {
+  treatment = @work.get(cell) else return
+  @erase_all([cell])
+  @work[cell] = treatment
+}
+
 pub data Plan { seasons: List<Season> } where seasons.size == year_count
 
 pub Season is Json
