@@ -86,6 +86,9 @@
 .figure-table td { height: 2.3rem; padding-block: 0; }
 .job-figures { --row-background: var(--popover); width: 45.5rem; }
 
+/* It hangs from the top, so that the controls for moving it stay put as its figures come in. */
+@media screen { .job-figures { --top: max(1rem, 50dvh - 21rem); margin-top: var(--top); max-height: calc(100dvh - var(--top) - 1rem); } }
+
 .swatch { display: inline-block; flex: none; width: 0.95rem; height: 0.95rem; border: 1px solid #8888; border-radius: 3px; }
 .swatch.graze { background: radial-gradient(var(--graze) 28%, #c9a6e8 32%) 0 0 / 5px 5px; }
 .swatch.thin { background: repeating-linear-gradient(135deg, var(--thin) 0 1.5px, #7fd6d0 0 4px); }

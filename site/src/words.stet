@@ -5,8 +5,10 @@ import ./model/grid { Cell }
 import ./model/patches { bearing_of }
 import ./model/painting { Obstacle }
 import ./model/places { Place }
-import ./model/plan { Year }
+import ./model/plan { Year, yearly_budget }
 import ./model/treatment { Treatment }
+import ./move { Refusal }
+import ./work_list { Item }
 
 pub fn dollars(amount: Int) -> Text { "${amount.with_commas()}" }
 
@@ -33,6 +35,21 @@ pub fn trimmed(jobs: Int, saved: Int) -> Text {
   }
 
   "The trim dropped {jobs.with_noun("job", "jobs")} and saved {dollars(saved)}. No headline changed."
+}
+
+// A move only saves money where the job lands on work that its new year already had.
+pub fn moved(job: Item, now: Item, saved: Int) -> Text {
+  news =
+    "Moved job {job.number} from {job.year_name} to {now.year_name}. It's now job {now.number}."
+  if saved == 0 { return news }
+  "{news} It takes the place of {dollars(saved)} of that year's work on the same ground."
+}
+
+pub fn not_moved(refusal: Refusal, year: Year) -> Text {
+  match refusal {
+    :stronger_work => "Nothing was moved. {year_name(year)} already has a stronger treatment on this job's ground, so the job can't go there whole."
+    :over_budget(excess) => "Nothing was moved. {year_name(year)} would be {dollars(excess)} over its budget of {dollars(yearly_budget)}."
+  }
 }
 
 // Breaks are lettered as a spreadsheet's columns are.

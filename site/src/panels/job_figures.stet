@@ -1,4 +1,4 @@
-// What one job buys, by place and year.
+// An open job: what it buys by place and year, and the form that moves it.
 import fields
 import extra/data_table
 import widgets/dialog
@@ -8,13 +8,15 @@ import ../model/worth { Figure, Worth }
 import ../state/buying
 import ../words
 import ../work_list { Item }
+import ./move_form { MoveForm }
 
-pub view JobFigures(job: Item, on.close) {
+pub view JobFigures(job: Item, on.close, on.done: Item) {
   <dialog.Dialog class="job-figures" aria-label="Job {job.number}" on.close={on.close()}>
     <h2>"Job {job.number}"</h2>
     <p>
       "{job.treatment.label} in {job.year_name}, {job.location}, for {words.dollars(job.cost)}."
     </p>
+    <MoveForm job={job} on.done={on.done(value)}/>
     if buying.worths.get(job.id()) is some(worth) {
       <p class="verdict">
         if worth.cost_per_minute(job.cost) is some(price) {

@@ -79,6 +79,15 @@ pub view WorkTable() {
     }
   }
 
+  // The keyboard follows the job, or else stays on the list, as when the new year is folded. In a
+  // long list, the job's row isn't drawn until it's revealed, by the key that the table gives it.
+  fn follow(job: Item) {
+    @opened_id = none
+    Window.focus("work-list")
+    Window.reveal_row("work-list", "row {job.id()}")
+    Window.focus("open-{job.id()}")
+  }
+
   <div class="table-heading">
     <p class="total">
       <strong>{words.dollars(@whole.cost)}</strong>
@@ -98,7 +107,9 @@ pub view WorkTable() {
   <p class="caption">
     "A job's minutes are what the seven places would lose without it, over all ten years. Only their "
     "worst cases count. Jobs lean on each other and cover for each other, so minutes have no total."
-    <span class="hint">" Open a job by its number to see them by place and year."</span>
+    <span class="hint">
+      " Open a job by its number to see them by place and year, or to move it."
+    </span>
   </p>
   <div class="goings-on">
     <p class="news" role="status">{dropping.news}</p>
@@ -106,6 +117,7 @@ pub view WorkTable() {
   </div>
   <data_table.GroupedTable
     table={@table}
+    id="work-list"
     label="Work list"
     group_by="item.year_name"
     class="work-table"
@@ -115,6 +127,7 @@ pub view WorkTable() {
       item = row.item
       match field {
         "item.number" => <button
+          id="open-{item.id()}"
           class="small open"
           aria-label="Open job {item.number}"
           data-tip="Open by place and year"
@@ -162,7 +175,9 @@ pub view WorkTable() {
       }
     }
   </data_table.GroupedTable>
-  if @opened is some(job) { <JobFigures job={job} on.close={@opened_id = none}/> }
+  if @opened is some(job) {
+    <JobFigures job={job} on.close={@opened_id = none} on.done={follow(value)}/>
+  }
 }
 
 // It's one button, so that it keeps the focus. A double click would start a trim only to stop it.

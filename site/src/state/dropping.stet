@@ -14,13 +14,27 @@ data News { text: Text, plan: Plan? }
 
 var latest: News? = none
 
-pub live news = match @latest {
-  _ if run_trim.running => "Trimming…"
-  some(latest) if latest.plan is none or latest.plan == document.plan => latest.text
-  else => ""
+// A move shares the line. Its word is kept apart, so that a trim which it overtakes can't replace
+// it.
+var about_move: News? = none
+
+pub live news = if run_trim.running {
+  "Trimming…"
+} else {
+  [@about_move, @latest]
+    .filter_map(it => it)
+    .filter(it => it.plan is none or it.plan == document.plan)
+    .map(it => it.text)
+    .join(" ")
 }
 
-fn say(text: Str) { @latest = News { text, plan: document.plan } }
+fn say(text: Str) {
+  (@about_move, @latest) = (none, News { text, plan: document.plan })
+}
+
+pub fn say_of_move(text: Str) {
+  (@about_move, @latest) = (News { text, plan: document.plan }, none)
+}
 
 // Returns false if the list was out of date, since the job may then buy more than its row said.
 pub fn drop(job: Item) -> Bool {
