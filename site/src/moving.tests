@@ -142,3 +142,116 @@ test "a move overtakes a trim, and the line tells of both" {
   expect tab.is_visible("Year 1: $79,750")
   expect tab.is_focused("Open job 2880")
 }
+
+test "a move that can't be made changes nothing, says why, and lets another year be tried" {
+  set_time_limit(120s)
+  tab = open_tab("/")
+  move(tab, 6, 1)
+  expect tab.texts(refusal)
+    == ["Nothing was moved. Year 1 would be $5,500 over its budget of $80,000."]
+  tab.click("Close")
+
+  // Job 12 shares two cells with Year 1's thinning.
+  move(tab, 12, 1)
+  expect tab.texts(refusal) == [
+    "Nothing was moved. Year 1 already has a stronger treatment on this job's ground, so the job can't go there whole.",
+  ]
+  expect saved(tab) is none and tab.is_focused("Move job")
+  tab.type("Move to", "Year 2")
+  expect tab.count(refusal) == 0
+  tab.click("Move job")
+  expect tab.texts(news) == ["Moved job 12 from Year 3 to Year 2. It's now job 9."]
+  tab.click("Undo")
+  expect tab.is_disabled("Undo")
+}
+
+test "a job that lands on other work says what it replaced, and Undo brings that back" {
+  set_time_limit(120s)
+  tab = open_tab("/")
+
+  // The strip only fits Year 2's budget because its 14 cells needn't then be grazed.
+  move(tab, 1, 2)
+  expect tab.texts(news) == [
+    "Moved job 1 from Year 1 to Year 2. It's now job 5. It takes the place of $3,500 of that year's work on the same ground.",
+  ]
+  expect tab.is_visible("Year 1: $38,000") and tab.is_visible("Year 2: $78,250")
+  tab.click("Undo")
+  expect saved(tab) == json.encode(example)
+}
+
+test "a job that another tab has changed or dropped unheard isn't moved" {
+  tab = open_saved(json.encode(plan_of_strips(twin_strips)))
+  tab.click("Open job 1")
+  tab.type("Move to", "Year 1")
+  theirs = json.encode(plan_of_strips(each(twin_strips[1..].list(), [[(72, 41), (72, 49)]])))
+  tab.store(:local, "fuel-break-plan", theirs, is_heard: false)
+  tab.click("Move job")
+  expect tab.texts(news) == ["The plan had just changed, so nothing was moved."]
+  expect saved(tab) == theirs and tab.is_disabled("Undo") and tab.count(role(:dialog)) == 0
+  expect tab.count(css(".work-table:focus-within")) == 1
+}
+
+test "two tabs that each have a job open both get their moves" {
+  set_time_limit(120s)
+  first = open_saved(json.encode(plan_of_strips(twin_strips)))
+  second = open_tab("/")
+  second.click("Open job 1")
+  second.type("Move to", "Year 3")
+  move(first, 2, 2)
+  second.click("Move job")
+  expect second.texts(news) == ["Moved job 2 from Year 10 to Year 3. It's now job 2."]
+  expect first.is_visible("Year 2: $14,000") and first.is_visible("Year 3: $14,000")
+  expect first.texts(news).all(text => text == "")
+}
+
+test "a refused move leaves a trim running, and the line goes on to whatever comes next" {
+  set_time_limit(120s)
+  tab = open_tab("/")
+  tab.click("Trim")
+  move(tab, 6, 1)
+  wait(100ms)
+  tab.click("Close")
+  expect tab.texts(news) == ["The trim dropped 1 job and saved $19,500. No headline changed."]
+  move(tab, 6, 6)
+  expect tab.texts(news) == ["Moved job 6 from Year 2 to Year 6. It's now job 18."]
+  tab.click("Trim")
+  tab.press("enter")
+  expect tab.texts(news) == ["The trim was stopped, so it dropped nothing."]
+}
+
+test "the focus stays in a list that's sorted by its figures, or has the new year folded" {
+  set_time_limit(120s)
+  tab = open_tab("/")
+  is_folded = each(false, true)
+  tab.click(if is_folded { "Year 2" } else { "Minutes bought" })
+  move(tab, 11, 2)
+  wait_for_figures(tab)
+  expect tab.is_focused(if is_folded { css(".work-table") } else { "Open job 9" })
+}
+
+test "on a phone, a job's controls stay put as its figures come, and the move's line is in sight" {
+  set_time_limit(120s)
+  tab = open_empty(has_touch: true)
+  tab.resize(360, 740)
+  tab.store(:local, "fuel-break-plan", json.encode(example))
+  tab.tap("Open job 1")
+  button = tab.bounding_box("Move job")
+  expect tab.count(css(".figure-table")) == 0
+  wait_for_figures(tab)
+  expect tab.count(css(".figure-table")) == 1 and tab.bounding_box("Move job") == button
+  expect not tab.overflows_horizontally(css(".move"))
+
+  tab.type("Move to", "Year 10")
+  tab.tap("Move job")
+  wait(1s)
+  expect tab.texts(news) == ["Moved job 1 from Year 1 to Year 10. It's now job 19."]
+  for target in [news, "Open job 19"] { expect 0.0 <= tab.bounding_box(target).y < 700.0 }
+}
+
+test "an open job prints without its controls for moving" {
+  tab = open_saved(json.encode(plan_of_strips([ring])))
+  tab.click("Open job 1")
+  expect tab.is_visible(css(".move"))
+  tab.set_printing(true)
+  expect tab.is_visible(css(".job-figures h2")) and not tab.is_visible(css(".move"))
+}
