@@ -1,7 +1,7 @@
 import json
 import test_tabs { BrowserTab, css, open_tab, role, wait }
 import ./browsing {
-  all_headlines, draw, go_to_year, listed_under, open_empty, open_saved, wait_for_figures,
+  all_headlines, draw, surface, go_to_year, listed_under, open_empty, open_saved, wait_for_figures,
 }
 import ./model/example { example }
 import ./model/plan { Plan }
@@ -254,4 +254,21 @@ test "an open job prints without its controls for moving" {
   expect tab.is_visible(css(".move"))
   tab.set_printing(true)
   expect tab.is_visible(css(".job-figures h2")) and not tab.is_visible(css(".move"))
+}
+
+test "a double click moves a job, and doesn't paint the map behind it" {
+  tab = open_saved(json.encode(plan_of_strips([ring])))
+  tab.resize(1280, 1100)
+  tab.click("Open job 1")
+  tab.type("Move to", "Year 6")
+  expect tab.bounding_box("Move job").overlaps(tab.bounding_box(surface))
+  tab.double_click("Move job")
+  expect tab.texts(total) == ["$64,000 for 1 job, treating 8.00 ha"]
+    and tab.is_focused("Open job 1")
+
+  // A press in the same place paints again a moment later.
+  wait(500ms)
+  tab.pointer_down()
+  tab.pointer_up()
+  expect tab.texts(total) == ["$66,000 for 2 jobs, treating 8.25 ha"]
 }
