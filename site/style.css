@@ -85,6 +85,8 @@
 :is(.fire-table, .figure-table) :is(th, td) { padding-inline: 0.2rem; font-size: 0.8rem; }
 .figure-table td { height: 2.3rem; padding-block: 0; }
 .job-figures { --row-background: var(--popover); width: 45.5rem; }
+.panel .job-figures h2 { margin-bottom: 0.5rem; }
+.job-figures h2 + p { margin-top: 0; }
 
 /* It hangs from the top, so that the controls for moving it stay put as its figures come in. */
 @media screen { .job-figures { --top: max(1rem, 50dvh - 21rem); margin-top: var(--top); max-height: calc(100dvh - var(--top) - 1rem); } }

@@ -182,3 +182,10 @@ test "a tab that slept through another's save doesn't show the old plan's figure
   tab.show()
   expect listed_under(tab, "Minutes bought") == ["Working out…", "Working out…"]
 }
+
+test "an open job's title has room under it" {
+  tab = open_saved(json.encode(plan_of_strips([ring])))
+  tab.click("Open job 1")
+  title = tab.bounding_box(css(".job-figures h2"))
+  expect tab.bounding_box(css(".job-figures h2 + p")).y - (title.y + title.height) >= 6.0
+}

@@ -1,4 +1,3 @@
-h2 { margin-bottom: 0.9rem; }
 .caption { margin-bottom: 0.4rem; }
 .verdict, .bought { font-weight: 600; }
 small { display: block; }
