@@ -272,3 +272,13 @@ test "a double click moves a job, and doesn't paint the map behind it" {
   tab.pointer_up()
   expect tab.texts(total) == ["$66,000 for 2 jobs, treating 8.25 ha"]
 }
+
+test "a job that moves up the list isn't hidden under the line that tells of it" {
+  set_time_limit(120s)
+  tab = open_tab("/")
+  tab.resize(each(360, 1280), 600)
+  move(tab, 18, 1)
+  wait_for_figures(tab)
+  line = tab.bounding_box(css(".goings-on"))
+  expect 0.0 <= line.y and line.y + line.height <= tab.bounding_box("Open job 4").y < 570.0
+}

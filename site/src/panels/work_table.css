@@ -12,7 +12,8 @@
 .goings-on p { margin: 0; }
 .news { font-weight: 600; }
 
-.open { min-width: 2rem; padding-inline: 0.25rem; }
+/* The margin keeps a job that has just moved from coming to rest under that line. */
+.open { min-width: 2rem; padding-inline: 0.25rem; scroll-margin-top: 7rem; }
 .treatment { display: inline-flex; align-items: center; gap: 0.35rem; vertical-align: middle; }
 .buys-nothing { color: light-dark(#9a3412, #fdba74); font-weight: 600; white-space: nowrap; }
 .buys-nothing, .muted { font-size: 0.82rem; }

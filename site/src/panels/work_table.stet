@@ -87,6 +87,7 @@ pub view WorkTable() {
     Window.focus("work-list")
     Window.reveal_row("work-list", "row {job.id()}")
     Window.focus("open-{job.id()}")
+    Window.scroll_into_view("open-{job.id()}")
   }
 
   <div class="table-heading">
