@@ -75,6 +75,8 @@ fn Season.erase_all(edit self, cells: [Cell]) { @work.retain((cell, _) => not ce
 
 // Changes only the order of the work, which is what numbers the jobs.
 pub fn Season.put_last(edit self, cell: Cell) {
+  claim every other: Cell { @work.get(other) == (old @work).get(other) }
+
   treatment = @work.get(cell) else return
   @erase_all([cell])
   @work[cell] = treatment

@@ -35,7 +35,12 @@ pub view MoveForm(job: Item, on.done: Item) {
         }
       </select>
     </label>
-    <button disabled={@picked is none} on.click={if event.click_count > 0 { shield(event.client_x, event.client_y) }}>"Move job"</button>
+    <button
+      disabled={@picked is none}
+      on.click={if event.click_count > 0 { shield(event.client_x, event.client_y) }}
+    >
+      "Move job"
+    </button>
     if @why_not != "" { <p class="refusal danger" role="alert">{@why_not}</p> }
   </form>
 }
@@ -54,6 +59,11 @@ action shield(x: F64, y: F64) {
 // otherwise paint the map behind it.
 pub view DoubleClickShield() {
   if @shielded is some((x, y)) {
-    <div class="shield" style.left="{x}px" style.top="{y}px" on.mousedown={event.prevent_default()}></div>
+    <div
+      class="shield"
+      style.left="{x}px"
+      style.top="{y}px"
+      on.mousedown={event.prevent_default()}
+    ></div>
   }
 }

@@ -22,9 +22,9 @@ pub fn move(job: Item, year: Year) -> Ending {
       return
     }
 
-    items = work_list(plan)
-    now = items.first_where(it => it.year == year and it.cells.has(job.middle))
-    ending = :moved(now else panic("a moved job is in its new year"))
+    now = work_list(plan).first_where(it => it.year == year and it.cells.has(job.middle))
+      else panic("a moved job is in its new year")
+    ending = :moved(now)
   })
 
   match ending {
