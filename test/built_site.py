@@ -86,6 +86,12 @@ EXPECTED = {
         "trimmed": True,
         "same_charts": True,
     },
+    "move_during_trim": {
+        "news": "Moved job 1 from Year 1 to Year 10. It's now job 2880. "
+                "The plan changed during the trim, so it dropped nothing.",
+        "total": "$720,000 for 2,880 jobs, treating 720.00 ha",
+        "focus": "Open job 2880",
+    },
 }
 
 for scene, expected in EXPECTED.items():

@@ -7,8 +7,12 @@ async function until(condition) {
   while (!condition()) await new Promise(resolve => setTimeout(resolve, 20));
 }
 
+function press(label) {
+  [...document.querySelectorAll("button")].find(button => button.textContent == label).click();
+}
+
 async function trim() {
-  [...document.querySelectorAll("button")].find(button => button.textContent == "Trim").click();
+  press("Trim");
   await until(() => /dropped|nothing/.test(text(".news")));
 }
 
@@ -19,12 +23,16 @@ const runs = [
   [62, 10, 22],
 ];
 
-async function longestPlan() {
+async function openWithFullYears(years) {
   const work = runs.flatMap(([row, column, count]) =>
     Array.from({ length: count }, (_, i) => [96 * row + column + 2 * i, "graze"]));
-  localStorage["fuel-break-plan"] = JSON.stringify({ seasons: Array(10).fill({ work }) });
+  const seasons = Array.from({ length: 10 }, (_, year) => ({ work: year < years ? work : [] }));
+  localStorage["fuel-break-plan"] = JSON.stringify({ seasons });
   await until(() => text(".total"));
+}
 
+async function longestPlan() {
+  await openWithFullYears(10);
   const before = text(".total"), counts = new Set();
   await until(() => counts.add(text(".progress")).has(""));
   const chartsBefore = charts();
@@ -36,6 +44,25 @@ async function longestPlan() {
     trimmed: text(".total") != before && !document.querySelector(".buys-nothing"),
     same_charts: charts() == chartsBefore,
   };
+}
+
+async function moveDuringTrim() {
+  await openWithFullYears(9);
+  document.querySelector(".total").scrollIntoView();
+  await until(() => text(".open") == "1");
+  press("Trim");
+  document.querySelector(".open").click();
+  await until(() => text(".move"));
+  const select = document.querySelector(".move select");
+  select.selectedIndex = select.length - 1;
+  for (const name of ["input", "change"]) select.dispatchEvent(new Event(name, { bubbles: true }));
+  await until(() => !document.querySelector(".move button").disabled);
+  press("Move job");
+  await until(() => text(".news").includes("dropped"));
+
+  // By the time that the figures are in, the trim would have been too.
+  await until(() => text(".progress") == "");
+  return { news: text(".news"), total: text(".total"), focus: document.activeElement.ariaLabel };
 }
 
 async function withoutWorkers() {
@@ -50,6 +77,6 @@ async function withoutWorkers() {
   };
 }
 
-(scene == "longest_plan" ? longestPlan() : withoutWorkers())
+({ longest_plan: longestPlan, move_during_trim: moveDuringTrim }[scene] ?? withoutWorkers)()
   .catch(error => `${error}`)
   .then(report => fetch("/report", { method: "POST", body: JSON.stringify(report) }));
