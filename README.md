@@ -28,7 +28,7 @@ It's written in Stet, whose pages are experimental. It has been tried only in Ch
 ## The rules, and what's proved
 
 The first four rules are the brief's. The files are in site/src/model, apart from work_list,
-appraisal and trim.
+appraisal, trim and move.
 
 | Rule | Proved, for every plan | Where |
 |-|-|-|
@@ -42,6 +42,7 @@ appraisal and trim.
 | A break's verdict is true. | It says rightly whether fire reaches all, some or none of the ground behind the break, and whether the route crosses it. The route ends at the most sheltered spot of those reached, and has that spot's times. Ground that's closed off and spared is never overlooked, and a break that was all cleared this year is never burned through. One that "shelters nothing by itself" would, with no other work, delay that fire nowhere outside it. | breaks, route_guarantees |
 | Dropping a job costs just what it was said to buy. | Each of a job's 70 figures is what that headline loses, in whole minutes, when the job's cells go from its own year and nothing else changes. None is negative, and "Held off" is on just those where fire comes only without the job. Its minutes are their sum, its places are those with any, and its cost per minute is to the nearest dollar, halves up. | appraisal, worth, survey, plan |
 | Trimming loses no time, and leaves no idle job. | All 70 headlines keep their whole minutes. Each job either goes whole or stays whole, and nothing else changes. Each that stays would cost some headline a minute if it were dropped from the trimmed plan. | trim |
+| A move takes the whole job or none of it. | All of the job's cells leave its old year and get its treatment in the new one. No other cell or year changes. No cell in the new year is left with weaker work, none is where crews can't work, and the year is within budget. A move is refused just when stronger work is in the way or the year can't pay for it. | move, plan |
 
 **Where the proofs stop.** They're about the model's functions, and most say nothing about a call
 that panics or never ends. Those about the work list's totals, its CSV, its figures and trimming
@@ -58,6 +59,8 @@ for longer than that.
 - That fire can't step between two cells of a road or a neighborhood without being in it.
 - The order in which a trim takes the jobs, and that the list then has the jobs that stayed.
 - That no figure outlives its plan, and that a trim which is stopped or overtaken drops nothing.
+- The jobs' order and numbers after a move, the sums and the reason that the page gives for one, and
+  that a list which is behind another tab's plan moves nothing.
 - Undo, saving, and what becomes of a saved plan that can't be read.
 - The page itself: what it passes to the rules, that it takes a saved plan only through the rule
   above, and all that it words and draws, such as the verdicts, the charts and the routes' curves.
@@ -65,7 +68,7 @@ for longer than that.
 Tests compare the arrival times, the fire's front, a drawn route, the jobs' figures and a trim with a
 second model, in site/src/reference.tests, which shares only the valley and the list of jobs with the
 first. The look of the page was checked by eye, and its speed by hand: 3,200 jobs take 3 to 7 seconds
-to work out, and about 4 to trim.
+to work out, and about 4 to trim. A move among 2,880 takes about half a second.
 
 **Checked at run time.** Each time that a saved plan is read, it must have ten years, each within
 budget, and no cell that's off the map or listed twice in a year.
@@ -125,7 +128,9 @@ budget, and no cell that's off the map or listed twice in a year.
   of its treatment there, unless it touches work of that treatment and so joins that job. The other
   jobs keep their order.
 - The job then closes, and the line above the list gives its old and new years and numbers. The focus
-  stays in the list, and the slider and the fire stay where they were.
+  goes to the job's number, or to the list if its year is folded. The slider and the fire stay where
+  they were.
+- A move overtakes a trim, as any change does, and the line then tells of both.
 
 The ticket didn't say what happens in these cases, so they follow the rules for painting and dropping:
 - **The new year already has the same or weaker work on some of its cells.** The job takes those cells
@@ -160,4 +165,6 @@ keeps all ten years' fires, and for each job reruns only the parts that would bu
 
 It uses Stet's look, icons, data_table, zoomable, undo, tabs, dialog, tooltips and shortcuts. It
 leaves out toasts, since a word about a stroke belongs in the line above the map, where the painter
-is looking, and one about a drop or a trim above the list. It leaves out panes, since the map's shape is fixed and the window's height sets its size.
+is looking, and one about a drop, a trim or a move above the list. A move's year is picked with
+the browser's own select, since nine choices need no search or markup. It leaves out panes, since
+the map's shape is fixed and the window's height sets its size.
