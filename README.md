@@ -27,43 +27,81 @@ It's written in Stet, whose pages are experimental. It has been tried only in Ch
 
 ## The rules, and what's proved
 
-The first four rules are the brief's. The files are in site/src/model, apart from work_list,
-appraisal, trim and move.
+A *place* is a neighborhood or an escape road, and its *headline* is the soonest that any of the 12
+tested fires reaches it. A *job* is one treatment of one patch of ground in one year. A *break* is a
+patch where work from any year still slows fire.
 
-| Rule | Proved, for every plan | Where |
-|-|-|-|
-| Treatment never makes fire arrive earlier. | No plan brings fire to any cell sooner than no treatment would. Adding work never brings it sooner either, or lowers a headline. Painting only adds work. A cell is slowed only if it has been treated by then, and always in the year that it's treated. | guarantees, painting, regrowth |
-| Fire never slips diagonally through a continuous cleared strip. | Whatever a strip's shape, that year's fire never steps into it, or between two of its cells that touch at a corner, or between one and water. Nothing else stops a step. If cleared cells and water fence a strike in, nothing outside burns. In later years, a step between two cells is no quicker than one over ground like the quicker of them. | guarantees |
-| Each cell is charged once per treatment year. | The work list's rows charge each treated cell once a year, at its treatment's price, and charge for no other. Their hectares and costs, the subtotals and the total are the plan's, and no year is over budget. Apart from quotes, the CSV is a heading and then those rows. Painting a cell again charges only for an upgrade. | jobs, plan, work_list |
-| Each headline comes from the worst tested case. | None of the 12 fires reaches any part of a place sooner than its headline says, and the one that it names arrives just then. Times are rounded down to the minute. The gain is never negative, and is less than a minute from the true one, either way. Each of the ten figures beside it is the headline of its own year. | forecast, guarantees, outlook |
-| A drag changes just what the brush sweeps. | The brush's trail has no gaps. Each cell under it is treated, unless it has as much already, can't be treated, or costs more than is left, and the stroke reports each kind of obstacle that it met. Erasing takes just those cells. No other cell or year changes. Repeating a year adds only last year's work, and all of it that can be done and paid for, and reports whether the money ran out. | line, stroke, painting |
-| No work is where crews can't do it. | Neither a drag nor a saved plan puts work on homes, water, unsuited cover or roadless ground. The rest of a saved plan is kept. | workable, stroke |
-| A route is the fire's fastest. | It runs from the strike to its goal, between neighbors, and never into or through that year's cleared cells. Its steps add up to the arrival time, and no other way is quicker. Finding and tracing it always end. | spread, route_guarantees |
-| A break's verdict is true. | It says rightly whether fire reaches all, some or none of the ground behind the break, and whether the route crosses it. The route ends at the most sheltered spot of those reached, and has that spot's times. Ground that's closed off and spared is never overlooked, and a break that was all cleared this year is never burned through. One that "shelters nothing by itself" would, with no other work, delay that fire nowhere outside it. | breaks, route_guarantees |
-| Dropping a job costs just what it was said to buy. | Each of a job's 70 figures is what that headline loses, in whole minutes, when the job's cells go from its own year and nothing else changes. None is negative, and "Held off" is on just those where fire comes only without the job. Its minutes are their sum, its places are those with any, and its cost per minute is to the nearest dollar, halves up. | appraisal, worth, survey, plan |
-| Trimming loses no time, and leaves no idle job. | All 70 headlines keep their whole minutes. Each job either goes whole or stays whole, and nothing else changes. Each that stays would cost some headline a minute if it were dropped from the trimmed plan. | trim |
-| A move takes the whole job or none of it. | All of the job's cells leave its old year and get its treatment in the new one. No other cell or year changes. No cell in the new year is left with weaker work, none is where crews can't work, and the year is within budget. A move is refused just when stronger work is in the way or the year can't pay for it. | move, plan |
+What follows each rule is proved for every plan. The first four rules are SPEC.md's. The names in
+parentheses are files in site/src/model, or in site/src for work_list, appraisal, trim and move.
 
-**Where the proofs stop.** They're about the model's functions, and most say nothing about a call
-that panics or never ends. Those about the work list's totals, its CSV, its figures and trimming
-assume that the list, its sums and the fires that they're compared with return.
-The claims take some things from the code as given, so those are only tested: the time of a step,
-the rates of regrowth, the prices, and which cells make up each place. Wherever the page says that fire
-doesn't get somewhere, that means within 24 hours. Years of thinning in one far corner can slow it
-for longer than that.
+- **Treatment never makes fire arrive earlier.** Adding work never brings fire to any cell sooner, or
+  lowers a headline, and painting only adds work. A cell is always slowed in the year that it's
+  treated, and never before it has had any work. (guarantees, painting, regrowth)
+- **Fire never slips diagonally through a continuous cleared strip.** This holds in the year that the
+  strip is cut, whatever its shape. Fire never enters it, or passes where two of its cells, or one and
+  water, touch at a corner. Nothing burns beyond a closed fence of that year's strips and water, and
+  nothing else stops fire. An older strip only slows fire, but its corners are still no shortcut.
+  (guarantees)
+- **Each cell is charged once per treatment year.** The work list charges each treated cell once a
+  year, at its treatment's price, and charges for nothing else. Painting a cell again costs only the
+  upgrade. The list's hectares, costs, subtotals and total are the plan's, the CSV has the same rows,
+  and no year is over budget. (jobs, plan, work_list)
+- **Each headline comes from the worst tested case.** No tested fire reaches any part of a place
+  sooner, and the fire that's named arrives just then. Times are rounded down to the minute. The gain
+  is never negative, and is less than a minute from the exact one. Each bar in a place's ten-year chart
+  comes from that year's headline. (forecast, guarantees, outlook)
+- **A drag changes just what the brush sweeps.** Its trail has no gaps. Each cell under it is treated,
+  unless it already has that treatment or a stronger one, can't be treated, or costs more than is
+  left. Each kind of obstacle is reported. Erasing takes just the swept cells, and no other cell or
+  year changes. (line, stroke, painting)
+- **Repeating a year adds only last year's work.** It adds all that can be done and paid for, and
+  reports whether the money ran out. (painting)
+- **No work is where crews can't do it.** Neither a drag nor a saved plan puts work on homes, water,
+  roadless ground or plants that it doesn't suit. The rest of a saved plan is kept. (workable, stroke)
+- **A route is the fire's fastest.** It runs cell by cell from the strike to its goal, and never
+  through that year's cleared strips. Its steps add up to the arrival time, no other way is quicker,
+  and finding it always ends. (spread, route_guarantees)
+- **A break's verdict is true of the ground just behind it.** That means the cells beside the break
+  that the untreated fire would cross it to reach. The verdict says rightly whether the fire on the map
+  reaches all, some or none of them. The time, the route, and "Goes around" or "Burns through" are for
+  just one of them, the reached cell that gains the most, so fire may be behind the break much sooner.
+  If a break closes off some ground and spares all of it, the verdict says that fire is shut out. A
+  break that was all cleared this year is never said to be burned through. One that "shelters nothing
+  by itself" would, with no other work, delay that fire nowhere outside it. (breaks, route_guarantees)
+- **Dropping a job loses just the minutes that it was said to buy.** A job has a figure for each place
+  in each year: the whole minutes that this headline would lose without the job. None is negative, and
+  one is marked "Held off" just when the job is what keeps fire out. The job's minutes are their sum,
+  it helps the places that have any, and its cost per minute is to the nearest dollar. (appraisal,
+  worth, survey, plan)
+- **Trimming keeps every headline, and leaves no job that buys nothing.** Each place keeps its whole
+  minutes in every year, though fires other than its worst may come sooner. Each job either goes whole
+  or stays whole, and nothing else changes. Dropping any job that stays would lose some headline a
+  minute. (trim)
+- **A move takes the whole job or none of it.** All of the job's cells leave its old year, and get its
+  treatment in the new one, in place of any equal or weaker work on them. No other cell or year
+  changes. The new year stays within budget, and no work lands where crews can't do it. A move is
+  refused just when stronger work is in the way or the year can't pay for it. (move, plan)
+
+**Where the proofs stop.**
+- They're about the model's functions. Most say nothing about a calculation that crashes or never ends.
+- They take the model's numbers as given, so those are only tested: the time of a step, the rates of
+  regrowth, the prices, the budget, and which cells make up each place.
+- A fire is followed for 24 hours, so "Not reached", "Held off" and the like mean within that time.
+  Years of thinning in one far corner can slow it for longer.
 
 **These are only tested too:**
+- The page itself: which clicks count as a drag, what it passes to the rules, that a saved plan goes
+  through them, and all that it words and draws. REVIEWS.md lists the bugs that are known there.
 - That a break or a job is one connected patch, and the words for where it is.
 - That a line is straight, and which cells go without when the money runs out.
 - The CSV's quotes, which keep a comma in a location from shifting the columns.
 - That fire can't step between two cells of a road or a neighborhood without being in it.
 - The order in which a trim takes the jobs, and that the list then has the jobs that stayed.
-- That no figure outlives its plan, and that a trim which is stopped or overtaken drops nothing.
-- The jobs' order and numbers after a move, the sums and the reason that the page gives for one, and
-  that a list which is behind another tab's plan moves nothing.
+- That a job's figures go as soon as the plan changes, and that a trim drops nothing if it's stopped or
+  the plan changes meanwhile.
+- The jobs' order and numbers after a move, the dollars and the reason that the page gives for one, and
+  that nothing moves if another tab has changed the plan unseen.
 - Undo, saving, and what becomes of a saved plan that can't be read.
-- The page itself: what it passes to the rules, that it takes a saved plan only through the rule
-  above, and all that it words and draws, such as the verdicts, the charts and the routes' curves.
 
 Tests compare the arrival times, the fire's front, a drawn route, the jobs' figures and a trim with a
 second model, in site/src/reference.tests, which shares only the valley and the list of jobs with the
