@@ -101,3 +101,42 @@ pub fn all_headlines(tab: BrowserTab) -> List<List<Text>> {
     tab.texts(css(".place .time"))
   })
 }
+
+pub type Pointer = mouse | finger
+
+// A point of the window, in pixels from its top left corner.
+pub type Spot = (F64, F64)
+
+pub fn middle_of(tab: BrowserTab, target: Str) -> Spot {
+  box = tab.bounding_box(target)
+  (box.x + box.width / 2.0, box.y + box.height / 2.0)
+}
+
+// Presses whatever is at this point of the window, and lets go.
+pub fn click_at(tab: BrowserTab, pointer: Pointer, spot: Spot) {
+  layer = css(if tab.count(css("dialog[open]")) > 0 { "dialog[open]" } else { "html" })
+  box = tab.bounding_box(layer)
+  (x, y) = (spot.0 - box.x, spot.1 - box.y)
+  if pointer == :mouse {
+    tab.point_at(layer, x, y)
+    tab.pointer_down()
+    tab.pointer_up()
+  } else {
+    tab.finger_down(layer, x, y)
+    tab.finger_up()
+  }
+}
+
+// Opens the example in a window of this size. A narrow one is a phone's.
+pub fn open_sized(width: Int, height: Int) -> BrowserTab {
+  tab = open_blank_tab()
+  if width < 700 { tab.add_touch_screen() }
+  tab.resize(width, height)
+  tab.visit("/")
+  tab
+}
+
+// What the plan costs and how many jobs it has, as in "$2,000 for 1 job".
+pub fn total_of(tab: BrowserTab) -> Text { tab.texts(css(".total"))[0].cut_text(", ").0 }
+
+pub const example_total = "$281,250 for 19 jobs"

@@ -1,0 +1,87 @@
+import json
+import test_tabs { BrowserTab, css, role, wait }
+import ./browsing {
+  Pointer, click_at, draw, example_total, middle_of, open_sized, surface, total_of,
+}
+import ./plans { plan_of_strips }
+
+with test_tabs
+
+table Screen | width: Int | height: Int | pointer: Pointer {
+  laptop     | 1440       | 900         | :mouse
+  desktop    | 1920       | 1080        | :mouse
+  phone      | 390        | 800         | :finger
+}
+
+fn open_on(screen: Screen) -> BrowserTab { open_sized(screen.width, screen.height) }
+
+// The second click is where the first was, whatever has come to be there.
+fn double_click(tab: BrowserTab, screen: Screen, target: Str) {
+  tab.hover(target)
+  spot = middle_of(tab, target)
+  click_at(tab, screen.pointer, spot)
+  wait(150ms)
+  click_at(tab, screen.pointer, spot)
+}
+
+fn scroll_until(tab: BrowserTab, target: Str, y: F64) {
+  tab.scroll_by(css("h1"), 0.0, middle_of(tab, target).1 - y)
+  wait(1s)
+}
+
+test "a double click that closes a dialog leaves the plan alone" {
+  set_time_limit(240s)
+  screen = each(Screen.laptop, Screen.desktop, Screen.phone)
+  tab = open_on(screen)
+  for opener in ["Start over", "Keys", "Open job 1"] {
+    if opener == "Keys" and screen == :phone { continue }
+    tab.click(opener)
+    wait(1s)
+    double_click(tab, screen, if opener == "Start over" { "Keep my plan" } else { "Close" })
+    expect total_of(tab) == example_total and tab.is_disabled("Undo")
+    expect tab.count(role(:dialog)) == 0 and tab.is_focused(opener)
+    wait(1s)
+  }
+}
+
+test "a double click on Erase it leaves an empty plan, which is one step to undo" {
+  set_time_limit(120s)
+  screen = each(Screen.laptop, Screen.desktop, Screen.phone)
+  tab = open_on(screen)
+  tab.click("Start over")
+  wait(1s)
+  double_click(tab, screen, "Erase it")
+  expect total_of(tab) == "$0 for 0 jobs"
+  tab.click("Undo")
+  expect total_of(tab) == example_total and tab.is_disabled("Undo")
+}
+
+test "a double click on Replace it gives just the example" {
+  set_time_limit(120s)
+  screen = each(Screen.laptop, Screen.desktop, Screen.phone)
+  tab = open_on(screen)
+  tab.store(:local, "fuel-break-plan", json.encode(plan_of_strips([[(38, 28)]])))
+  tab.click("Example plan")
+  wait(1s)
+  double_click(tab, screen, "Replace it")
+  expect total_of(tab) == example_total
+}
+
+test "a double click on a link that scrolls to the map does what one click does" {
+  set_time_limit(240s)
+  (screen, link, y) = each(
+    (Screen.laptop, css(".work-table tbody tr:nth-child(4) .link"), 450.0),
+    (Screen.laptop, css(".fire-table tbody tr:first-child td:nth-child(2) button"), 450.0),
+    (Screen.phone, css(".place.alder_flat button"), 200.0),
+  )
+  tab = open_on(screen)
+  if link.contains("fire-table") { tab.click("All 12 fires") }
+  scroll_until(tab, link, y)
+  double_click(tab, screen, link)
+  expect tab.bounding_box(surface).y > -1.0 and tab.is_disabled("Undo")
+
+  wait(1s)
+  draw(tab, [(38, 28)])
+  tab.click("Work list")
+  expect total_of(tab) == "$283,250 for 20 jobs"
+}
