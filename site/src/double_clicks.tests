@@ -1,7 +1,8 @@
 import json
+import random
 import test_tabs { BrowserTab, css, role, wait }
 import ./browsing {
-  Pointer, click_at, draw, example_total, middle_of, open_sized, surface, total_of,
+  Pointer, Spot, click_at, draw, example_total, middle_of, open_sized, surface, total_of,
 }
 import ./plans { plan_of_strips }
 
@@ -84,4 +85,56 @@ test "a double click on a link that scrolls to the map does what one click does"
   draw(tab, [(38, 28)])
   tab.click("Work list")
   expect total_of(tab) == "$283,250 for 20 jobs"
+}
+
+fn is_in(tab: BrowserTab, target: Str, spot: Spot) -> Bool {
+  box = tab.bounding_box(target)
+  box.x < spot.0 < box.x + box.width and box.y < spot.1 < box.y + box.height
+}
+
+test "whatever is clicked first, and however the map gets under the pointer, the rest does nothing" {
+  set_time_limit(300s)
+  screen = each(Screen.laptop, Screen.phone)
+  tab = open_on(screen)
+  map = tab.bounding_box(surface)
+  var rng = random.new(1)
+  for round in 0..16 {
+    tab.click(["Clear", "Erase", "Graze", "Look"][round % 4])
+    tab.scroll_by(css("h1"), 0.0, map.y + map.height + 300.0 * rng.float())
+    wait(1s)
+    spot = (
+      map.x + 30.0 + (map.width - 190.0) * rng.float(),
+      map.y + 30.0 + (map.height - 60.0) * rng.float(),
+    )
+    click_at(tab, screen.pointer, spot)
+    if tab.count(role(:dialog)) > 0 { tab.press("escape") }
+    plan = tab.stored(:local, "fuel-break-plan")
+    tab.scroll_by(css("html"), 0.0, -9000.0)
+
+    // It may be a triple click, and the hand may slip.
+    for _ in 0..1 + rng.below(2) {
+      wait(Duration.from_ms(rng.below(400)))
+      slipped = (spot.0 + 50.0 * rng.float() - 25.0, spot.1 + 50.0 * rng.float() - 25.0)
+      expect is_in(tab, surface, slipped)
+      click_at(tab, screen.pointer, slipped)
+    }
+
+    wait(1s)
+    expect tab.stored(:local, "fuel-break-plan") == plan and tab.count(css(".notice")) == 0
+    expect tab.bounding_box(surface) == map
+  }
+}
+
+test "a double click on a zoom button doesn't paint, even if it slips off the button" {
+  set_time_limit(120s)
+  screen = each(Screen.laptop, Screen.phone)
+  tab = open_on(screen)
+  for button in ["Zoom in", "Zoom out", "Show all"] {
+    (x, y) = middle_of(tab, button)
+    click_at(tab, screen.pointer, (x, y))
+    wait(150ms)
+    click_at(tab, screen.pointer, (x, y - 30.0))
+    expect tab.is_disabled("Undo") and tab.count(css(".notice")) == 0
+    wait(1s)
+  }
 }
