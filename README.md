@@ -137,6 +137,14 @@ budget, and no cell that's off the map or listed twice in a year.
   that's faster than going round. If fire never reaches some of that ground, as inside a ring, the
   break's card says so, and gives a time only for the rest.
 
+## Clicks and touches
+
+- A double click or double tap that begins off the map never paints or erases. The map ignores a press
+  that comes within half a second of the end of a press elsewhere on the page, and within 50 pixels of
+  it. A press that it ignores counts as one elsewhere, so a triple click is safe too.
+- So a click that's meant for the map is lost if it's that quick and that near, and a double click
+  that's slower, or slips further, still paints. The page can't see a click in the browser's own menus.
+
 ## What a job buys
 
 - Take one job out, and leave the rest. At each of the seven places, in each of the ten years, the job

@@ -140,3 +140,6 @@ pub fn open_sized(width: Int, height: Int) -> BrowserTab {
 pub fn total_of(tab: BrowserTab) -> Text { tab.texts(css(".total"))[0].cut_text(", ").0 }
 
 pub const example_total = "$281,250 for 19 jobs"
+
+// The link under "Where" in a job's row.
+pub fn place_of(job: Int) -> Text { css("tr:has([aria-label='Open job {job}']) .link") }

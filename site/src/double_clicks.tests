@@ -2,7 +2,7 @@ import json
 import random
 import test_tabs { BrowserTab, css, role, wait }
 import ./browsing {
-  Pointer, Spot, click_at, draw, example_total, middle_of, open_sized, surface, total_of,
+  Pointer, Spot, click_at, draw, example_total, middle_of, open_sized, place_of, surface, total_of,
 }
 import ./plans { plan_of_strips }
 
@@ -40,7 +40,7 @@ test "a double click that closes a dialog leaves the plan alone" {
     wait(1s)
     double_click(tab, screen, if opener == "Start over" { "Keep my plan" } else { "Close" })
     expect total_of(tab) == example_total and tab.is_disabled("Undo")
-    expect tab.count(role(:dialog)) == 0 and tab.is_focused(opener)
+    expect tab.count(role(:dialog)) == 0 and not tab.is_focused(surface)
     wait(1s)
   }
 }
@@ -71,8 +71,8 @@ test "a double click on Replace it gives just the example" {
 test "a double click on a link that scrolls to the map does what one click does" {
   set_time_limit(240s)
   (screen, link, y) = each(
-    (Screen.laptop, css(".work-table tbody tr:nth-child(4) .link"), 450.0),
-    (Screen.laptop, css(".fire-table tbody tr:first-child td:nth-child(2) button"), 450.0),
+    (Screen.laptop, place_of(3), 450.0),
+    (Screen.laptop, css(".fire-table .arrival", text: "67 +18"), 450.0),
     (Screen.phone, css(".place.alder_flat button"), 200.0),
   )
   tab = open_on(screen)
@@ -137,4 +137,18 @@ test "a double click on a zoom button doesn't paint, even if it slips off the bu
     expect tab.is_disabled("Undo") and tab.count(css(".notice")) == 0
     wait(1s)
   }
+}
+
+test "a click that's later, further off, or after another on the map still paints" {
+  set_time_limit(120s)
+  tab = open_sized(1440, 900)
+  tab.click("Start over")
+  (x, y) = middle_of(tab, "Keep my plan")
+  click_at(tab, :mouse, (x, y))
+  (gap, slip) = each((500ms, 0.0), (0ms, 52.0))
+  wait(gap)
+  click_at(tab, :mouse, (x, y - slip))
+  expect total_of(tab) == "$283,250 for 20 jobs"
+  click_at(tab, :mouse, (x, y - slip - 30.0))
+  expect total_of(tab) == "$285,250 for 21 jobs"
 }

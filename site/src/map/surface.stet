@@ -2,6 +2,7 @@
 import extra/zoomable { Zoom }
 import ../model/grid { Cell, cell_at, column_of, columns, row_of, rows, shifted }
 import ../state/editing
+import ./double_clicks
 import ./paths
 
 // `x` and `y` go from 0 to 1 across the map.
@@ -48,6 +49,11 @@ pub view Surface(edit zoom: Zoom, children: view()) {
   var painter: Int? = none
 
   fn press(event: PointerEvent) {
+    if not double_clicks.is_meant_for_map {
+      event.stop_propagation()
+      return
+    }
+
     if editing.tool == :look {
       editing.move_cursor(cell_under(event))
       return
@@ -103,12 +109,13 @@ pub view Surface(edit zoom: Zoom, children: view()) {
     aria-label="Map of the valley"
     aria-description="The arrow keys move the brush. Space starts a stroke and finishes it."
     tabindex="0"
+    on.mousedown={if not double_clicks.is_meant_for_map { event.prevent_default() }}
     on.pointerdown={press(event)}
     on.pointermove={follow(event)}
     on.pointerup={release(event, true)}
     on.pointercancel={release(event, false)}
     on.pointerleave={if editing.stroke is none { editing.move_cursor(none) }}
-    on.dblclick={if editing.tool != :look { event.stop_propagation() }}
+    on.dblclick={if editing.tool != :look or not double_clicks.is_meant_for_map { event.stop_propagation() }}
     on.keydown={take_key(event)}
     on.blur={
       editing.finish_stroke()
