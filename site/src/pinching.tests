@@ -1,11 +1,14 @@
+import random
 import test_tabs { BrowserTab, css, wait }
 import ./browsing { example_total, open_empty, open_sized, surface, total_of }
 
 with test_tabs
 
+const frame = css(".frame")
+
 // How many times the map is enlarged.
 fn scale_of(tab: BrowserTab) -> F64 {
-  tab.bounding_box(surface).width / tab.bounding_box(css(".frame")).width
+  tab.bounding_box(surface).width / tab.bounding_box(frame).width
 }
 
 test "a pinch zooms with a brush in hand, and the finger that's left paints nothing" {
@@ -46,4 +49,65 @@ test "one finger paints, before a pinch and after it" {
   tab.finger_down(surface, 325.0, 305.0)
   tab.finger_up()
   expect total_of(tab) == "$16,000 for 2 jobs"
+}
+
+// Up to three fingers land, move and lift in any order, but the first two are down together. They
+// keep to the left of the zoom buttons.
+fn play_fingers(tab: BrowserTab, seed: Int) {
+  var rng = random.new(seed), down = List<Int>()
+  for step in 0..10 {
+    (x, y) = (10.0 + 230.0 * rng.float(), 10.0 + 220.0 * rng.float())
+    finger = if step < 3 { 1 + step / 2 } else { 1 + rng.below(3) }
+    if not down.has(finger) {
+      tab.finger_down(frame, x, y, finger: finger)
+      down.push(finger)
+    } else if step > 2 and down.size > 1 and rng.below(3) == 0 {
+      tab.finger_up(finger: finger)
+      down.retain(other => other != finger)
+    } else {
+      tab.finger_move(frame, x, y, finger: finger)
+    }
+  }
+
+  for finger in down { tab.finger_up(finger: finger) }
+  wait(1s)
+}
+
+test "whatever two or three fingers do with a brush in hand, it's just what they do with Look" {
+  set_time_limit(300s)
+  tab = open_sized(390, 800)
+  var most_scale = 1.0
+  for seed in 0..8 {
+    views = ["Look", ["Clear", "Erase", "Graze", "Thin"][seed % 4]].map(tool => {
+      for button in [tool, "Show all"] { tab.press_in(button, "enter") }
+      wait(1s)
+      play_fingers(tab, seed)
+      most_scale = max(most_scale, scale_of(tab))
+      tab.bounding_box(surface)
+    })
+
+    expect tab.is_disabled("Undo") and tab.is_visible("Year 1: $66,000")
+    expect [views[0].x - views[1].x, views[0].y - views[1].y, views[0].width - views[1].width].all(
+      pixels => pixels.abs() < 3.0
+    )
+  }
+
+  expect most_scale > 1.5
+}
+
+test "a pinch paints nothing if one of its fingers misses the map" {
+  set_time_limit(120s)
+  tab = open_sized(390, 800)
+  (miss, missing) = each((css(".advice"), 1), (css(".advice"), 2), (Text("Zoom out"), 2))
+  for finger in [1, 2] {
+    if finger == missing {
+      tab.finger_down(miss, 15.0, 15.0, finger: finger)
+    } else {
+      tab.finger_down(surface, 385.0, 285.0, finger: finger)
+    }
+  }
+
+  tab.finger_move(surface, 325.0, 285.0, finger: 3 - missing)
+  for finger in [1, 2] { tab.finger_up(finger: finger) }
+  expect total_of(tab) == example_total and tab.is_disabled("Undo")
 }
