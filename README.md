@@ -144,6 +144,9 @@ budget, and no cell that's off the map or listed twice in a year.
   it. A press that it ignores counts as one elsewhere, so a triple click is safe too.
 - So a click that's meant for the map is lost if it's that quick and that near, and a double click
   that's slower, or slips further, still paints. The page can't see a click in the browser's own menus.
+- A pinch zooms with any tool in hand. A second finger drops the first's stroke, however long that is,
+  and no finger paints until all have lifted. That holds even if one of them misses the map, so a thumb
+  that rests on the page keeps the other hand from painting.
 
 ## What a job buys
 
@@ -193,8 +196,8 @@ The ticket didn't say what happens in these cases, so they follow the rules for 
   in a tab that slept through another's work.
 - It can't be saved as a file, and the CSV can't rebuild it. Clearing the browser's data loses it, and
   a browser that crashes may lose the last minute.
-- A stroke is saved when it ends, or when the planner turns to anything else. Escape, Undo and a
-  canceled touch drop it.
+- A stroke is saved when it ends, or when the planner turns to anything else. Escape, Undo, a
+  second finger and a canceled touch drop it.
 - "Example plan" and "Start over" replace that plan, so they ask first. Undo goes back 200 steps, and
   forgets them when the tab is reloaded or another tab saves.
 - Saved work that crews couldn't do is left out, and the page says what it would have cost. The next

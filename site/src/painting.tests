@@ -137,12 +137,19 @@ test "leaving the map finishes the keyboard's stroke, and puts the brush away" {
   expect cleared(tab) == [(47, 37), (48, 37)] and tab.count(css(".brush-tip")) == 0
 }
 
-test "a second finger doesn't steer a stroke, and a touch that's canceled paints nothing" {
+test "a finger doesn't steer the mouse's stroke, and a touch that's canceled paints nothing" {
   tab = open_empty(has_touch: true)
+  point_to(tab, 30, 28)
+  tab.pointer_down()
+  tab.finger_down(surface, 405.0, 205.0)
+  tab.finger_move(surface, 445.0, 205.0)
+  tab.finger_up()
+  point_to(tab, 32, 28)
+  tab.pointer_up()
+  expect cleared(tab) == [(30, 28), (31, 28), (32, 28)]
+  tab.click("Undo")
+
   tab.finger_down(surface, 305.0, 285.0)
-  tab.finger_down(surface, 405.0, 205.0, finger: 2)
-  tab.finger_move(surface, 445.0, 205.0, finger: 2)
-  tab.finger_up(finger: 2)
   tab.finger_move(surface, 335.0, 285.0)
   expect cleared(tab) == [(30, 28), (31, 28), (32, 28), (33, 28)]
   tab.cancel_touch()

@@ -53,15 +53,20 @@ test "one finger paints, before a pinch and after it" {
 
 // Up to three fingers land, move and lift in any order, but the first two are down together. They
 // keep to the left of the zoom buttons.
-fn play_fingers(tab: BrowserTab, seed: Int) {
+fn play_fingers(tab: BrowserTab, seed: Int, has_brush: Bool) {
   var rng = random.new(seed), down = List<Int>()
-  for step in 0..10 {
+  for step in 0..9 {
     (x, y) = (10.0 + 230.0 * rng.float(), 10.0 + 220.0 * rng.float())
-    finger = if step < 3 { 1 + step / 2 } else { 1 + rng.below(3) }
-    if not down.has(finger) {
+    finger = if step < 2 { 1 + step } else { 1 + rng.below(3) }
+    if step == 0 and has_brush {
+      // A stroke comes first, where Look would pan.
+      tab.finger_down(frame, 120.0, 120.0)
+      tab.finger_move(frame, x, y)
+      down.push(finger)
+    } else if not down.has(finger) {
       tab.finger_down(frame, x, y, finger: finger)
       down.push(finger)
-    } else if step > 2 and down.size > 1 and rng.below(3) == 0 {
+    } else if down.size > 1 and rng.below(3) == 0 {
       tab.finger_up(finger: finger)
       down.retain(other => other != finger)
     } else {
@@ -79,20 +84,20 @@ test "whatever two or three fingers do with a brush in hand, it's just what they
   var most_scale = 1.0
   for seed in 0..8 {
     views = ["Look", ["Clear", "Erase", "Graze", "Thin"][seed % 4]].map(tool => {
-      for button in [tool, "Show all"] { tab.press_in(button, "enter") }
+      for button in [tool, "Show all", "Zoom in"] { tab.press_in(button, "enter") }
       wait(1s)
-      play_fingers(tab, seed)
+      play_fingers(tab, seed, tool != "Look")
       most_scale = max(most_scale, scale_of(tab))
       tab.bounding_box(surface)
     })
 
     expect tab.is_disabled("Undo") and tab.is_visible("Year 1: $66,000")
-    expect [views[0].x - views[1].x, views[0].y - views[1].y, views[0].width - views[1].width].all(
-      pixels => pixels.abs() < 3.0
-    )
+    (look, brush) = (views[0], views[1])
+    gaps = [look.x - brush.x, look.y - brush.y, look.width - brush.width]
+    expect (seed, gaps.filter(pixels => pixels.abs() >= 3.0)) == (seed, [])
   }
 
-  expect most_scale > 1.5
+  expect most_scale > 2.5
 }
 
 test "a pinch paints nothing if one of its fingers misses the map" {

@@ -6,7 +6,7 @@ import ./markers { ScaleBar, Strikes, WindVane }
 import ./labels { Labels }
 import ./readout { Readout }
 import ./routes { Routes }
-import ./surface { Surface }
+import ./surface { Surface, closest_zoom }
 import ./terrain { Settlements, Terrain }
 import ./work { Brush, FreshWork, Hatching, OldWork }
 
@@ -14,7 +14,7 @@ pub view ValleyMap() {
   var zoom = Zoom.new()
 
   <div class="frame">
-    <Zoomable label="Map" most={4.0} zoom={edit @zoom}>
+    <Zoomable label="Map" most={closest_zoom} zoom={edit @zoom}>
       <div class="map">
         <Terrain/>
         <Surface zoom={edit @zoom}>

@@ -1,9 +1,15 @@
 // The part of the map that takes the pointer and the keys.
+import browser
+import page
+import extra/gestures
 import extra/zoomable { Zoom }
+import extra/zoomable/zoom { Extent }
 import ../model/grid { Cell, cell_at, column_of, columns, row_of, rows, shifted }
 import ../state/editing
 import ./double_clicks
 import ./paths
+
+pub const closest_zoom = 4.0
 
 // `x` and `y` go from 0 to 1 across the map.
 fn cell_near(x: F64, y: F64) -> Cell {
@@ -44,16 +50,35 @@ table arrow(key: Str) -> (Int, Int)? {
   else         => none
 }
 
+// A gesture is measured in the frame, since the map itself moves under the fingers.
+fn measured_in(frame: page.Rect, event: PointerEvent) -> PointerEvent {
+  PointerEvent { ..event, x: event.client_x - frame.x, y: event.client_y - frame.y }
+}
+
+fn frame_box() -> page.Rect { page.rect(".zoomable-frame") else panic("the map is in a frame") }
+
 pub view Surface(edit zoom: Zoom, children: view()) {
-  // The pointer that's painting. A second finger doesn't steer its stroke.
+  // The pointer that's painting. No other steers its stroke.
   var painter: Int? = none
 
-  fn press(event: PointerEvent) {
-    if not double_clicks.is_meant_for_map {
-      event.stop_propagation()
-      return
-    }
+  // With a brush in hand the frame hears no presses, so the surface follows a pinch itself.
+  var fingers = gestures.Pointers.new()
+  var has_had_second_finger = false
+  live is_pinching = @has_had_second_finger and @fingers.count() > 0
 
+  // One of a pinch's fingers may miss the map, so this listens at the window. A finger is primary
+  // if it lands while no other is down.
+  task watch_for_second_finger {
+    window.on_pointerdown(
+      event => if event.pointer_type == "touch" {
+        @has_had_second_finger = not event.is_primary
+        if @is_pinching and @painter.take() is not none { editing.abandon_stroke() }
+      },
+      capture: true,
+    )
+  }
+
+  fn press(event: PointerEvent) {
     if editing.tool == :look {
       editing.move_cursor(cell_under(event))
       return
@@ -62,15 +87,26 @@ pub view Surface(edit zoom: Zoom, children: view()) {
     // Otherwise the frame around the map would take the drag, and pan.
     event.stop_propagation()
     if event.button != 0 or @painter is not none and editing.stroke is not none { return }
+    if event.touch { @fingers.press(measured_in(frame_box(), event)) }
+    if @is_pinching or not double_clicks.is_meant_for_map { return }
     @painter = event.id
     editing.begin_stroke(cell_under(event))
   }
 
   fn follow(event: PointerEvent) {
     if editing.stroke is none or @painter == event.id { editing.move_cursor(cell_under(event)) }
+    if event.touch { follow_finger(event) }
+  }
+
+  fn follow_finger(event: PointerEvent) {
+    frame = frame_box()
+    motion = @fingers.move(measured_in(frame, event)) else return
+    (across, down) = (Extent.new(frame.width, frame.width), Extent.new(frame.height, frame.height))
+    if @is_pinching { @zoom.follow(motion, across, down, closest_zoom) }
   }
 
   fn release(event: PointerEvent, is_finished: Bool) {
+    @fingers.cancel(event)
     if @painter != event.id { return }
     @painter = none
     if is_finished { editing.finish_stroke() } else { editing.abandon_stroke() }
@@ -104,6 +140,7 @@ pub view Surface(edit zoom: Zoom, children: view()) {
     id="valley-map"
     class="surface"
     class.painting={editing.tool != :look}
+    class.pinching={@is_pinching}
     viewBox="0 0 {paths.width} {paths.height}"
     role="application"
     aria-label="Map of the valley"
