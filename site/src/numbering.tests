@@ -1,0 +1,56 @@
+import test_tabs { css }
+import ./browsing { draw, go_to_year, listed_under, open_empty, open_sized, total_of }
+
+with test_tabs
+
+test "a dab inside a job renumbers no other, in the list, in the CSV or after a reload" {
+  set_time_limit(120s)
+  tab = open_sized(1440, 900)
+  go_to_year(tab, 3)
+  tab.click("Erase")
+  draw(tab, [(57, 24)])
+  costs: List<Text> = ["$18,500", "$13,500", "$8,750", "$7,250"]
+  expect total_of(tab) == "$279,000 for 19 jobs" and listed_under(tab, "Cost")[8..12] == costs
+
+  tab.click("Download CSV")
+  rows = tab.downloads()[0].text().lines()[9..13].map(line => {
+    fields = line.split(',').list()
+    "{fields[0]}: {fields[5]}"
+  })
+
+  expect rows == ["9: 18500", "10: 13500", "11: 8750", "12: 7250"]
+  tab.reload()
+  expect listed_under(tab, "Cost")[8..12] == costs
+}
+
+// A tool, and the row and the columns that it's dragged along.
+type Drag = (Text, Int, Int, Int)
+
+test "a job that's split, erased, shrunk or grown leaves the others in order" {
+  set_time_limit(180s)
+  tab = open_empty()
+  start: List<Drag> = [
+    ("Graze", 28, 37, 42),
+    ("Clear", 26, 32, 38),
+    ("Clear", 28, 32, 36),
+    ("Clear", 30, 32, 33),
+  ]
+  cases: List<(List<Drag>, Text)> = [
+    (start, "$14,000 $10,000 $4,000 $1,500"),
+    ([("Erase", 26, 35, 35)], "$6,000 $6,000 $10,000 $4,000 $1,500"),
+    ([("Erase", 26, 32, 38)], "$10,000 $4,000 $1,500"),
+    ([("Clear", 26, 39, 41), ("Erase", 26, 32, 38)], "$6,000 $10,000 $4,000 $1,500"),
+    ([("Clear", 28, 37, 39)], "$14,000 $16,000 $4,000 $750"),
+  ]
+  for i, (drags, costs) in cases {
+    for (tool, row, from, to) in drags {
+      for button in [tool, "50 m"] { tab.click(button) }
+      draw(tab, [(from, row), (to, row)])
+    }
+
+    expect listed_under(tab, "Cost").join(" ") == costs
+    if i > 0 {
+      for _ in drags { tab.click("Undo") }
+    }
+  }
+}
