@@ -1,5 +1,5 @@
 import test_tabs { css }
-import ./browsing { draw, go_to_year, listed_under, open_empty, open_sized, total_of }
+import ./browsing { draw, go_to_year, listed_under, open_empty, open_saved, open_sized, total_of }
 
 with test_tabs
 
@@ -53,4 +53,15 @@ test "a job that's split, erased, shrunk or grown leaves the others in order" {
       for _ in drags { tab.click("Undo") }
     }
   }
+}
+
+test "a plan that an earlier version saved opens with the numbers that it had" {
+  // The first job was grown after the second was painted. The lake's cell is left out, and the
+  // last one has always taken its place.
+  work = each(
+    `[2528,"clear"],[2720,"clear"],[2529,"clear"],[2912,"clear"],[2913,"clear"],[2914,"clear"]`,
+    `[3428,"clear"],[2720,"clear"],[2912,"clear"],[2913,"clear"],[2914,"clear"],[2528,"clear"],[2529,"clear"]`,
+  )
+  tab = open_saved(`{"seasons":[{"work":[` + work + "]}" + `,{"work":[]}`.repeat(9) + "]}")
+  expect listed_under(tab, "Cost") == ["$4,000", "$2,000", "$6,000"]
 }

@@ -24,3 +24,15 @@ test "when the money won't repeat all of last year, the strongest work comes fir
   expect plan.seasons[1].cells_with(:clear).has(cell_at(8, 35))
   expect plan.seasons[1].cells_with(:graze) == []
 }
+
+test "when the money won't repeat all of last year, the cells that were painted first come first" {
+  land = level(:brush)
+  var plan = Plan.empty()
+  for from in [0, 10, 1, 20] {
+    expect paint(edit plan, land, 0, :clear, run_of(1, from: from)).is_empty()
+  }
+
+  expect paint(edit plan, land, 1, :clear, run_of(38, from: 30)).is_empty()
+  expect repeat_last_year(edit plan, land, 1) == Set.of([Obstacle.over_budget])
+  expect plan.seasons[1].cells_with(:clear)[38..] == run_of(1) + run_of(1, from: 10)
+}
