@@ -99,8 +99,9 @@ parentheses are files in site/src/model, or in site/src for work_list, appraisal
 - The order in which a trim takes the jobs, and that the list then has the jobs that stayed.
 - That a job's figures go as soon as the plan changes, and that a trim drops nothing if it's stopped or
   the plan changes meanwhile.
-- The jobs' order and numbers after a move, the dollars and the reason that the page gives for one, and
-  that nothing moves if another tab has changed the plan unseen.
+- The jobs' order after a stroke, a repeated year or a move.
+- The dollars and the reason that the page gives for a move, and that nothing moves if another tab has
+  changed the plan unseen.
 - Undo, saving, and what becomes of a saved plan that can't be read.
 
 Tests compare the arrival times, the fire's front, a drawn route, the jobs' figures and a trim with a
@@ -147,6 +148,14 @@ budget, and no cell that's off the map or listed twice in a year.
 - A pinch zooms with any tool in hand. A second finger drops the first's stroke, however long that is,
   and no finger paints until all have lifted. That holds even if one of them misses the map, so a thumb
   that rests on the page keeps the other hand from painting.
+
+## Job numbers
+
+- Jobs are numbered from 1 with no gaps: by year, then strips, thinning and grazing, and then oldest
+  first. So a number shifts when a job ahead of it comes or goes.
+- No stroke, and no repeated year, changes the order of the jobs that remain. A job that shrinks or
+  grows keeps its place, the pieces of a split job take its place, and jobs that are joined take the
+  earliest one's. A new job is the last of its treatment in its year, even if it replaces weaker work.
 
 ## What a job buys
 

@@ -1,6 +1,6 @@
 // Moves a whole job to another year.
 import ./model/grid { Cell }
-import ./model/jobs { jobs_in }
+import ./model/jobs { keep_jobs_in_order }
 import ./model/land { Land }
 import ./model/plan { Plan, Season, Year, yearly_budget }
 import ./model/workable { is_workable }
@@ -58,7 +58,8 @@ pub fn with_job_moved(plan: Plan, job: Item, year: Year) -> Plan {
   }
 
   var moved = plan.without(job.year, job.cells)
-  moved.seasons[year] = in_order(with_whole(plan.seasons[year], job), plan.seasons[year], job)
+  moved.seasons[year] = with_whole(plan.seasons[year], job)
+  keep_jobs_in_order(edit moved.seasons[year], plan.seasons[year])
   moved
 }
 
@@ -94,15 +95,5 @@ fn with_whole(season: Season, job: Item) -> Season {
     prove after.work.get(cell) == job.treatment
   }
 
-  after
-}
-
-// Jobs are numbered by their first cells. Left alone, a cell that the job took from weaker work
-// would put it ahead of older jobs, and the job that lost the cell could fall behind newer ones.
-fn in_order(take after: Season, before: Season, job: Item) -> Season {
-  claim every cell: Cell { result.work.get(cell) == (old after).work.get(cell) }
-
-  gained = job.cells.filter(cell => before.work.get(cell) != job.treatment)
-  for cell in jobs_in(before).flat_map(other => other.cells) + gained { after.put_last(cell) }
   after
 }

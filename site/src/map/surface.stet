@@ -55,7 +55,9 @@ fn measured_in(frame: page.Rect, event: PointerEvent) -> PointerEvent {
   PointerEvent { ..event, x: event.client_x - frame.x, y: event.client_y - frame.y }
 }
 
-fn frame_box() -> page.Rect { page.rect(".zoomable-frame") else panic("the map is in a frame") }
+fn frame_box() -> page.Rect {
+  page.rect(".zoomable-frame") else panic("the map is in a frame")
+}
 
 pub view Surface(edit zoom: Zoom, children: view()) {
   // The pointer that's painting. No other steers its stroke.
@@ -152,7 +154,9 @@ pub view Surface(edit zoom: Zoom, children: view()) {
     on.pointerup={release(event, true)}
     on.pointercancel={release(event, false)}
     on.pointerleave={if editing.stroke is none { editing.move_cursor(none) }}
-    on.dblclick={if editing.tool != :look or not double_clicks.is_meant_for_map { event.stop_propagation() }}
+    on.dblclick={
+      if editing.tool != :look or not double_clicks.is_meant_for_map { event.stop_propagation() }
+    }
     on.keydown={take_key(event)}
     on.blur={
       editing.finish_stroke()

@@ -29,6 +29,20 @@ pub fn jobs_in(season: Season) -> List<Job> {
   jobs_with(season, :clear) + jobs_with(season, :thin) + jobs_with(season, :graze)
 }
 
+// Jobs are numbered by their first cells, so one that loses a cell could fall behind newer ones,
+// and work that takes a cell over could come ahead of older ones. This gives each job the place of
+// the earliest that it carries on from `before`, and puts new ones last.
+pub fn keep_jobs_in_order(edit season: Season, before: Season) {
+  claim every cell: Cell { season.work.get(cell) == (old season).work.get(cell) }
+  claim season.cost() == (old season).cost()
+
+  // Work on fresh ground is last already.
+  if before.work.all((cell, treatment) => season.work.get(cell) == treatment) { return }
+
+  listed = jobs_in(before).flat_map(job => job.cells)
+  season.put_first(listed.filter(cell => season.work.get(cell) == before.work.get(cell)))
+}
+
 fn jobs_with(season: Season, treatment: Treatment) -> List<Job> {
   claim every cell: Cell {
     result.sum(job => charge_for(job, cell))

@@ -1,5 +1,6 @@
 // Changes a plan by a whole stroke of cells at a time.
 import ./grid { Cell }
+import ./jobs { keep_jobs_in_order }
 import ./land { Land }
 import ./places { is_roadless }
 import ./plan { Plan, Season, Year }
@@ -127,6 +128,7 @@ pub fn repeat_last_year(edit plan: Plan, land: Land, year: Year) -> Set<Obstacle
 
   var obstacles = Set<Obstacle>()
   if year == 0 { return obstacles }
+  untouched = copy plan.seasons[year]
   for left, treatment in reverse Treatment.all {
     invariant plan.differs_only_in(year, old plan)
     invariant every cell: Cell {
@@ -157,6 +159,7 @@ pub fn repeat_last_year(edit plan: Plan, land: Land, year: Year) -> Set<Obstacle
     }
   }
 
+  keep_jobs_in_order(edit plan.seasons[year], untouched)
   obstacles
 }
 

@@ -74,12 +74,22 @@ pub fn Season.erase(edit self, cell: Cell) {
 fn Season.erase_all(edit self, cells: [Cell]) { @work.retain((cell, _) => not cells.has(cell)) }
 
 // Changes only the order of the work, which is what numbers the jobs.
-pub fn Season.put_last(edit self, cell: Cell) {
-  claim every other: Cell { @work.get(other) == (old @work).get(other) }
+pub fn Season.put_first(edit self, cells: [Cell]) {
+  claim every cell: Cell { @work.get(cell) == (old @work).get(cell) }
+  claim @cost() == old @cost()
 
-  treatment = @work.get(cell) else return
-  @erase_all([cell])
-  @work[cell] = treatment
+  order = cells + @work.keys()
+  var reordered = Map<Cell, Treatment>()
+  for done, cell in order {
+    invariant every other: Cell {
+      reordered.get(other) == if order[..done].has(other) { @work.get(other) } else { none }
+    }
+
+    if @work.get(cell) is some(treatment) { reordered[cell] = treatment }
+  }
+
+  proof permutation_of_equal_maps(reordered, @work)
+  @work = reordered
 }
 
 pub data Plan { seasons: List<Season> } where seasons.size == year_count

@@ -1,5 +1,6 @@
 // One drag of the brush across the map.
 import ./grid { Cell, column_of, row_of, shifted }
+import ./jobs { keep_jobs_in_order }
 import ./land { Land }
 import ./line { is_gapless, line }
 import ./painting { Obstacle, are_to_blame, is_erased, is_painted }
@@ -97,6 +98,7 @@ pub fn Stroke.applied_to(self, take plan: Plan, land: Land) -> Outcome {
     :erase => is_erased(result.plan.seasons[@year], before, swept) and result.obstacles.is_empty()
   }
 
+  untouched = copy plan.seasons[@year]
   var outcome = Outcome { plan }
   cells = @cells.map(cell => cell)
   match @ink {
@@ -105,6 +107,7 @@ pub fn Stroke.applied_to(self, take plan: Plan, land: Land) -> Outcome {
     :erase => painting.erase(edit outcome.plan, @year, cells)
   }
 
+  keep_jobs_in_order(edit outcome.plan.seasons[@year], untouched)
   outcome
 }
 
