@@ -1,6 +1,10 @@
 // What the page says about a change, and above all about undoing it.
+import json
 import test_tabs { BrowserTab, css, open_tab, wait }
-import ./browsing { draw, total_of }
+import ./browsing { draw, open_saved, surface, total_of }
+import ./model/example { example }
+import ./model/plan { Plan }
+import ./plans { plan_of_strips, twin_strips }
 
 with test_tabs
 
@@ -26,4 +30,92 @@ test "the line about starting over goes once another tab paints" {
   draw(second, [(38, 28)])
   wait(1s)
   expect total_of(first) == "$2,000 for 1 job" and first.count(notice) == 0
+}
+
+const key = "fuel-break-plan"
+
+fn lines(tab: BrowserTab) -> Text { tab.texts(css(".news, .notice")).join("") }
+
+// Each change that the page has a line about.
+type Change = dropped | started_over | took_example | trimmed | moved | painted_over_homes
+
+fn make(tab: BrowserTab, change: Change) {
+  match change {
+    :dropped => tab.press_in("Drop job 1", "enter")
+    :started_over => for button in ["Start over", "Erase it"] { tab.press_in(button, "enter") }
+    :took_example => for button in ["Example plan", "Replace it"] { tab.press_in(button, "enter") }
+    :trimmed => tab.press_in("Trim", "enter")
+    :moved => {
+      tab.press_in("Open job 1", "enter")
+      tab.type("Move to", "Year 2")
+      tab.press_in("Move job", "enter")
+    }
+    :painted_over_homes => draw(tab, [(51, 22), (51, 29)])
+  }
+
+  wait(100ms)
+}
+
+// What may come next. Those that change the plan and then put it back still outdate a line.
+table Sequel        | changes_plan: Bool {
+  nothing           | false
+  stroke_begun      | false
+  stroke_dropped    | false
+  stroke_undone     | true
+  undone_and_redone | true
+  other_tab         | true
+  other_tab_undoes  | true
+}
+
+fn go_on(tab: BrowserTab, sequel: Sequel) {
+  keys: List<Text> = match sequel {
+    :nothing | :other_tab | :other_tab_undoes => []
+    :stroke_begun => ["shift+down", "space"]
+    :stroke_dropped => ["shift+down", "space", "escape"]
+    :stroke_undone => ["c", "shift+down", "space", "space", "ctrl+z"]
+    :undone_and_redone => ["ctrl+z", "ctrl+shift+z"]
+  }
+
+  for pressed in keys { tab.press_in(surface, pressed) }
+
+  ours = tab.stored(:local, key)
+  if sequel is :other_tab | :other_tab_undoes {
+    tab.store(:local, key, json.encode(plan_of_strips([[(38, 28)]])))
+  }
+
+  if sequel == :other_tab_undoes { tab.store(:local, key, ours) }
+}
+
+test "no line outlasts the next change, and one Undo keeps any promise that's still showing" {
+  set_time_limit(300s)
+  change = each(Change.all)
+  before = json.encode(plan_of_strips(twin_strips))
+  tab = open_saved(before)
+  for sequel in Sequel.all {
+    tab.store(:local, key, before)
+    tab.reload()
+    make(tab, change)
+    said = lines(tab)
+    expect said != ""
+    expect said.contains("Undo") == (change is :dropped | :started_over | :took_example)
+
+    go_on(tab, sequel)
+    if sequel == :nothing { expect lines(tab) == said }
+    if sequel.changes_plan { expect (sequel, lines(tab)) == (sequel, "") }
+    if sequel == :stroke_dropped { expect not lines(tab).contains("Undo") }
+    if lines(tab).contains("Undo") {
+      tab.press("ctrl+z")
+      expect (sequel, tab.stored(:local, key)) == (sequel, some(before))
+    }
+  }
+}
+
+test "nothing is promised if another tab has already done what the dialog asked about" {
+  (button, answer, theirs) =
+    each(("Start over", "Erase it", Plan.empty()), ("Example plan", "Replace it", example))
+  tab = open_saved(json.encode(plan_of_strips(twin_strips)))
+  tab.click(button)
+  tab.store(:local, key, json.encode(theirs), is_heard: each(true, false))
+  tab.click(answer)
+  expect tab.is_disabled("Undo") and lines(tab) != "" and not lines(tab).contains("Undo")
 }
