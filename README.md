@@ -209,6 +209,9 @@ The ticket didn't say what happens in these cases, so they follow the rules for 
   second finger and a canceled touch drop it.
 - "Example plan" and "Start over" replace that plan, so they ask first. Undo goes back 200 steps, and
   forgets them when the tab is reloaded or another tab saves.
+- A line about a change goes for good at the next change, Undo or Redo, in any tab. One that says what
+  Undo brings back also goes when a stroke begins, since Undo would then drop the stroke. Only the word
+  that a trim was overtaken stays up through later strokes.
 - Saved work that crews couldn't do is left out, and the page says what it would have cost. The next
   change saves the plan without it.
 - If the saved plan can't be read, the page says so and offers its text as a download. A tab that's

@@ -10,8 +10,22 @@ const key = "fuel-break-plan"
 
 var history = undo.History<Plan>.new(max_steps: 200)
 
+// This goes up at each change, Undo and Redo, in any tab, even if the plan is one that it was
+// before.
+var revision = 0
+
+live saved = storage.slot(key, example, on.outside_change: hear_other_tab())
+
 // After another tab has changed the plan, Undo would erase that tab's work.
-live saved = storage.slot(key, example, on.outside_change: @history.clear())
+fn hear_other_tab() {
+  @history.clear()
+  @revision += 1
+}
+
+fn save(plan: Plan) {
+  @saved.set(plan)
+  @revision += 1
+}
 
 // Everything that's drawn, costed or changed starts from this, and never from what's saved.
 pub live plan = workable_part(@saved.value, valley)
@@ -42,13 +56,15 @@ task look_before_showing {
   }
 }
 
-// Saves a change as one step to undo, unless the plan comes out the same.
-pub fn change(make_change: fn(edit Plan)) {
+// Saves a change as one step to undo. Returns false, and adds no step, if the plan comes out the
+// same.
+pub fn change(make_change: fn(edit Plan)) -> ignorable Bool {
   var next = newest_plan()
   make_change(edit next)
-  if next == @plan { return }
+  if next == @plan { return false }
   @history.record(@plan)
-  @saved.set(next)
+  save(next)
+  true
 }
 
 // For a change that only makes sense for one plan. Returns false if that's no longer the newest.
@@ -64,10 +80,19 @@ pub fn replace_if_still(expected: Plan, next: Plan) -> Bool {
 
 pub fn undo_step() {
   var restored = newest_plan()
-  if @history.undo(edit restored) { @saved.set(restored) }
+  if @history.undo(edit restored) { save(restored) }
 }
 
 pub fn redo_step() {
   var restored = newest_plan()
-  if @history.redo(edit restored) { @saved.set(restored) }
+  if @history.redo(edit restored) { save(restored) }
+}
+
+// A line about the latest change. Its text can only be read until the next.
+pub type Remark { text: Text, revision: Int }
+
+pub fn remark(text: Str) -> Remark { Remark { text, revision: @revision } }
+
+pub fn text_of(said: Remark?) -> Text? {
+  if said is some(it) and it.revision == @revision { it.text } else { none }
 }

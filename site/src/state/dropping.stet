@@ -6,34 +6,42 @@ import ../model/valley { valley }
 import ../trim { Trimmed, trim }
 import ../words
 import ../work_list { Item }
-import ./document
+import ./document { Remark }
 import ./editing
 
-// A word about the last try. If it's only true of one plan, it's shown until that changes.
-data News { text: Text, plan: Plan? }
+// A word about the last try. That a trim was overtaken stays true whatever happens next.
+type News = plain(Remark) | promising_undo(Remark) | trim_overtaken
 
 var latest: News? = none
 
 // A move shares the line. Its word is kept apart, so that a trim which it overtakes can't replace
 // it.
-var about_move: News? = none
+var about_move: Remark? = none
 
 pub live news = if run_trim.running {
   "Trimming…"
 } else {
-  [@about_move, @latest]
-    .filter_map(it => it)
-    .filter(it => it.plan is none or it.plan == document.plan)
-    .map(it => it.text)
-    .join(" ")
+  [document.text_of(@about_move), text_of(@latest)].filter_map(it => it).join(" ")
+}
+
+fn text_of(news: News?) -> Text? {
+  match try news {
+    :plain(remark) | :promising_undo(remark) => document.text_of(remark)
+    :trim_overtaken => "The plan changed during the trim, so it dropped nothing."
+  }
 }
 
 fn say(text: Str) {
-  (@about_move, @latest) = (none, News { text, plan: document.plan })
+  (@about_move, @latest) = (none, :plain(document.remark(text)))
 }
 
-pub fn say_of_move(text: Str) {
-  (@about_move, @latest) = (News { text, plan: document.plan }, none)
+pub fn say_of_move(text: Str) { (@about_move, @latest) = (document.remark(text), none) }
+
+// Once a stroke has begun, Undo would take that back instead.
+task withdraw_promise {
+  run while editing.stroke is not none
+
+  if @latest is some(:promising_undo(_)) { @latest = none }
 }
 
 // Returns false if the list was out of date, since the job may then buy more than its row said.
@@ -45,7 +53,8 @@ pub fn drop(job: Item) -> Bool {
     return false
   }
 
-  say("Dropped job {job.number}, which saves {words.dollars(job.cost)}. Undo brings it back.")
+  text = "Dropped job {job.number}, which saves {words.dollars(job.cost)}. Undo brings it back."
+  (@about_move, @latest) = (none, :promising_undo(document.remark(text)))
   true
 }
 
@@ -61,10 +70,7 @@ pub action run_trim() {
       say(words.trimmed(trimmed.dropped.size, plan.cost() - trimmed.plan.cost()))
 
     // Whoever changed the plan may make several more strokes before they look here.
-    :finished(_) | :overtaken => @latest = News {
-      text: "The plan changed during the trim, so it dropped nothing.",
-      plan: none,
-    }
+    :finished(_) | :overtaken => @latest = :trim_overtaken
     :failed => say("The trim couldn't be worked out, so it dropped nothing.")
   }
 }

@@ -6,7 +6,7 @@ import ../model/plan { Plan, Year, year_count }
 import ../model/stroke { Ink, Stroke, Width }
 import ../model/valley { valley }
 import ../words
-import ./document
+import ./document { Remark }
 
 pub table Tool | label: Str | ink: Ink?      | usual_width: Width {
   look         | "Look"     | none           | :narrow
@@ -33,11 +33,14 @@ pub live draft = if @stroke is some(stroke) {
 }
 
 // A word about the last change, such as why some of a stroke was skipped.
-pub var notice: Text? = none
+var remark: Remark? = none
+pub live notice = document.text_of(@remark)
+
+fn say(text: Str) { @remark = document.remark(text) }
 
 // A stroke that's under way already looks like part of the plan, so doing something else keeps it.
 pub fn move_on() {
-  @notice = none
+  @remark = none
   finish_stroke()
 }
 
@@ -70,14 +73,15 @@ pub fn begin_stroke(at: Cell) {
 
 pub fn abandon_stroke() {
   @stroke = none
-  @notice = none
+  @remark = none
 }
 
 pub fn finish_stroke() {
   finished = @stroke.take() else return
+  var complaint: Text? = none
   document.change(plan => {
     outcome = finished.applied_to(plan, valley)
-    @notice = match finished.ink {
+    complaint = match finished.ink {
       :treat(treatment) => words.skipped(outcome.obstacles, treatment)
       :erase if outcome.plan == plan => "There's no {words.year_name(@year)} work there. Each year's work is erased in its own year."
       :erase => none
@@ -85,6 +89,8 @@ pub fn finish_stroke() {
 
     plan = outcome.plan
   })
+
+  if complaint is some(text) { say(text) }
 }
 
 // In the middle of a stroke, that's the step to take back.
@@ -106,24 +112,29 @@ fn step_through_history(take_step: fn()) {
 }
 
 pub fn start_over() {
-  choose_year(0)
-  document.change(it => it = Plan.empty())
-  @notice = "All ten years are empty now. Undo brings the plan back."
+  replace_plan(Plan.empty(), "All ten years are empty now.", "Undo brings the plan back.")
 }
 
 pub fn load_example() {
+  replace_plan(example, "This is the example plan.", "Undo brings yours back.")
+}
+
+// There's no step to undo if another tab has done the same while the planner was being asked.
+fn replace_plan(next: Plan, news: Str, promise: Str) {
   choose_year(0)
-  document.change(it => it = example)
-  @notice = "This is the example plan. Undo brings yours back."
+  say(if document.change(it => it = next) { "{news} {promise}" } else { news })
 }
 
 pub live can_repeat = @year > 0 and not document.plan.seasons[@year - 1].work.is_empty()
 
 pub fn repeat_last_year() {
   move_on()
+  var ran_out = false
   document.change(plan => {
-    if painting.repeat_last_year(edit plan, valley, @year).has(:over_budget) {
-      @notice = "This year's budget only covered some of last year's work."
-    }
+    ran_out = painting.repeat_last_year(edit plan, valley, @year).has(:over_budget)
   })
+
+  if ran_out {
+    say("This year's budget only covered some of last year's work.")
+  }
 }
