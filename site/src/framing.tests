@@ -1,5 +1,10 @@
+import json
+import random
 import test_tabs { BrowserTab, css, wait }
 import ./browsing { cells_in, open_sized, place_of, surface }
+import ./model/grid { column_of, row_of }
+import ./plans { plan_of_strips }
+import ./work_list { work_list }
 
 with test_tabs
 
@@ -30,4 +35,43 @@ test "a job's place shows the job on a zoomed map, which stays put if it's in vi
   zoomed = tab.bounding_box(surface)
   press_all(tab, [place_of(8)])
   expect tab.bounding_box(surface) == zoomed
+}
+
+test "from any view, a job's place shows all of the job, and moves the map only if it has to" {
+  set_time_limit(300s)
+
+  // Two jobs are in corners, and the third is too tall for the closest zoom.
+  plan =
+    plan_of_strips([[(0, 0)], [(95, 63), (92, 63)], [(40, 24), (36, 46)], [(60, 18), (62, 18)]])
+  jobs = work_list(plan)
+  (width, height) = each((1440, 900), (390, 800))
+  tab = open_sized(width, height)
+  tab.store(:local, "fuel-break-plan", json.encode(plan))
+  var rng = random.new(width), moves = 0
+  for round in 0..12 {
+    tab.press_in("Show all", "enter")
+    for _ in 0..round % 3 { tab.press_in("Zoom in", "enter") }
+    arrow = ["left", "right", "up", "down"][rng.below(4)]
+    for _ in 0..rng.below(6) { tab.press_in(css(".zoomable-frame"), arrow) }
+    wait(1s)
+
+    job = jobs[round % jobs.size]
+    cells = job.cells.map(cell => (Int(column_of(cell)), Int(row_of(cell))))
+    for _ in 0..2 {
+      (was_in_view, before) = (are_in_view(tab, cells), view_of(tab))
+      press_all(tab, [place_of(1 + round % jobs.size)])
+      expect (round, are_in_view(tab, cells)) == (round, true)
+      expect (round, view_of(tab) == before) == (round, was_in_view)
+      expect view_of(tab)[2] <= before[2]
+      if not was_in_view { moves += 1 }
+    }
+  }
+
+  expect jobs.size == 4 and moves >= 5
+}
+
+// Where the map is in its frame, and its width, in whole pixels.
+fn view_of(tab: BrowserTab) -> List<F64> {
+  (map, frame) = (tab.bounding_box(surface), tab.bounding_box(css(".zoomable-frame")))
+  [map.x - frame.x, map.y - frame.y, map.width].map(pixels => pixels.round())
 }
