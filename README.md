@@ -148,6 +148,8 @@ budget, and no cell that's off the map or listed twice in a year.
 - A pinch zooms with any tool in hand. A second finger drops the first's stroke, however long that is,
   and no finger paints until all have lifted. That holds even if one of them misses the map, so a thumb
   that rests on the page keeps the other hand from painting.
+- A job's place, under "Where", brings the whole job into the map's frame. If it's all there already,
+  the map stays as it is. Otherwise the job is centered, and the map zooms out if it has to.
 
 ## Job numbers
 

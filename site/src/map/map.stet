@@ -1,7 +1,9 @@
 // The map, with all of its layers.
 import extra/zoomable { Zoom, Zoomable }
+import ../model/places { Area }
 import ../state/results
 import ./burn { Burn, WildFront }
+import ./framing { showing_all }
 import ./markers { ScaleBar, Strikes, WindVane }
 import ./labels { Labels }
 import ./readout { Readout }
@@ -10,9 +12,11 @@ import ./surface { Surface, closest_zoom }
 import ./terrain { Settlements, Terrain }
 import ./work { Brush, FreshWork, Hatching, OldWork }
 
-pub view ValleyMap() {
-  var zoom = Zoom.new()
+var zoom = Zoom.new()
 
+pub fn bring_into_view(cells: Area) { @zoom = showing_all(@zoom, cells) }
+
+pub view ValleyMap() {
   <div class="frame">
     <Zoomable label="Map" most={closest_zoom} zoom={edit @zoom}>
       <div class="map">

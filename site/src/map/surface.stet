@@ -4,9 +4,10 @@ import page
 import extra/gestures
 import extra/zoomable { Zoom }
 import extra/zoomable/zoom { Extent }
-import ../model/grid { Cell, cell_at, column_of, columns, row_of, rows, shifted }
+import ../model/grid { Cell, cell_at, columns, rows, shifted }
 import ../state/editing
 import ./double_clicks
+import ./framing { showing }
 import ./paths
 
 pub const closest_zoom = 4.0
@@ -21,25 +22,6 @@ fn cell_near(x: F64, y: F64) -> Cell {
 // A drag that strays off the map carries on along its edge.
 fn cell_under(event: PointerEvent) -> Cell {
   cell_near(event.x / event.width, event.y / event.height)
-}
-
-// This many cells stay in sight around the keyboard's cursor, which fits the widest brush.
-const margin = 3
-
-// Pans no further than it takes to bring a cell into sight.
-fn showing(zoom: Zoom, cell: Cell) -> Zoom {
-  Zoom.new(
-    scale: zoom.scale,
-    x: middle_showing(zoom.x, zoom.scale, column_of(cell), columns),
-    y: middle_showing(zoom.y, zoom.scale, row_of(cell), rows),
-  )
-}
-
-fn middle_showing(middle: F64, scale: F64, position: Int, count: Int) -> F64 {
-  reach = 0.5 / scale
-  start = F64(max(position - margin, 0)) / F64(count)
-  end = F64(min(position + 1 + margin, count)) / F64(count)
-  min(max(middle, end - reach), start + reach)
 }
 
 table arrow(key: Str) -> (Int, Int)? {

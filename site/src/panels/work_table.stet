@@ -3,6 +3,7 @@ import browser
 import fields
 import icons { Icon }
 import extra/data_table
+import ../map/map { bring_into_view }
 import ../model/plan { yearly_budget }
 import ../state/buying
 import ../state/document
@@ -30,6 +31,7 @@ fn row_for(item: Item, worths: Worths) -> Row {
 fn show_on_map(item: Item) {
   editing.choose_year(item.year)
   viewing.show_break(item.middle, none)
+  bring_into_view(item.cells)
   viewing.return_to_map()
 }
 
