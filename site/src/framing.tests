@@ -63,6 +63,7 @@ test "from any view, a job's place shows all of the job, and moves the map only 
       expect (round, are_in_view(tab, cells)) == (round, true)
       expect (round, view_of(tab) == before) == (round, was_in_view)
       expect view_of(tab)[2] <= before[2]
+      expect (round, fills_frame(tab)) == (round, true)
       if not was_in_view { moves += 1 }
     }
   }
@@ -74,4 +75,10 @@ test "from any view, a job's place shows all of the job, and moves the map only 
 fn view_of(tab: BrowserTab) -> List<F64> {
   (map, frame) = (tab.bounding_box(surface), tab.bounding_box(css(".zoomable-frame")))
   [map.x - frame.x, map.y - frame.y, map.width].map(pixels => pixels.round())
+}
+
+fn fills_frame(tab: BrowserTab) -> Bool {
+  (map, frame) = (tab.bounding_box(surface), tab.bounding_box(css(".zoomable-frame")))
+  -0.5 < frame.x - map.x < map.width - frame.width + 0.5
+    and -0.5 < frame.y - map.y < map.height - frame.height + 0.5
 }

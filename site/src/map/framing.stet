@@ -44,20 +44,19 @@ pub fn showing_all(zoom: Zoom, cells: Area) -> Zoom {
   }
 
   (across, down) = box_around(cells, margin)
-  Zoom.new(
-    scale: min(zoom.scale, 1.0 / max(across.end - across.start, down.end - down.start)),
-    x: (across.start + across.end) / 2.0,
-    y: (down.start + down.end) / 2.0,
-  )
+  scale = min(zoom.scale, 1.0 / max(across.end - across.start, down.end - down.start))
+  Zoom.new(scale: scale, x: middle_for(across, scale), y: middle_for(down, scale))
+}
+
+// It's off center where the frame would otherwise show past the map's edge.
+fn middle_for(span: Span, scale: F64) -> F64 {
+  reach = 0.5 / scale
+  min(max((span.start + span.end) / 2.0, reach), 1.0 - reach)
 }
 
 // Rounding mustn't put a cell at the very edge of the frame out of sight.
 const rounding = 1e-9
 
 fn is_in_sight(span: Span, middle: F64, scale: F64) -> Bool {
-  reach = 0.5 / scale
-
-  // The frame never shows past the map's edge, wherever its middle is said to be.
-  drawn_middle = min(max(middle, reach), 1.0 - reach)
-  max(drawn_middle - span.start, span.end - drawn_middle) <= reach + rounding
+  max(middle - span.start, span.end - middle) <= 0.5 / scale + rounding
 }
