@@ -282,3 +282,14 @@ test "a job that moves up the list isn't hidden under the line that tells of it"
   line = tab.bounding_box(css(".goings-on"))
   expect 0.0 <= line.y and line.y + line.height <= tab.bounding_box("Open job 4").y < 570.0
 }
+
+test "a double click on Move job leaves the focus on the job, when it's the list that's behind" {
+  set_time_limit(120s)
+  tab = open_tab("/")
+  tab.click("Open job 18")
+  tab.type("Move to", "Year 6")
+  expect not tab.bounding_box("Move job").overlaps(tab.bounding_box(surface))
+  tab.double_click("Move job")
+  expect tab.texts(news) == ["Moved job 18 from Year 5 to Year 6. It's now job 19."]
+  expect tab.is_focused("Open job 19")
+}

@@ -35,7 +35,35 @@ pub view MoveForm(job: Item, on.done: Item) {
         }
       </select>
     </label>
-    <button disabled={@picked is none}>"Move job"</button>
+    <button
+      disabled={@picked is none}
+      on.click={if event.click_count > 0 { shield(event.client_x, event.client_y) }}
+    >
+      "Move job"
+    </button>
     if @why_not != "" { <p class="refusal danger" role="alert">{@why_not}</p> }
   </form>
+}
+
+var shielded: (F64, F64)? = none
+
+action shield(x: F64, y: F64) {
+  restart if running
+
+  @shielded = (x, y)
+  await sleep(500ms)
+  @shielded = none
+}
+
+// The job closes at the first half of a double click. This takes the second half, which would
+// otherwise take the focus from the job's number.
+pub view DoubleClickShield() {
+  if @shielded is some((x, y)) {
+    <div
+      class="shield"
+      style.left="{x}px"
+      style.top="{y}px"
+      on.mousedown={event.prevent_default()}
+    ></div>
+  }
 }
