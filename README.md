@@ -90,8 +90,10 @@ parentheses are files in site/src/model, or in site/src for work_list, appraisal
   Years of thinning in one far corner can slow it for longer.
 
 **These are only tested too:**
-- The page itself: which clicks count as a drag, what it passes to the rules, that a saved plan goes
-  through them, and all that it words and draws. REVIEWS.md lists the bugs that are known there.
+- The page itself: which clicks and touches count as a drag, a double click or a pinch, what it passes
+  to the rules, that a saved plan goes through them, and all that it words and draws. That includes when
+  a line about a change goes, and which part of the map is in view. One bug is known there: an open job
+  prints with blank sheets after it (REVIEWS.md).
 - That a break or a job is one connected patch, and the words for where it is.
 - That a line is straight, and which cells go without when the money runs out.
 - The CSV's quotes, which keep a comma in a location from shifting the columns.
@@ -149,7 +151,9 @@ budget, and no cell that's off the map or listed twice in a year.
   and no finger paints until all have lifted. That holds even if one of them misses the map, so a thumb
   that rests on the page keeps the other hand from painting.
 - A job's place, under "Where", brings the whole job into the map's frame. If it's all there already,
-  the map stays as it is. Otherwise the job is centered, and the map zooms out if it has to.
+  the map stays as it is. Otherwise the job is centered, as far as the map's edges allow, and the map
+  zooms out if it has to. The page goes to its top, so a window that's too short for the map may still
+  need scrolling.
 
 ## Job numbers
 
@@ -226,8 +230,8 @@ In site/src, model/ has the rules, with no vars or views. state/ has what the pa
 draws the map in SVG, and panels/ has the rest of the page. The jobs' figures come from a worker that
 keeps all ten years' fires, and for each job reruns only the parts that would burn sooner without it.
 
-It uses Stet's look, icons, data_table, zoomable, undo, tabs, dialog, tooltips and shortcuts. It
-leaves out toasts, since a word about a stroke belongs in the line above the map, where the painter
+It uses Stet's look, icons, data_table, zoomable, gestures, undo, tabs, dialog, tooltips and shortcuts.
+It leaves out toasts, since a word about a stroke belongs in the line above the map, where the painter
 is looking, and one about a drop, a trim or a move above the list. A move's year is picked with
 the browser's own select, since nine choices need no search or markup. It leaves out panes, since
 the map's shape is fixed and the window's height sets its size.

@@ -1,5 +1,8 @@
 # Reviews
 
+Since these were written, the first review's two bugs and the second's bugs 1 and 2 have been fixed,
+and a pinch no longer paints (the second's question 1). The rest are still open.
+
 ## 2027-01-09, of c278b2a
 
 I drove the built site in Chromium with real mouse, touch and key events, in windows from 320 to
