@@ -92,8 +92,7 @@ parentheses are files in site/src/model, or in site/src for work_list, appraisal
 **These are only tested too:**
 - The page itself: which clicks and touches count as a drag, a double click or a pinch, what it passes
   to the rules, that a saved plan goes through them, and all that it words and draws. That includes when
-  a line about a change goes, and which part of the map is in view. One bug is known there: an open job
-  prints with blank sheets after it (REVIEWS.md).
+  a line about a change goes, and which part of the map is in view.
 - That a break or a job is one connected patch, and the words for where it is.
 - That a line is straight, and which cells go without when the money runs out.
 - The CSV's quotes, which keep a comma in a location from shifting the columns.
@@ -223,6 +222,21 @@ The ticket didn't say what happens in these cases, so they follow the rules for 
 - If the saved plan can't be read, the page says so and offers its text as a download. A tab that's
   open keeps its own plan, and a new one shows the example. The next change replaces the text, which
   is first copied to the browser's key "fuel-break-plan.unread".
+
+## Known limits
+
+- An open job prints with blank sheets after it, and on a short screen it opens with its title out of
+  sight.
+- With the browser's storage full, the warning doesn't come back after Dismiss, and later changes go
+  unsaved.
+- If no worker can load, which can happen offline, the jobs say "Not worked out" and the ten-year
+  charts are blank.
+- A drag off a zoomed map paints ground that's out of sight. One finger paints, and doesn't scroll,
+  unless Look is in hand.
+- A reload loses a keyboard stroke that isn't finished.
+- A list that's sorted by a figure moves twice after a change.
+- A chosen place keeps its old fire when the year changes. A place's card, a break's card and a figure
+  in "All 12 fires" don't pan a zoomed map.
 
 ## The code
 
