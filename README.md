@@ -106,7 +106,7 @@ parentheses are files in site/src/model, or in site/src for work_list, appraisal
 - Undo, saving, and what becomes of a saved plan that can't be read.
 
 Tests compare the arrival times, the fire's front, a drawn route, the jobs' figures and a trim with a
-second model, in site/src/reference.tests, which shares only the valley and the list of jobs with the
+second model, in site/src/test_helpers/reference.tests, which shares only the valley and the list of jobs with the
 first. The look of the page was checked by eye, and its speed by hand: 3,200 jobs take 3 to 7 seconds
 to work out, and about 4 to trim. A move among 2,880 takes about half a second.
 

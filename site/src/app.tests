@@ -1,6 +1,6 @@
 import test_tabs { css, open_tab, wait }
-import ./reference
-import ./browsing { open_empty, bounds_of }
+import ./test_helpers/browsing { bounds_of, open_empty }
+import ./test_helpers/reference
 
 with test_tabs
 

@@ -1,8 +1,8 @@
 import ./model/example { example }
 import ./model/places { Place }
 import ./model/valley { valley }
-import ./plans { plan_of_strips, ring, scattered_plan, twin_strips }
-import ./reference
+import ./test_helpers/plans { plan_of_strips, ring, scattered_plan, twin_strips }
+import ./test_helpers/reference
 
 fn appraise(plan: Plan) -> List<(Item, Worth)> {
   var appraisal = Appraisal(valley, plan), found = List<(Item, Worth)>()

@@ -1,8 +1,8 @@
-import test_tabs { css, open_tab }
-import ./browsing { open_empty, cleared, draw, ends_of, go_to_year, points_of }
+import test_tabs { css }
 import ./model/places { Strike }
 import ./model/wind { Wind }
-import ./reference { Work }
+import ./test_helpers/browsing { cleared, draw, ends_of, go_to_year, open_empty, points_of }
+import ./test_helpers/reference { Work }
 
 with test_tabs
 

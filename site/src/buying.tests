@@ -1,9 +1,9 @@
 import csv
 import json
 import test_tabs { BrowserTab, css, open_tab, role }
-import ./browsing { listed_under, draw, go_to_year, open_saved, wait_for_figures }
 import ./model/example { example }
-import ./plans { plan_of_strips, ring, twin_strips }
+import ./test_helpers/browsing { draw, go_to_year, listed_under, open_saved, wait_for_figures }
+import ./test_helpers/plans { plan_of_strips, ring, twin_strips }
 
 with test_tabs
 

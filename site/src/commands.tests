@@ -1,5 +1,5 @@
 import test_tabs { css, role }
-import ./browsing { cleared, draw, open_empty, point_to }
+import ./test_helpers/browsing { cleared, draw, open_empty, point_to }
 
 with test_tabs
 

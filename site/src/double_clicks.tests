@@ -1,10 +1,10 @@
 import json
 import random
 import test_tabs { BrowserTab, css, role, wait }
-import ./browsing {
+import ./test_helpers/browsing {
   Pointer, Spot, click_at, draw, example_total, middle_of, open_sized, place_of, surface, total_of,
 }
-import ./plans { plan_of_strips }
+import ./test_helpers/plans { plan_of_strips }
 
 with test_tabs
 

@@ -1,9 +1,9 @@
 import json
 import test_tabs { css, open_tab, wait }
-import ./browsing {
+import ./test_helpers/browsing {
   all_headlines, draw, go_to_year, listed_under, open_saved, point_to, wait_for_figures,
 }
-import ./plans { longest_plan, plan_of_strips, ring, twin_strips }
+import ./test_helpers/plans { longest_plan, plan_of_strips, ring, twin_strips }
 
 with test_tabs
 

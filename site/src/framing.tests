@@ -1,9 +1,9 @@
 import json
 import random
 import test_tabs { BrowserTab, css, wait }
-import ./browsing { cells_in, open_sized, place_of, surface }
 import ./model/grid { column_of, row_of }
-import ./plans { plan_of_strips }
+import ./test_helpers/browsing { cells_in, open_sized, place_of, surface }
+import ./test_helpers/plans { plan_of_strips }
 import ./work_list { work_list }
 
 with test_tabs

@@ -1,7 +1,9 @@
-import test_tabs { wait, css, open_tab }
-import ./browsing { open_empty, cells_in, cleared, draw, ends_of, go_to_year, route_of }
+import test_tabs { css, open_tab, wait }
 import ./model/places { Place }
-import ./reference { Work }
+import ./test_helpers/browsing {
+  cells_in, cleared, draw, ends_of, go_to_year, open_empty, route_of,
+}
+import ./test_helpers/reference { Work }
 
 with test_tabs
 

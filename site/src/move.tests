@@ -69,7 +69,7 @@ fn crowded_plan(seed: u16) -> Plan {
   plan
 }
 
-// Tries the ticket's words on one move, with the work written out as plain rows.
+// Tries the README's rules on one move, with the work written out as plain rows.
 fn check_move(plan: Plan, job: Item, year: Year) {
   rows_of = plan.seasons.map(season => season.work.map((cell, treatment) => (cell, treatment)))
   var expected = copy rows_of
@@ -102,7 +102,7 @@ fn check_move(plan: Plan, job: Item, year: Year) {
   expect places == places.sorted()
 }
 
-test "each move between two crowded years does what the ticket says" (seed: u16) {
+test "each move between two crowded years keeps the rules for moving a job" (seed: u16) {
   plan = crowded_plan(seed)
   for job in work_list(plan) { check_move(plan, job, 1 - job.year) }
 }

@@ -1,11 +1,11 @@
 import json
 import test_tabs { BrowserTab, css, open_tab, role, wait }
-import ./browsing {
-  all_headlines, draw, surface, go_to_year, listed_under, open_empty, open_saved, wait_for_figures,
-}
 import ./model/example { example }
 import ./model/plan { Plan }
-import ./plans { longest_plan, plan_of_strips, ring, twin_strips }
+import ./test_helpers/browsing {
+  all_headlines, draw, go_to_year, listed_under, open_empty, open_saved, surface, wait_for_figures,
+}
+import ./test_helpers/plans { longest_plan, plan_of_strips, ring, twin_strips }
 
 with test_tabs
 

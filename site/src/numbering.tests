@@ -1,5 +1,7 @@
-import test_tabs { css }
-import ./browsing { draw, go_to_year, listed_under, open_empty, open_saved, open_sized, total_of }
+import test_tabs
+import ./test_helpers/browsing {
+  draw, go_to_year, listed_under, open_empty, open_saved, open_sized, total_of,
+}
 
 with test_tabs
 

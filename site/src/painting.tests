@@ -1,10 +1,12 @@
 import random
-import test_tabs { BrowserTab, css, open_blank_tab, open_tab, role }
-import ./browsing { go_to_year, open_empty, bounds_of, cells_in, cleared, draw, point_to, surface }
+import test_tabs { BrowserTab, css }
 import ./model/grid { column_of, row_of }
 import ./model/line { line }
 import ./model/places { is_roadless }
 import ./model/valley { valley }
+import ./test_helpers/browsing {
+  bounds_of, cells_in, cleared, draw, go_to_year, open_empty, point_to, surface,
+}
 
 with test_tabs
 

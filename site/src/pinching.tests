@@ -1,6 +1,6 @@
 import random
 import test_tabs { BrowserTab, css, wait }
-import ./browsing { example_total, open_empty, open_sized, surface, total_of }
+import ./test_helpers/browsing { example_total, open_empty, open_sized, surface, total_of }
 
 with test_tabs
 

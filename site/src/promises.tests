@@ -1,10 +1,10 @@
 // What the page says about a change, and above all about undoing it.
 import json
 import test_tabs { BrowserTab, css, open_tab, wait }
-import ./browsing { draw, open_saved, surface, total_of }
 import ./model/example { example }
 import ./model/plan { Plan }
-import ./plans { plan_of_strips, twin_strips }
+import ./test_helpers/browsing { draw, open_saved, surface, total_of }
+import ./test_helpers/plans { plan_of_strips, twin_strips }
 
 with test_tabs
 

@@ -1,7 +1,9 @@
 import test_tabs { css, open_blank_tab, open_tab, role, wait }
-import ./browsing { open_empty, open_saved, cells_in, cleared, draw, go_to_year, point_to }
 import ./model/places { Place }
-import ./reference
+import ./test_helpers/browsing {
+  cells_in, cleared, draw, go_to_year, open_empty, open_saved, point_to,
+}
+import ./test_helpers/reference
 
 with test_tabs
 

@@ -1,8 +1,8 @@
 import ./appraisal { Appraisal }
 import ./model/example { example }
 import ./model/valley { valley }
-import ./plans { plan_of_strips, scattered_plan, twin_strips }
-import ./reference
+import ./test_helpers/plans { plan_of_strips, scattered_plan, twin_strips }
+import ./test_helpers/reference
 
 fn numbers(jobs: [Item]) -> List<Text> { jobs.map(job => job.number) }
 

@@ -1,9 +1,9 @@
 import json
 import test_tabs { BrowserTab, css }
-import ./browsing { cleared, draw, go_to_year, open_empty, wait_for_figures }
 import ./model/grid
 import ./model/painting { can_treat }
 import ./model/valley { valley }
+import ./test_helpers/browsing { cleared, draw, go_to_year, open_empty, wait_for_figures }
 
 with test_tabs
 

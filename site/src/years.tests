@@ -1,7 +1,9 @@
-import test_tabs { css, open_tab }
+import test_tabs { css }
 import ./model/valley { valley }
-import ./reference { Work }
-import ./browsing { open_empty, bounds_of, cells_in, cleared, draw, go_to_year, point_to }
+import ./test_helpers/browsing {
+  bounds_of, cells_in, cleared, draw, go_to_year, open_empty, point_to,
+}
+import ./test_helpers/reference { Work }
 
 with test_tabs
 

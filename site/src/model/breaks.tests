@@ -1,9 +1,9 @@
+import ../test_helpers/samples { level }
 import ./forecast { arrival }
 import ./grid { cell_at, rows }
 import ./land { Pace, fireproof }
 import ./line { line }
 import ./places { Place, Strike }
-import ./samples { level }
 import ./spread { spread }
 import ./valley { valley }
 

@@ -1,6 +1,6 @@
+import ../test_helpers/samples { level }
 import ./grid { cell_at, columns }
 import ./land { fireproof }
-import ./samples { level }
 
 // On level grass, this is 10 cells north of Coyote Knob and 32 south of Raven Peak.
 const cabin: Area = [cell_at(58, 42), cell_at(58, 43)]

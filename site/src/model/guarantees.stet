@@ -1,13 +1,12 @@
 // The model's promises about whole fires. Nothing here runs: it's all for `stet prove`.
-import ./forecast { Forecast, Scenario, headline, is_fire_for }
+import ./forecast { Forecast, Scenario, headline }
 import ./places { Area }
 import ./grid { Cell, Direction, are_touching, cell_count, neighbor, passes_between }
 import ./land { Fuel, Land, fireproof }
 import ./plan { Plan, Year }
 import ./regrowth { fuel_in, pace_in, pace_left }
-import ./spread { Fire, has_no_shortcut, is_explained, is_fastest, is_no_shortcut, spread }
+import ./spread { Fire, is_fastest, is_no_shortcut, spread }
 import ./step { step_time, unreached }
-import ./treatment { stronger_is_slower }
 import ./wind { Wind }
 
 // Adding work to a plan never brings a fire anywhere sooner, in any year or any wind.

@@ -1,8 +1,8 @@
 import random
+import ../test_helpers/samples { level }
 import ./grid { cell_at }
 import ./painting { repeat_last_year }
 import ./plan { Plan }
-import ./samples { level }
 import ./stroke { Ink, Stroke, Width }
 
 test "a job is one treatment of one patch" {

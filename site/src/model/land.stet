@@ -1,5 +1,5 @@
 // The ground that a fire crosses: its height, and what grows on it.
-import ./grid { Cell, cell_count }
+import ./grid { cell_count }
 
 // A pace is how many seconds fire takes to cross a cell, on the level and in still air.
 // The largest stands for ground that can't burn.

@@ -1,5 +1,5 @@
+import ../test_helpers/samples { level }
 import ./grid { cell_at }
-import ./samples { level }
 
 // Cells along row 35, which is clear of every roadless area.
 fn run_of(count: Int, from: Int = 0) -> List<Cell> {

@@ -1,5 +1,5 @@
+import ../test_helpers/samples { level }
 import ./land { fireproof }
-import ./samples { level }
 
 test "a strip does nothing before it's cut, stops fire that year, and then grows back" {
   var plan = Plan.empty()

@@ -1,7 +1,7 @@
 import random
-import ./grid { cell_at, column_of, columns, row_of, rows }
+import ../test_helpers/samples { level }
+import ./grid { cell_at, column_of, row_of }
 import ./land { Cover, fireproof }
-import ./samples { level }
 
 test "on level grass in still air, fire takes 200 seconds a cell, or 282 on a diagonal" {
   land = level(:grass)

@@ -1,5 +1,5 @@
+import ../test_helpers/samples { level }
 import ./grid { neighbor }
-import ./samples { level }
 
 const start = cell_at(10, 10)
 

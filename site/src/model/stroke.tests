@@ -1,6 +1,6 @@
+import ../test_helpers/samples { level }
 import ./grid { cell_at }
 import ./land { Cover }
-import ./samples { level }
 
 // A stroke along row 35, which is clear of every roadless area.
 fn along(ink: Ink, width: Width, from: Int, to: Int, year: Year = 0) -> Stroke {

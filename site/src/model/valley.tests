@@ -1,8 +1,8 @@
 import ./forecast { Forecast, Scenario, headline }
 import ./grid { cell_at, columns, rows }
+import ./places { Strike, is_roadless }
 import ./plan { Plan }
 import ./regrowth { fuel_in }
-import ./places { Strike, is_roadless }
 import ./spread { spread }
 import ./step { unreached }
 import ./wind { Wind }

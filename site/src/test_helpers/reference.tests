@@ -1,8 +1,8 @@
-// A second, slow model, for checking the figures on the page. It shares the valley with the real
-// one, and nothing else: its rules and its numbers are written out again.
-import ./model/places { Place }
-import ./model/valley { valley }
-import ./work_list { Item }
+// A second, slow model, for checking the figures on the page. It takes the valley, with its places,
+// and the list of jobs from the real one. Its rules and its numbers are written out again.
+import ../model/places { Place }
+import ../model/valley { valley }
+import ../work_list { Item }
 
 // Some cells that were treated so many years ago.
 pub data Work { name: Text, age: Int, cells: List<(Int, Int)> }

@@ -1,7 +1,7 @@
 // What the page tests share.
 import json
 import test_tabs { BrowserTab, css, open_blank_tab, wait }
-import ./model/plan { Plan }
+import ../model/plan { Plan }
 
 // Opens the page for someone who has already cleared away the example plan.
 pub fn open_empty(has_touch: Bool = false) -> BrowserTab {

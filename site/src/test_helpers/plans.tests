@@ -1,11 +1,11 @@
 // Plans that several files' tests start from.
 import random
-import ./model/grid { Column, Row, cell_at }
-import ./model/painting
-import ./model/plan { Plan, Year }
-import ./model/stroke { Stroke, Width }
-import ./model/treatment { Treatment }
-import ./model/valley { valley }
+import ../model/grid { Column, Row, cell_at }
+import ../model/painting
+import ../model/plan { Plan, Year }
+import ../model/stroke { Stroke, Width }
+import ../model/treatment { Treatment }
+import ../model/valley { valley }
 
 pub type Corners = List<(Column, Row)>
 
