@@ -1,5 +1,5 @@
 import test_tabs { css, open_tab, wait }
-import ./test_helpers/browsing { bounds_of, open_empty }
+import ./test_helpers/browsing { bounds_of, open_empty, surface, total_line }
 import ./test_helpers/reference
 
 with test_tabs
@@ -82,7 +82,7 @@ test "on a phone, choosing a place brings the map back into view" {
   tab.resize(360, 740)
   tab.click(css(".place.lake_road button"))
   wait(1s)
-  expect tab.bounding_box(css(".surface")).y > -1.0
+  expect tab.bounding_box(surface).y > -1.0
 }
 
 test "a printout names its fire and has the work list, but no tools" {
@@ -90,7 +90,7 @@ test "a printout names its fire and has the work list, but no tools" {
   expect tab.is_visible("Erase")
   tab.set_printing(true)
   expect tab.texts(css(".fire-controls h2")) == ["Fire on the map: Raven Peak, northeast gale"]
-  expect tab.is_visible(css(".total")) and not tab.is_visible("Erase")
+  expect tab.is_visible(total_line) and not tab.is_visible("Erase")
 }
 
 test "random clicks and keys never break the page" {

@@ -6,7 +6,7 @@ import ./test_helpers/reference { Work }
 
 with test_tabs
 
-const rows = css("[aria-label=Breaks] li")
+const cards = css("[aria-label=Breaks] li")
 
 test "with no breaks, the list says so" {
   tab = open_empty()
@@ -31,7 +31,7 @@ test "a break's route runs from the strike, around the strip, to the spot whose 
       + column]
     / 60
   wild = reference.times_of([], 0, 0)[96 * row + column] / 60
-  expect tab.texts(rows) == [
+  expect tab.texts(cards) == [
     "A · Goes around {planned} min +{planned - wild} min 500 m northeast of Alder Flat was {wild} min",
   ]
 }
@@ -74,12 +74,12 @@ test "a ring round a neighborhood shuts every fire out, and has a time only for 
 
       planned = reference.times_of([ring], Int(strike), Int(wind))[96 * row + column] / 60
       wild = reference.times_of([], Int(strike), Int(wind))[96 * row + column] / 60
-      expect tab.texts(rows) == [
+      expect tab.texts(cards) == [
         "A · Shut out of some ground behind it 300 m northwest of Alder Flat. Goes around to the rest in {planned} min, was {wild} min",
       ]
     }
   }
 
   go_to_year(tab, 2)
-  expect not tab.has_text(rows, "Shut out") and tab.count(css("[aria-label=Breaks] .time")) == 1
+  expect not tab.has_text(cards, "Shut out") and tab.count(css("[aria-label=Breaks] .time")) == 1
 }

@@ -2,12 +2,13 @@ import csv
 import json
 import test_tabs { BrowserTab, css, open_tab, role }
 import ./model/example { example }
-import ./test_helpers/browsing { draw, go_to_year, listed_under, open_saved, wait_for_figures }
+import ./test_helpers/browsing {
+  draw, go_to_year, listed_under, open_page, open_plan, rows, save_elsewhere, wait_for_figures,
+}
 import ./test_helpers/plans { plan_of_strips, ring, twin_strips }
 
 with test_tabs
 
-const rows = css(".work-table tbody tr")
 const progress = css(".progress")
 
 test "each row of the example says what its job buys, whatever the map shows" {
@@ -50,7 +51,7 @@ test "the list sorts by either number, and a job that buys nothing is the deares
 }
 
 test "a ring that holds fire off has its minutes in thousands" {
-  tab = open_saved(json.encode(plan_of_strips([ring])))
+  tab = open_plan(plan_of_strips([ring]))
   wait_for_figures(tab)
   expect tab.texts(rows)[1].ends_with(" 8.00 $64,000 1,393 $46 Alder Flat, Valley Road")
 }
@@ -61,7 +62,7 @@ test "a change takes every figure away at once, however it's made" {
   wait_for_figures(tab)
   match each("brush", "other tab") {
     "brush" => draw(tab, [(38, 28)])
-    else => tab.store(:local, "fuel-break-plan", json.encode(example.without(4, [96 * 42 + 72])))
+    else => save_elsewhere(tab, json.encode(example.without(4, [96 * 42 + 72])))
   }
 
   count = listed_under(tab, "Job").size
@@ -74,9 +75,9 @@ test "a change takes every figure away at once, however it's made" {
 
 test "a figure stays with its job when another tab saves the same work in another order" {
   lines = [ring, twin_strips[0]]
-  tab = open_saved(json.encode(plan_of_strips(lines)))
+  tab = open_plan(plan_of_strips(lines))
   wait_for_figures(tab)
-  tab.store(:local, "fuel-break-plan", json.encode(plan_of_strips(lines.reversed())))
+  save_elsewhere(tab, json.encode(plan_of_strips(lines.reversed())))
   wait_for_figures(tab)
   expect tab.texts(rows).count(row => row.ends_with(" $14,000 3 $4,667 Lakeside")) == 1
 }
@@ -100,10 +101,10 @@ test "the download ends with the figures, which are empty until they're known" {
 }
 
 test "a tab that missed another's save doesn't download or print the old plan's figures" {
-  tab = open_saved(json.encode(plan_of_strips([twin_strips[0]])))
+  tab = open_plan(plan_of_strips([twin_strips[0]]))
   wait_for_figures(tab)
   expect download_figures(tab)[1] == ["3", "4667", "Lakeside"]
-  tab.store(:local, "fuel-break-plan", json.encode(plan_of_strips(twin_strips)), is_heard: false)
+  save_elsewhere(tab, json.encode(plan_of_strips(twin_strips)), is_heard: false)
   if each(true, false) {
     expect download_figures(tab)[1..] == [["", "", ""], ["", "", ""]]
   } else {
@@ -143,16 +144,16 @@ test "opening a job shows what it buys by place and year" {
 
 test "an open job says where it holds fire off, and follows another tab's changes" {
   saved = json.encode(plan_of_strips([ring]))
-  tab = open_saved(saved)
+  tab = open_page(saved: saved)
   wait_for_figures(tab)
   tab.click("Open job 1")
   expect tab.texts(figures).filter(row => not row.ends_with(" 0".repeat(10)))
     == ["Alder Flat 0 0 0 0 0 0 0 0 0 1,392 Held off", "Valley Road 0 0 0 0 0 0 0 0 0 1"]
 
-  tab.store(:local, "fuel-break-plan", json.encode(plan_of_strips([twin_strips[0], ring])))
+  save_elsewhere(tab, json.encode(plan_of_strips([twin_strips[0], ring])))
   expect tab.texts(css(".job-figures h2")) == ["Job 2"] and tab.count(figures) == 0
-  tab.store(:local, "fuel-break-plan", json.encode(plan_of_strips(twin_strips)))
-  tab.store(:local, "fuel-break-plan", saved)
+  save_elsewhere(tab, json.encode(plan_of_strips(twin_strips)))
+  save_elsewhere(tab, saved)
   expect tab.count(role(:dialog)) == 0
 }
 
@@ -175,16 +176,16 @@ test "the figures fit a phone, a laptop and a sheet of paper, and all of them pr
 }
 
 test "a tab that slept through another's save doesn't show the old plan's figures when it wakes" {
-  tab = open_saved(json.encode(plan_of_strips([twin_strips[0]])))
+  tab = open_plan(plan_of_strips([twin_strips[0]]))
   wait_for_figures(tab)
   tab.hide()
-  tab.store(:local, "fuel-break-plan", json.encode(plan_of_strips(twin_strips)), is_heard: false)
+  save_elsewhere(tab, json.encode(plan_of_strips(twin_strips)), is_heard: false)
   tab.show()
   expect listed_under(tab, "Minutes bought") == ["Working out…", "Working out…"]
 }
 
 test "an open job's title has room under it" {
-  tab = open_saved(json.encode(plan_of_strips([ring])))
+  tab = open_plan(plan_of_strips([ring]))
   tab.click("Open job 1")
   title = tab.bounding_box(css(".job-figures h2"))
   expect tab.bounding_box(css(".job-figures h2 + p")).y - (title.y + title.height) >= 6.0

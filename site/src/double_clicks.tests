@@ -2,19 +2,12 @@ import json
 import random
 import test_tabs { BrowserTab, css, role, wait }
 import ./test_helpers/browsing {
-  Pointer, Spot, click_at, draw, example_total, middle_of, open_sized, place_of, surface, total_of,
+  Screen, Spot, click_at, draw, example_total, middle_of, notice, open_page, place_of,
+  save_elsewhere, saved_text, surface, total_of,
 }
 import ./test_helpers/plans { plan_of_strips }
 
 with test_tabs
-
-table Screen | width: Int | height: Int | pointer: Pointer {
-  laptop     | 1440       | 900         | :mouse
-  desktop    | 1920       | 1080        | :mouse
-  phone      | 390        | 800         | :finger
-}
-
-fn open_on(screen: Screen) -> BrowserTab { open_sized(screen.width, screen.height) }
 
 // The second click is where the first was, whatever has come to be there.
 fn double_click(tab: BrowserTab, screen: Screen, target: Str) {
@@ -33,7 +26,7 @@ fn scroll_until(tab: BrowserTab, target: Str, y: F64) {
 test "a double click that closes a dialog leaves the plan alone" {
   set_time_limit(240s)
   screen = each(Screen.laptop, Screen.desktop, Screen.phone)
-  tab = open_on(screen)
+  tab = open_page(screen)
   for opener in ["Start over", "Keys", "Open job 1"] {
     if opener == "Keys" and screen == :phone { continue }
     tab.click(opener)
@@ -48,7 +41,7 @@ test "a double click that closes a dialog leaves the plan alone" {
 test "a double click on Erase it leaves an empty plan, which is one step to undo" {
   set_time_limit(120s)
   screen = each(Screen.laptop, Screen.desktop, Screen.phone)
-  tab = open_on(screen)
+  tab = open_page(screen)
   tab.click("Start over")
   wait(1s)
   double_click(tab, screen, "Erase it")
@@ -60,8 +53,8 @@ test "a double click on Erase it leaves an empty plan, which is one step to undo
 test "a double click on Replace it gives just the example" {
   set_time_limit(120s)
   screen = each(Screen.laptop, Screen.desktop, Screen.phone)
-  tab = open_on(screen)
-  tab.store(:local, "fuel-break-plan", json.encode(plan_of_strips([[(38, 28)]])))
+  tab = open_page(screen)
+  save_elsewhere(tab, json.encode(plan_of_strips([[(38, 28)]])))
   tab.click("Example plan")
   wait(1s)
   double_click(tab, screen, "Replace it")
@@ -75,7 +68,7 @@ test "a double click on a link that scrolls to the map does what one click does"
     (Screen.laptop, css(".fire-table .arrival", text: "67 +18"), 450.0),
     (Screen.phone, css(".place.alder_flat button"), 200.0),
   )
-  tab = open_on(screen)
+  tab = open_page(screen)
   if link.contains("fire-table") { tab.click("All 12 fires") }
   scroll_until(tab, link, y)
   double_click(tab, screen, link)
@@ -95,7 +88,7 @@ fn is_in(tab: BrowserTab, target: Str, spot: Spot) -> Bool {
 test "whatever is clicked first, and however the map gets under the pointer, the rest does nothing" {
   set_time_limit(300s)
   screen = each(Screen.laptop, Screen.phone)
-  tab = open_on(screen)
+  tab = open_page(screen)
   map = tab.bounding_box(surface)
   var rng = random.new(1)
   for round in 0..16 {
@@ -108,7 +101,7 @@ test "whatever is clicked first, and however the map gets under the pointer, the
     )
     click_at(tab, screen.pointer, spot)
     if tab.count(role(:dialog)) > 0 { tab.press("escape") }
-    plan = tab.stored(:local, "fuel-break-plan")
+    plan = saved_text(tab)
     tab.scroll_by(css("html"), 0.0, -9000.0)
 
     // It may be a triple click, and the hand may slip.
@@ -120,7 +113,7 @@ test "whatever is clicked first, and however the map gets under the pointer, the
     }
 
     wait(1s)
-    expect tab.stored(:local, "fuel-break-plan") == plan and tab.count(css(".notice")) == 0
+    expect saved_text(tab) == plan and tab.count(notice) == 0
     expect tab.bounding_box(surface) == map
   }
 }
@@ -128,20 +121,20 @@ test "whatever is clicked first, and however the map gets under the pointer, the
 test "a double click on a zoom button doesn't paint, even if it slips off the button" {
   set_time_limit(120s)
   screen = each(Screen.laptop, Screen.phone)
-  tab = open_on(screen)
+  tab = open_page(screen)
   for button in ["Zoom in", "Zoom out", "Show all"] {
     (x, y) = middle_of(tab, button)
     click_at(tab, screen.pointer, (x, y))
     wait(150ms)
     click_at(tab, screen.pointer, (x, y - 30.0))
-    expect tab.is_disabled("Undo") and tab.count(css(".notice")) == 0
+    expect tab.is_disabled("Undo") and tab.count(notice) == 0
     wait(1s)
   }
 }
 
 test "a click that's later, further off, or after another on the map still paints" {
   set_time_limit(120s)
-  tab = open_sized(1440, 900)
+  tab = open_page(:laptop)
   tab.click("Start over")
   (x, y) = middle_of(tab, "Keep my plan")
   click_at(tab, :mouse, (x, y))

@@ -2,7 +2,7 @@ import json
 import random
 import test_tabs { BrowserTab, css, wait }
 import ./model/grid { column_of, row_of }
-import ./test_helpers/browsing { cells_in, open_sized, place_of, surface }
+import ./test_helpers/browsing { Screen, cells_in, open_page, place_of, save_elsewhere, surface }
 import ./test_helpers/plans { plan_of_strips }
 import ./work_list { work_list }
 
@@ -25,7 +25,7 @@ fn are_in_view(tab: BrowserTab, cells: [(Int, Int)]) -> Bool {
 
 test "a job's place shows the job on a zoomed map, which stays put if it's in view already" {
   set_time_limit(120s)
-  tab = open_sized(1440, 900)
+  tab = open_page(:laptop)
   press_all(tab, ["Zoom in", "Zoom in", place_of(6)])
   thinned = cells_in(tab, ".fresh.thin .fill")
   expect tab.texts(css(".years h2")) == ["Year 2"] and thinned.size == 39
@@ -44,10 +44,10 @@ test "from any view, a job's place shows all of the job, and moves the map only 
   plan =
     plan_of_strips([[(0, 0)], [(95, 63), (92, 63)], [(40, 24), (36, 46)], [(60, 18), (62, 18)]])
   jobs = work_list(plan)
-  (width, height) = each((1440, 900), (390, 800))
-  tab = open_sized(width, height)
-  tab.store(:local, "fuel-break-plan", json.encode(plan))
-  var rng = random.new(width), moves = 0
+  screen = each(Screen.laptop, Screen.phone)
+  tab = open_page(screen)
+  save_elsewhere(tab, json.encode(plan))
+  var rng = random.new(screen.width), moves = 0
   for round in 0..12 {
     tab.press_in("Show all", "enter")
     for _ in 0..round % 3 { tab.press_in("Zoom in", "enter") }

@@ -3,15 +3,13 @@ import test_tabs { BrowserTab, css, open_tab, role, wait }
 import ./model/example { example }
 import ./model/plan { Plan }
 import ./test_helpers/browsing {
-  all_headlines, draw, go_to_year, listed_under, open_empty, open_saved, surface, wait_for_figures,
+  all_headlines, draw, go_to_year, listed_under, news, open_empty, open_plan, rows, save_elsewhere,
+  saved_text, surface, total_line, wait_for_figures,
 }
 import ./test_helpers/plans { longest_plan, plan_of_strips, ring, twin_strips }
 
 with test_tabs
 
-const rows = css(".work-table tbody tr")
-const news = css(".news")
-const total = css(".total")
 const refusal = css(".job-figures [role=alert]")
 
 fn move(tab: BrowserTab, job: Int, year: Int) {
@@ -19,8 +17,6 @@ fn move(tab: BrowserTab, job: Int, year: Int) {
   tab.type("Move to", "Year {year}")
   tab.click("Move job")
 }
-
-fn saved(tab: BrowserTab) -> Text? { tab.stored(:local, "fuel-break-plan") }
 
 // One place's minutes in each year, from what `all_headlines` found.
 fn minutes_at(headlines: [List<Text>], place: Int) -> Text {
@@ -42,7 +38,7 @@ test "putting a job off moves its cost and its minutes, and leaves the slider an
   expect tab.texts(css(".years h2")) == ["Year 1"] and tab.texts(css(".minute")) == ["35 min"]
   expect front is not none and tab.attribute(css(".front"), "d") == front
   expect tab.is_visible("Year 2: $34,250") and tab.is_visible("Year 6: $19,500")
-  expect tab.texts(total) == ["$281,250 for 19 jobs, treating 208.25 ha"]
+  expect tab.texts(total_line) == ["$281,250 for 19 jobs, treating 208.25 ha"]
 
   wait_for_figures(tab)
   expect tab.texts(rows).last()
@@ -84,25 +80,25 @@ test "closing a job moves nothing, and a move is one step to undo, which is save
     == [Text("Pick a year")] + [1, 3, 4, 5, 6, 7, 8, 9, 10].map(year => "Year {year}")
   tab.type("Move to", "Year 6")
   tab.click("Close")
-  expect saved(tab) is none and tab.is_disabled("Undo") and tab.is_disabled("Example plan")
+  expect saved_text(tab) is none and tab.is_disabled("Undo") and tab.is_disabled("Example plan")
   tab.click("Open job 6")
   expect tab.is_disabled("Move job")
   tab.press("escape")
 
   move(tab, 6, 6)
-  moved = saved(tab)
+  moved = saved_text(tab)
   tab.click("Undo")
-  expect saved(tab) == json.encode(example) and tab.is_disabled("Undo")
+  expect saved_text(tab) == json.encode(example) and tab.is_disabled("Undo")
   expect not tab.has_text(css(".reports"), "Moved")
   tab.click("Redo")
-  expect saved(tab) == moved
+  expect saved_text(tab) == moved
   tab.reload()
   expect tab.is_visible("Year 2: $34,250") and tab.is_visible("Year 6: $19,500")
 }
 
 test "a strip stops fire in its new year, and grows back from then" {
   set_time_limit(120s)
-  tab = open_saved(json.encode(plan_of_strips([ring])))
+  tab = open_plan(plan_of_strips([ring]))
   move(tab, 1, 1)
   expect tab.is_visible("Year 1: $64,000") and tab.is_visible("Year 10: $0")
   expect minutes_at(all_headlines(tab), 0) == "Not reached 55 52 50 48 48 48 48 48 48"
@@ -119,7 +115,7 @@ test "two jobs that come to touch are one, until that's undone" {
   draw(tab, [(72, 46), (72, 48)])
   move(tab, 1, 10)
   expect tab.texts(news) == ["Moved job 1 from Year 9 to Year 10. It's now job 1."]
-  expect tab.texts(total) == ["$14,000 for 1 job, treating 1.75 ha"]
+  expect tab.texts(total_line) == ["$14,000 for 1 job, treating 1.75 ha"]
     and tab.is_focused("Open job 1")
   wait_for_figures(tab)
   expect listed_under(tab, "Minutes bought") == ["3"]
@@ -131,14 +127,14 @@ test "a move overtakes a trim, and the line tells of both" {
   set_time_limit(300s)
   var plan = longest_plan()
   plan.seasons[9] = Plan.empty().seasons[9]
-  tab = open_saved(json.encode(plan))
+  tab = open_plan(plan)
   tab.click("Trim")
   move(tab, 1, 10)
   wait(100ms)
   expect tab.texts(news) == [
     "Moved job 1 from Year 1 to Year 10. It's now job 2880. The plan changed during the trim, so it dropped nothing.",
   ]
-  expect tab.texts(total) == ["$720,000 for 2,880 jobs, treating 720.00 ha"]
+  expect tab.texts(total_line) == ["$720,000 for 2,880 jobs, treating 720.00 ha"]
   expect tab.is_visible("Year 1: $79,750")
   expect tab.is_focused("Open job 2880")
 }
@@ -156,7 +152,7 @@ test "a move that can't be made changes nothing, says why, and lets another year
   expect tab.texts(refusal) == [
     "Nothing was moved. Year 1 already has a stronger treatment on this job's ground, so the job can't go there whole.",
   ]
-  expect saved(tab) is none and tab.is_focused("Move job")
+  expect saved_text(tab) is none and tab.is_focused("Move job")
   tab.type("Move to", "Year 2")
   expect tab.count(refusal) == 0
   tab.click("Move job")
@@ -176,24 +172,24 @@ test "a job that lands on other work says what it replaced, and Undo brings that
   ]
   expect tab.is_visible("Year 1: $38,000") and tab.is_visible("Year 2: $78,250")
   tab.click("Undo")
-  expect saved(tab) == json.encode(example)
+  expect saved_text(tab) == json.encode(example)
 }
 
 test "a job that another tab has changed or dropped unheard isn't moved" {
-  tab = open_saved(json.encode(plan_of_strips(twin_strips)))
+  tab = open_plan(plan_of_strips(twin_strips))
   tab.click("Open job 1")
   tab.type("Move to", "Year 1")
   theirs = json.encode(plan_of_strips(each(twin_strips[1..].list(), [[(72, 41), (72, 49)]])))
-  tab.store(:local, "fuel-break-plan", theirs, is_heard: false)
+  save_elsewhere(tab, theirs, is_heard: false)
   tab.click("Move job")
   expect tab.texts(news) == ["The plan had just changed, so nothing was moved."]
-  expect saved(tab) == theirs and tab.is_disabled("Undo") and tab.count(role(:dialog)) == 0
+  expect saved_text(tab) == theirs and tab.is_disabled("Undo") and tab.count(role(:dialog)) == 0
   expect tab.count(css(".work-table:focus-within")) == 1
 }
 
 test "two tabs that each have a job open both get their moves" {
   set_time_limit(120s)
-  first = open_saved(json.encode(plan_of_strips(twin_strips)))
+  first = open_plan(plan_of_strips(twin_strips))
   second = open_tab("/")
   second.click("Open job 1")
   second.type("Move to", "Year 3")
@@ -231,9 +227,8 @@ test "the focus stays in a list that's sorted by its figures, or has the new yea
 
 test "on a phone, a job's controls stay put as its figures come, and the move's line is in sight" {
   set_time_limit(120s)
-  tab = open_empty(has_touch: true)
-  tab.resize(360, 740)
-  tab.store(:local, "fuel-break-plan", json.encode(example))
+  tab = open_empty(:small_phone)
+  save_elsewhere(tab, json.encode(example))
   tab.tap("Open job 1")
   button = tab.bounding_box("Move job")
   expect tab.count(css(".figure-table")) == 0
@@ -249,7 +244,7 @@ test "on a phone, a job's controls stay put as its figures come, and the move's 
 }
 
 test "an open job prints without its controls for moving" {
-  tab = open_saved(json.encode(plan_of_strips([ring])))
+  tab = open_plan(plan_of_strips([ring]))
   tab.click("Open job 1")
   expect tab.is_visible(css(".move"))
   tab.set_printing(true)
@@ -257,20 +252,20 @@ test "an open job prints without its controls for moving" {
 }
 
 test "a double click moves a job, and doesn't paint the map behind it" {
-  tab = open_saved(json.encode(plan_of_strips([ring])))
+  tab = open_plan(plan_of_strips([ring]))
   tab.resize(1280, 1100)
   tab.click("Open job 1")
   tab.type("Move to", "Year 6")
   expect tab.bounding_box("Move job").overlaps(tab.bounding_box(surface))
   tab.double_click("Move job")
-  expect tab.texts(total) == ["$64,000 for 1 job, treating 8.00 ha"]
+  expect tab.texts(total_line) == ["$64,000 for 1 job, treating 8.00 ha"]
     and tab.is_focused("Open job 1")
 
   // A press in the same place paints again a moment later.
   wait(500ms)
   tab.pointer_down()
   tab.pointer_up()
-  expect tab.texts(total) == ["$66,000 for 2 jobs, treating 8.25 ha"]
+  expect tab.texts(total_line) == ["$66,000 for 2 jobs, treating 8.25 ha"]
 }
 
 test "a job that moves up the list isn't hidden under the line that tells of it" {

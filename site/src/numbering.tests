@@ -1,13 +1,11 @@
 import test_tabs
-import ./test_helpers/browsing {
-  draw, go_to_year, listed_under, open_empty, open_saved, open_sized, total_of,
-}
+import ./test_helpers/browsing { draw, go_to_year, listed_under, open_empty, open_page, total_of }
 
 with test_tabs
 
 test "a dab inside a job renumbers no other, in the list, in the CSV or after a reload" {
   set_time_limit(120s)
-  tab = open_sized(1440, 900)
+  tab = open_page(:laptop)
   go_to_year(tab, 3)
   tab.click("Erase")
   draw(tab, [(57, 24)])
@@ -15,12 +13,12 @@ test "a dab inside a job renumbers no other, in the list, in the CSV or after a 
   expect total_of(tab) == "$279,000 for 19 jobs" and listed_under(tab, "Cost")[8..12] == costs
 
   tab.click("Download CSV")
-  rows = tab.downloads()[0].text().lines()[9..13].map(line => {
+  lines = tab.downloads()[0].text().lines()[9..13].map(line => {
     fields = line.split(',').list()
     "{fields[0]}: {fields[5]}"
   })
 
-  expect rows == ["9: 18500", "10: 13500", "11: 8750", "12: 7250"]
+  expect lines == ["9: 18500", "10: 13500", "11: 8750", "12: 7250"]
   tab.reload()
   expect listed_under(tab, "Cost")[8..12] == costs
 }
@@ -64,6 +62,6 @@ test "a plan that an earlier version saved opens with the numbers that it had" {
     `[2528,"clear"],[2720,"clear"],[2529,"clear"],[2912,"clear"],[2913,"clear"],[2914,"clear"]`,
     `[3428,"clear"],[2720,"clear"],[2912,"clear"],[2913,"clear"],[2914,"clear"],[2528,"clear"],[2529,"clear"]`,
   )
-  tab = open_saved(`{"seasons":[{"work":[` + work + "]}" + `,{"work":[]}`.repeat(9) + "]}")
+  tab = open_page(saved: `{"seasons":[{"work":[` + work + "]}" + `,{"work":[]}`.repeat(9) + "]}")
   expect listed_under(tab, "Cost") == ["$4,000", "$2,000", "$6,000"]
 }

@@ -5,7 +5,7 @@ import ./model/line { line }
 import ./model/places { is_roadless }
 import ./model/valley { valley }
 import ./test_helpers/browsing {
-  bounds_of, cells_in, cleared, draw, go_to_year, open_empty, point_to, surface,
+  bounds_of, cells_in, cleared, draw, go_to_year, notice, open_empty, point_to, surface,
 }
 
 with test_tabs
@@ -32,20 +32,20 @@ test "a tool has its own usual width, which can be changed" {
 test "the page says why part of a stroke was skipped" {
   tab = open_empty()
   draw(tab, [(51, 29)])
-  expect tab.texts(css(".notice")) == ["Homes and water can't be cleared, so they were skipped."]
+  expect tab.texts(notice) == ["Homes and water can't be cleared, so they were skipped."]
   draw(tab, [(11, 22)])
-  expect tab.has_text(css(".notice"), "roadless")
+  expect tab.has_text(notice, "roadless")
   draw(tab, [(0, 36), (50, 36)])
-  expect tab.has_text(css(".notice"), "budget ran out") and cleared(tab).size == 40
+  expect tab.has_text(notice, "budget ran out") and cleared(tab).size == 40
   tab.click("Thin")
-  expect tab.count(css(".notice")) == 0
+  expect tab.count(notice) == 0
 }
 
 test "a strip across homes and into roadless ground is said to have both gaps" {
   tab = open_empty()
   draw(tab, [(51, 22), (51, 52)])
-  expect tab.has_text(css(".notice"), "roadless")
-  expect tab.has_text(css(".notice"), "Homes and water")
+  expect tab.has_text(notice, "roadless")
+  expect tab.has_text(notice, "Homes and water")
 }
 
 test "after any strip, the page gives the reason for each of its gaps, and no other" {
@@ -140,7 +140,7 @@ test "leaving the map finishes the keyboard's stroke, and puts the brush away" {
 }
 
 test "a finger doesn't steer the mouse's stroke, and a touch that's canceled paints nothing" {
-  tab = open_empty(has_touch: true)
+  tab = open_empty(:touch_laptop)
   point_to(tab, 30, 28)
   tab.pointer_down()
   tab.finger_down(surface, 405.0, 205.0)
@@ -209,7 +209,7 @@ test "on a small laptop, a dab after a notice paints only what was under the bru
   tab.resize(1024, 740)
   tab.click("Graze")
   draw(tab, [(51, 29)])
-  expect tab.count(css(".notice")) == 1
+  expect tab.count(notice) == 1
   point_to(tab, 41, 28)
   brush = tab.bounding_box(css(".brush-tip"))
   tab.pointer_down()
@@ -232,9 +232,9 @@ test "no notice moves the map as it comes or goes, whatever the tool and the win
 
       // This finds nothing to erase, and then meets roadless ground, homes and the budget.
       draw(tab, [(11, 22), (90, 36)])
-      expect tab.count(css(".notice")) == 1 and tab.bounding_box(surface) == place
+      expect tab.count(notice) == 1 and tab.bounding_box(surface) == place
       tab.pointer_down()
-      expect tab.count(css(".notice")) == 0 and tab.bounding_box(surface) == place
+      expect tab.count(notice) == 0 and tab.bounding_box(surface) == place
       tab.press("escape")
       tab.pointer_up()
     }

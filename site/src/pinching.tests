@@ -1,6 +1,6 @@
 import random
 import test_tabs { BrowserTab, css, wait }
-import ./test_helpers/browsing { example_total, open_empty, open_sized, surface, total_of }
+import ./test_helpers/browsing { example_total, open_empty, open_page, surface, total_of }
 
 with test_tabs
 
@@ -14,7 +14,7 @@ fn scale_of(tab: BrowserTab) -> F64 {
 test "a pinch zooms with a brush in hand, and the finger that's left paints nothing" {
   set_time_limit(120s)
   (tool, x, y) = each(("Clear", 405.0, 305.0), ("Erase", 555.0, 365.0))
-  tab = open_sized(390, 800)
+  tab = open_page(:phone)
   tab.tap(tool)
   tab.finger_down(surface, x - 30.0, y)
   wait(50ms)
@@ -30,8 +30,7 @@ test "a pinch zooms with a brush in hand, and the finger that's left paints noth
 }
 
 test "one finger paints, before a pinch and after it" {
-  tab = open_empty(has_touch: true)
-  tab.resize(390, 800)
+  tab = open_empty(:phone)
   tab.finger_down(surface, 325.0, 265.0)
   tab.finger_move(surface, 385.0, 265.0)
   tab.finger_up()
@@ -80,7 +79,7 @@ fn play_fingers(tab: BrowserTab, seed: Int, has_brush: Bool) {
 
 test "whatever two or three fingers do with a brush in hand, it's just what they do with Look" {
   set_time_limit(300s)
-  tab = open_sized(390, 800)
+  tab = open_page(:phone)
   var most_scale = 1.0
   for seed in 0..8 {
     views = ["Look", ["Clear", "Erase", "Graze", "Thin"][seed % 4]].map(tool => {
@@ -102,7 +101,7 @@ test "whatever two or three fingers do with a brush in hand, it's just what they
 
 test "a pinch paints nothing if one of its fingers misses the map" {
   set_time_limit(120s)
-  tab = open_sized(390, 800)
+  tab = open_page(:phone)
   (miss, missing) = each((css(".advice"), 1), (css(".advice"), 2), (Text("Zoom out"), 2))
   for finger in [1, 2] {
     if finger == missing {

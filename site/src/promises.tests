@@ -3,13 +3,12 @@ import json
 import test_tabs { BrowserTab, css, open_tab, wait }
 import ./model/example { example }
 import ./model/plan { Plan }
-import ./test_helpers/browsing { draw, open_saved, surface, total_of }
+import ./test_helpers/browsing {
+  draw, news, notice, open_page, open_plan, save_elsewhere, saved_text, surface, total_of,
+}
 import ./test_helpers/plans { plan_of_strips, twin_strips }
 
 with test_tabs
-
-const news = css(".news")
-const notice = css(".notice")
 
 test "a drop's line doesn't come back when a later stroke is erased" {
   set_time_limit(120s)
@@ -31,8 +30,6 @@ test "the line about starting over goes once another tab paints" {
   wait(1s)
   expect total_of(first) == "$2,000 for 1 job" and first.count(notice) == 0
 }
-
-const key = "fuel-break-plan"
 
 fn lines(tab: BrowserTab) -> Text { tab.texts(css(".news, .notice")).join("") }
 
@@ -78,21 +75,21 @@ fn go_on(tab: BrowserTab, sequel: Sequel) {
 
   for pressed in keys { tab.press_in(surface, pressed) }
 
-  ours = tab.stored(:local, key)
+  ours = saved_text(tab)
   if sequel is :other_tab | :other_tab_undoes {
-    tab.store(:local, key, json.encode(plan_of_strips([[(38, 28)]])))
+    save_elsewhere(tab, json.encode(plan_of_strips([[(38, 28)]])))
   }
 
-  if sequel == :other_tab_undoes { tab.store(:local, key, ours) }
+  if sequel == :other_tab_undoes { save_elsewhere(tab, ours) }
 }
 
 test "no line outlasts the next change, and one Undo keeps any promise that's still showing" {
   set_time_limit(300s)
   change = each(Change.all)
   before = json.encode(plan_of_strips(twin_strips))
-  tab = open_saved(before)
+  tab = open_page(saved: before)
   for sequel in Sequel.all {
-    tab.store(:local, key, before)
+    save_elsewhere(tab, before)
     tab.reload()
     make(tab, change)
     said = lines(tab)
@@ -105,7 +102,7 @@ test "no line outlasts the next change, and one Undo keeps any promise that's st
     if sequel == :stroke_dropped { expect not lines(tab).contains("Undo") }
     if lines(tab).contains("Undo") {
       tab.press("ctrl+z")
-      expect (sequel, tab.stored(:local, key)) == (sequel, some(before))
+      expect (sequel, saved_text(tab)) == (sequel, some(before))
     }
   }
 }
@@ -113,9 +110,9 @@ test "no line outlasts the next change, and one Undo keeps any promise that's st
 test "nothing is promised if another tab has already done what the dialog asked about" {
   (button, answer, theirs) =
     each(("Start over", "Erase it", Plan.empty()), ("Example plan", "Replace it", example))
-  tab = open_saved(json.encode(plan_of_strips(twin_strips)))
+  tab = open_plan(plan_of_strips(twin_strips))
   tab.click(button)
-  tab.store(:local, key, json.encode(theirs), is_heard: each(true, false))
+  save_elsewhere(tab, json.encode(theirs), is_heard: each(true, false))
   tab.click(answer)
   expect tab.is_disabled("Undo") and lines(tab) != "" and not lines(tab).contains("Undo")
 }

@@ -1,7 +1,8 @@
-import test_tabs { css, open_blank_tab, open_tab, role, wait }
+import test_tabs { css, open_tab, role, wait }
 import ./model/places { Place }
 import ./test_helpers/browsing {
-  cells_in, cleared, draw, go_to_year, open_empty, open_saved, point_to,
+  cells_in, cleared, draw, go_to_year, notice, open_empty, open_page, point_to, save_elsewhere,
+  saved_text, total_line, unread_text,
 }
 import ./test_helpers/reference
 
@@ -47,11 +48,11 @@ test "last year's work can be repeated, as far as the money goes" {
   go_to_year(tab, 2)
   tab.click("Repeat last year")
   tab.click("Repeat last year")
-  expect tab.is_visible("Year 2: $60,000") and tab.count(css(".notice")) == 0
+  expect tab.is_visible("Year 2: $60,000") and tab.count(notice) == 0
   go_to_year(tab, 3)
   draw(tab, [(0, 38), (19, 38)])
   tab.click("Repeat last year")
-  expect tab.is_visible("Year 3: $80,000") and tab.has_text(css(".notice"), "only covered some")
+  expect tab.is_visible("Year 3: $80,000") and tab.has_text(notice, "only covered some")
 }
 
 test "two tabs add to one plan, and neither can undo the other's work" {
@@ -66,18 +67,18 @@ test "two tabs add to one plan, and neither can undo the other's work" {
 test "a stroke that's under way when another tab saves is added to that tab's plan" {
   tab = open_empty()
   draw(tab, [(38, 28)])
-  theirs = tab.stored(:local, "fuel-break-plan")
+  theirs = saved_text(tab)
   tab.click("Undo")
   point_to(tab, 40, 28)
   tab.pointer_down()
-  tab.store(:local, "fuel-break-plan", theirs)
+  save_elsewhere(tab, theirs)
   tab.pointer_up()
   expect cleared(tab) == [(38, 28), (40, 28)]
 }
 
 test "a tab that missed another's save keeps that work when it next paints" {
   tab = open_empty()
-  tab.store(:local, "fuel-break-plan", saved_with([(96 * 28 + 38, "clear")]), is_heard: false)
+  save_elsewhere(tab, saved_with([(96 * 28 + 38, "clear")]), is_heard: false)
   draw(tab, [(40, 28)])
   tab.reload()
   expect cleared(tab) == [(38, 28), (40, 28)]
@@ -93,7 +94,7 @@ test "every way of changing the plan does the same whether or not another tab's 
     draw(tab, [(42, 28)])
     tab.click("Undo")
     theirs = saved_with([(96 * 28 + 40, "clear"), (96 * 28 + 38, "clear")])
-    tab.store(:local, "fuel-break-plan", theirs, is_heard: is_heard)
+    save_elsewhere(tab, theirs, is_heard: is_heard)
 
     if way == "Repeat last year" { go_to_year(tab, 2) }
     match way {
@@ -105,9 +106,9 @@ test "every way of changing the plan does the same whether or not another tab's 
     }
 
     if way is "Clear" | "Erase" { draw(tab, [(41, 28)]) }
-    changed = tab.stored(:local, "fuel-break-plan")
+    changed = saved_text(tab)
     for _ in 0..3 { tab.press("ctrl+z") }
-    expect tab.stored(:local, "fuel-break-plan") == theirs
+    expect saved_text(tab) == theirs
     outcomes.push(changed)
     tab.close()
   }
@@ -116,13 +117,11 @@ test "every way of changing the plan does the same whether or not another tab's 
 }
 
 test "the page still works when the saved plan is damaged, or nothing can be saved" {
-  tab = open_blank_tab()
-  tab.store(:local, "fuel-break-plan", `{"seasons":[]}`)
-  tab.visit("/")
+  tab = open_page(saved: `{"seasons":[]}`)
   tab.set_storage_full(true)
   draw(tab, [(38, 28)])
   expect cleared(tab).has((38, 28))
-  expect tab.stored(:local, "fuel-break-plan") == `{"seasons":[]}`
+  expect saved_text(tab) == `{"seasons":[]}`
   expect tab.texts(role(:alert)).any(text => text.contains("couldn't be saved"))
   expect tab.has_text(alert, "couldn't be read") and not tab.has_text(alert, "the example plan")
 }
@@ -165,7 +164,7 @@ test "one click on the example doesn't cost the planner their plan" {
 test "no button, pressed once, changes a plan that was saved on an earlier visit" {
   set_time_limit(240s)
   text = saved_with([(96 * 28 + 38, "clear")])
-  tab = open_saved(text)
+  tab = open_page(saved: text)
   tab.set_frame_rate(2)
   var pressed = Set<Text>()
   for _ in 0..60 {
@@ -174,7 +173,7 @@ test "no button, pressed once, changes a plan that was saved on an earlier visit
     name = tab.name_of(css("button:focus"))
     pressed.add(name)
     for key in ["enter", "escape"] { tab.press(key) }
-    expect (name, tab.stored(:local, "fuel-break-plan")) == (name, some(text))
+    expect (name, saved_text(tab)) == (name, some(text))
   }
 
   // The Tab key got from the first button to the last.
@@ -188,9 +187,11 @@ fn saved_with(work: [(Int, Text)]) -> Text {
 }
 
 test "saved grazing on a neighborhood's homes costs nothing and gains nothing, and the page says so" {
-  tab = open_saved(saved_with(Place.alder_flat.cells().map(cell => (Int(cell), Text("graze")))))
+  tab = open_page(
+    saved: saved_with(Place.alder_flat.cells().map(cell => (Int(cell), Text("graze"))))
+  )
   expect tab.has_text(alert, "had $17,750 of work on homes")
-  expect tab.texts(css(".total")) == ["$0 for 0 jobs, treating 0.00 ha"]
+  expect tab.texts(total_line) == ["$0 for 0 jobs, treating 0.00 ha"]
   expect tab.texts(css(".place")) == reference.headlines([])
   expect cells_in(tab, ".fresh.graze .fill") == []
 }
@@ -205,12 +206,12 @@ test "of what another tab saves, only the work that can be done is kept, even af
     (lake, "clear"),
     (strike, "clear"),
   ]
-  tab.store(:local, "fuel-break-plan", saved_with(work))
+  save_elsewhere(tab, saved_with(work))
   expect tab.has_text(alert, "had $4,500 of work")
   expect cleared(tab) == [(40, 28)] and tab.is_visible("Year 1: $2,000")
   draw(tab, [(38, 28)])
   tab.click("Undo")
-  expect tab.count(alert) == 0 and tab.stored(:local, "fuel-break-plan") == saved_with(work[..1])
+  expect tab.count(alert) == 0 and saved_text(tab) == saved_with(work[..1])
 }
 
 test "a saved plan that can't be read is reported, can be downloaded, and outlasts the next change" {
@@ -223,27 +224,27 @@ test "a saved plan that can't be read is reported, can be downloaded, and outlas
     saved_with([(6144, "clear")]),
     over_budget,
   )
-  tab = open_saved(text)
+  tab = open_page(saved: text)
   expect tab.has_text(alert, "couldn't be read, so this is the example plan")
   expect tab.is_disabled("Example plan")
   tab.reload()
   tab.click("Download the saved plan")
   expect tab.downloads().map(file => file.text()) == [Text(text)]
-  expect tab.stored(:local, "fuel-break-plan") == text
+  expect saved_text(tab) == text
 
   draw(tab, [(38, 28)])
   tab.reload()
   expect tab.count(alert) == 0 and cleared(tab).has((38, 28))
-  expect tab.stored(:local, "fuel-break-plan.unread") == text
+  expect unread_text(tab) == text
 }
 
 test "when another tab damages the saved plan, this one says so, and keeps its own" {
   tab = open_empty()
   draw(tab, [(38, 28)])
-  tab.store(:local, "fuel-break-plan", "[]")
+  save_elsewhere(tab, "[]")
   expect tab.has_text(alert, "couldn't be read, so this is the one that this tab had")
   draw(tab, [(40, 28)])
   tab.reload()
   expect tab.count(alert) == 0 and cleared(tab) == [(38, 28), (40, 28)]
-  expect tab.stored(:local, "fuel-break-plan.unread") == "[]"
+  expect unread_text(tab) == "[]"
 }

@@ -3,11 +3,12 @@ import test_tabs { BrowserTab, css }
 import ./model/grid
 import ./model/painting { can_treat }
 import ./model/valley { valley }
-import ./test_helpers/browsing { cleared, draw, go_to_year, open_empty, wait_for_figures }
+import ./test_helpers/browsing {
+  cleared, draw, go_to_year, open_empty, rows, save_elsewhere, surface, total_line,
+  wait_for_figures,
+}
 
 with test_tabs
-
-const rows = css(".work-table tbody tr")
 
 // Three jobs in two years. The second strip is cut through the grazing, and is drawn twice.
 fn open_with_work() -> BrowserTab {
@@ -27,7 +28,7 @@ fn open_with_work() -> BrowserTab {
 test "with no work, the list says so and there's nothing to download" {
   tab = open_empty()
   expect tab.is_visible("There's no work yet. Whatever you paint on the map is costed here.")
-  expect tab.texts(css(".total")) == ["$0 for 0 jobs, treating 0.00 ha"]
+  expect tab.texts(total_line) == ["$0 for 0 jobs, treating 0.00 ha"]
     and tab.is_disabled("Download CSV")
 }
 
@@ -40,7 +41,7 @@ test "the work list has each job under its year, with subtotals and a total" {
     "Year 10 0.75 $6,000",
     "3 Cleared strip 400 m northeast of Alder Flat 0.75 $6,000 Buys nothing",
   ]
-  expect tab.texts(css(".total")) == ["$15,000 for 3 jobs, treating 4.50 ha"]
+  expect tab.texts(total_line) == ["$15,000 for 3 jobs, treating 4.50 ha"]
 }
 
 test "the download has the same jobs" {
@@ -62,7 +63,7 @@ test "a job's location shows it on the map, in its year" {
   expect tab.texts(css(".years h2")) == ["Year 10"]
     and cleared(tab) == [(56, 22), (57, 23), (58, 24)]
   expect tab.attribute(css(".letter.chosen"), "transform") == "translate(575.0 235.0)"
-  expect tab.bounding_box(css(".surface")).y >= 0.0
+  expect tab.bounding_box(surface).y >= 0.0
 }
 
 test "sorting the list by cost leaves each subtotal with its own year" {
@@ -87,7 +88,7 @@ fn open_with_many_jobs() -> BrowserTab {
   }
 
   tab = open_empty()
-  tab.store(:local, "fuel-break-plan", json.encode(plan))
+  save_elsewhere(tab, json.encode(plan))
   wait_for_figures(tab)
   tab
 }
@@ -95,7 +96,7 @@ fn open_with_many_jobs() -> BrowserTab {
 test "a long list is downloaded whole, and a comma in a location doesn't shift its columns" {
   set_time_limit(120s)
   tab = open_with_many_jobs()
-  expect tab.texts(css(".total")) == ["$600,000 for 300 jobs, treating 75.00 ha"]
+  expect tab.texts(total_line) == ["$600,000 for 300 jobs, treating 75.00 ha"]
   tab.click("Download CSV")
   lines = csv.rows(tab.downloads()[0].text(), ',')
   expect lines.size == 301 and lines.all(line => line.size == 9)

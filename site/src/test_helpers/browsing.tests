@@ -3,21 +3,54 @@ import json
 import test_tabs { BrowserTab, css, open_blank_tab, wait }
 import ../model/plan { Plan }
 
-// Opens the page for someone who has already cleared away the example plan.
-pub fn open_empty(has_touch: Bool = false) -> BrowserTab {
+pub const surface = css(".surface")
+
+// The line above the map, and the one above the work list.
+pub const notice = css(".notice")
+pub const news = css(".news")
+
+// The work list's rows, with each year's subtotal, and the total above them.
+pub const rows = css(".work-table tbody tr")
+pub const total_line = css(".total")
+
+pub type Pointer = mouse | finger
+
+pub table Screen | width: Int | height: Int | pointer: Pointer {
+  usual          | 1280       | 800         | :mouse
+  touch_laptop   | 1280       | 800         | :finger
+  laptop         | 1440       | 900         | :mouse
+  desktop        | 1920       | 1080        | :mouse
+  phone          | 390        | 800         | :finger
+  small_phone    | 360        | 740         | :finger
+}
+
+// It isn't taken from the page, since a new key there would lose everyone's plan.
+const plan_key = "fuel-break-plan"
+
+// `saved` is the text of the browser's saved plan. Without one, the page has the example.
+pub fn open_page(screen: Screen = :usual, saved: Text? = none) -> BrowserTab {
   tab = open_blank_tab()
-  if has_touch { tab.add_touch_screen() }
-  tab.store(:local, "fuel-break-plan", json.encode(Plan.empty()))
+  if screen.pointer == :finger { tab.add_touch_screen() }
+  tab.resize(screen.width, screen.height)
+  tab.store(:local, plan_key, saved)
   tab.visit("/")
   tab
 }
 
-// Opens the page in a browser that has this text as its saved plan.
-pub fn open_saved(text: Str) -> BrowserTab {
-  tab = open_blank_tab()
-  tab.store(:local, "fuel-break-plan", text)
-  tab.visit("/")
-  tab
+pub fn open_plan(plan: Plan, screen: Screen = :usual) -> BrowserTab {
+  open_page(screen, saved: json.encode(plan))
+}
+
+pub fn open_empty(screen: Screen = :usual) -> BrowserTab { open_plan(Plan.empty(), screen) }
+
+pub fn saved_text(tab: BrowserTab) -> Text? { tab.stored(:local, plan_key) }
+
+// The copy that's kept of a saved plan that couldn't be read.
+pub fn unread_text(tab: BrowserTab) -> Text? { tab.stored(:local, "{plan_key}.unread") }
+
+// Saves a plan as another tab would. A tab that's frozen doesn't hear of that.
+pub fn save_elsewhere(tab: BrowserTab, text: Str?, is_heard: Bool = true) {
+  tab.store(:local, plan_key, text, is_heard: is_heard)
 }
 
 // The column and the row of each point of an SVG path.
@@ -32,11 +65,9 @@ pub fn points_of(tab: BrowserTab, selector: Str) -> List<(Int, Int)> {
 // The smallest box around a path, in cells, as (west, north, east, south).
 pub fn bounds_of(tab: BrowserTab, selector: Str) -> (Int, Int, Int, Int) {
   points = points_of(tab, selector)
-  (columns, rows) = (points.map(point => point.0).sorted(), points.map(point => point.1).sorted())
-  (columns[0], rows[0], columns[columns.size - 1], rows[rows.size - 1])
+  (across, down) = (points.map(point => point.0).sorted(), points.map(point => point.1).sorted())
+  (across[0], down[0], across[across.size - 1], down[down.size - 1])
 }
-
-pub const surface = css(".surface")
 
 pub fn point_to(tab: BrowserTab, column: Int, row: Int) {
   tab.point_at(surface, F64(10 * column + 5), F64(10 * row + 5))
@@ -102,8 +133,6 @@ pub fn all_headlines(tab: BrowserTab) -> List<List<Text>> {
   })
 }
 
-pub type Pointer = mouse | finger
-
 // A point of the window, in pixels from its top left corner.
 pub type Spot = (F64, F64)
 
@@ -127,17 +156,8 @@ pub fn click_at(tab: BrowserTab, pointer: Pointer, spot: Spot) {
   }
 }
 
-// Opens the example in a window of this size. A narrow one is a phone's.
-pub fn open_sized(width: Int, height: Int) -> BrowserTab {
-  tab = open_blank_tab()
-  if width < 700 { tab.add_touch_screen() }
-  tab.resize(width, height)
-  tab.visit("/")
-  tab
-}
-
 // What the plan costs and how many jobs it has, as in "$2,000 for 1 job".
-pub fn total_of(tab: BrowserTab) -> Text { tab.texts(css(".total"))[0].cut_text(", ").0 }
+pub fn total_of(tab: BrowserTab) -> Text { tab.texts(total_line)[0].cut_text(", ").0 }
 
 pub const example_total = "$281,250 for 19 jobs"
 
