@@ -1,14 +1,7 @@
 import ./model/example { example }
 import ./model/places { Place }
-import ./model/valley { valley }
-import ./test_helpers/plans { plan_of_strips, ring, scattered_plan, twin_strips }
+import ./test_helpers/plans { appraise, plan_of_strips, ring, scattered_plan, twin_strips }
 import ./test_helpers/reference
-
-fn appraise(plan: Plan) -> List<(Item, Worth)> {
-  var appraisal = Appraisal(valley, plan), found = List<(Item, Worth)>()
-  while appraisal.next() is some(job) { found.push(job) }
-  found
-}
 
 // Each figure that isn't a plain zero.
 fn gains(worth: Worth) -> List<Text> {

@@ -2,6 +2,7 @@ import test_tabs { css }
 import ./model/places { Strike }
 import ./model/wind { Wind }
 import ./test_helpers/browsing { cleared, draw, ends_of, go_to_year, open_empty, points_of }
+import ./test_helpers/plans { ring }
 import ./test_helpers/reference { Work }
 
 with test_tabs
@@ -60,10 +61,10 @@ test "a strip across a corner of the map holds" {
 test "a ring round a neighborhood shuts every fire out, and has a time only for its far side" {
   set_time_limit(120s)
   tab = open_empty()
-  draw(tab, [(51, 21), (59, 29), (51, 37), (43, 29), (51, 21)])
+  draw(tab, ring)
   tab.click("Breaks (1)")
   tab.click(css("[aria-label=Breaks] button"))
-  ring = Work { name: "clear", age: 0, cells: cleared(tab) }
+  fence = Work { name: "clear", age: 0, cells: cleared(tab) }
   for strike in Strike.all {
     for wind in Wind.all {
       tab.click(css(".sidebar .segmented button", text: strike.label))
@@ -72,7 +73,7 @@ test "a ring round a neighborhood shuts every fire out, and has a time only for 
       expect start == (Int(strike.column), Int(strike.row))
         and (column - 51).abs() + (row - 29).abs() > 8
 
-      planned = reference.times_of([ring], Int(strike), Int(wind))[96 * row + column] / 60
+      planned = reference.times_of([fence], Int(strike), Int(wind))[96 * row + column] / 60
       wild = reference.times_of([], Int(strike), Int(wind))[96 * row + column] / 60
       expect tab.texts(cards) == [
         "A · Shut out of some ground behind it 300 m northwest of Alder Flat. Goes around to the rest in {planned} min, was {wild} min",

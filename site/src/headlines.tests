@@ -3,9 +3,13 @@ import ./model/places { Place }
 import ./test_helpers/browsing {
   cells_in, cleared, draw, ends_of, go_to_year, open_empty, route_of,
 }
+import ./test_helpers/plans { Corners, ring }
 import ./test_helpers/reference { Work }
 
 with test_tabs
+
+// This lies between Raven Peak and Alder Flat.
+const across_the_gale: Corners = [(53, 20), (60, 26), (65, 32)]
 
 test "with no treatment, every place has its worst case and no gain" {
   expect open_empty().texts(css(".place")) == reference.headlines([])
@@ -14,7 +18,7 @@ test "with no treatment, every place has its worst case and no gain" {
 test "the headlines agree with the second model, as the work is done and as it grows back" {
   set_time_limit(120s)
   tab = open_empty()
-  draw(tab, [(53, 20), (60, 26), (65, 32)])
+  draw(tab, across_the_gale)
   tab.click("Graze")
   draw(tab, [(44, 38), (56, 37), (61, 36)])
   tab.click("Thin")
@@ -41,7 +45,7 @@ test "choosing a place shows its worst fire as it arrives, and the route that it
 
 test "the route that's drawn to a place goes round a strip, a cell at a time, in the time shown" {
   tab = open_empty()
-  draw(tab, [(53, 20), (60, 26), (65, 32)])
+  draw(tab, across_the_gale)
   strip = cleared(tab)
   tab.click(css(".place.alder_flat button"))
   tab.click(css(".sidebar .segmented button", text: "Raven Peak"))
@@ -63,7 +67,7 @@ test "the route that's drawn to a place goes round a strip, a cell at a time, in
 
 test "the map's labels are for the fire that's shown, and not for the worst" {
   tab = open_empty()
-  draw(tab, [(53, 20), (60, 26), (65, 32)])
+  draw(tab, across_the_gale)
   planned = reference.arrivals([Work { name: "clear", age: 0, cells: cleared(tab) }])[0]
   wild = reference.arrivals([])[0]
   expect tab.texts(css(".label .when")) == List.filled_by(7, i => {
@@ -76,7 +80,7 @@ test "the map's labels are for the fire that's shown, and not for the worst" {
 
 test "a diamond of cleared cells holds every fire off a neighborhood, for one year" {
   tab = open_empty()
-  draw(tab, [(51, 21), (59, 29), (51, 37), (43, 29), (51, 21)])
+  draw(tab, ring)
   expect cleared(tab).size == 32
   expect tab.texts(css(".place.alder_flat"))
     == ["Alder Flat Not reached Held off By any tested fire worst was 48 min"]
@@ -88,7 +92,7 @@ test "a diamond of cleared cells holds every fire off a neighborhood, for one ye
 
 test "the table of all the fires agrees with the second model, and marks each worst case" {
   tab = open_empty()
-  draw(tab, [(53, 20), (60, 26), (65, 32)])
+  draw(tab, across_the_gale)
   tab.click("All 12 fires")
   planned = reference.arrivals([Work { name: "clear", age: 0, cells: cleared(tab) }])
   wild = reference.arrivals([])

@@ -1,5 +1,6 @@
 import test_tabs
 import ./test_helpers/browsing { draw, go_to_year, listed_under, open_empty, open_page, total_of }
+import ./test_helpers/plans { saved_with }
 
 with test_tabs
 
@@ -58,10 +59,8 @@ test "a job that's split, erased, shrunk or grown leaves the others in order" {
 test "a plan that an earlier version saved opens with the numbers that it had" {
   // The first job was grown after the second was painted. The lake's cell is left out, and the
   // last one has always taken its place.
-  work = each(
-    `[2528,"clear"],[2720,"clear"],[2529,"clear"],[2912,"clear"],[2913,"clear"],[2914,"clear"]`,
-    `[3428,"clear"],[2720,"clear"],[2912,"clear"],[2913,"clear"],[2914,"clear"],[2528,"clear"],[2529,"clear"]`,
-  )
-  tab = open_page(saved: `{"seasons":[{"work":[` + work + "]}" + `,{"work":[]}`.repeat(9) + "]}")
+  cells: List<Int> =
+    each([2528, 2720, 2529, 2912, 2913, 2914], [3428, 2720, 2912, 2913, 2914, 2528, 2529])
+  tab = open_page(saved: saved_with(cells.map(cell => (cell, Text("clear")))))
   expect listed_under(tab, "Cost") == ["$4,000", "$2,000", "$6,000"]
 }

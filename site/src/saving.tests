@@ -4,6 +4,7 @@ import ./test_helpers/browsing {
   cells_in, cleared, draw, go_to_year, notice, open_empty, open_page, point_to, save_elsewhere,
   saved_text, total_line, unread_text,
 }
+import ./test_helpers/plans { saved_with }
 import ./test_helpers/reference
 
 with test_tabs
@@ -178,12 +179,6 @@ test "no button, pressed once, changes a plan that was saved on an earlier visit
 
   // The Tab key got from the first button to the last.
   expect pressed.has("Example plan") and pressed.any(name => name.starts_with("Lake Road"))
-}
-
-// A saved plan with this work, and only in its first year.
-fn saved_with(work: [(Int, Text)]) -> Text {
-  entries = work.map(((cell, name)) => "[{cell},\"{name}\"]").join(",")
-  `{"seasons":[{"work":[` + entries + "]}" + `,{"work":[]}`.repeat(9) + "]}"
 }
 
 test "saved grazing on a neighborhood's homes costs nothing and gains nothing, and the page says so" {

@@ -1,16 +1,9 @@
-import ./appraisal { Appraisal }
 import ./model/example { example }
 import ./model/valley { valley }
-import ./test_helpers/plans { plan_of_strips, scattered_plan, twin_strips }
+import ./test_helpers/plans { minutes_bought, plan_of_strips, scattered_plan, twin_strips }
 import ./test_helpers/reference
 
 fn numbers(jobs: [Item]) -> List<Text> { jobs.map(job => job.number) }
-
-fn minutes_bought(plan: Plan) -> List<Int> {
-  var appraisal = Appraisal(valley, plan), found = List<Int>()
-  while appraisal.next() is some((_, worth)) { found.push(worth.minutes) }
-  found
-}
 
 test "only job 14 goes from the example, and a second trim finds nothing" {
   set_time_limit(120s)

@@ -1,13 +1,17 @@
-// Plans that several files' tests start from.
+// Plans that several files' tests start from, and what their jobs buy.
 import random
-import ../model/grid { Column, Row, cell_at }
+import ../appraisal { Appraisal }
+import ../model/grid { cell_at }
 import ../model/painting
 import ../model/plan { Plan, Year }
 import ../model/stroke { Stroke, Width }
 import ../model/treatment { Treatment }
 import ../model/valley { valley }
+import ../model/worth { Worth }
+import ../work_list { Item }
 
-pub type Corners = List<(Column, Row)>
+// The column and the row of each turn of a drag.
+pub type Corners = List<(Int, Int)>
 
 // Either of these gives Lakeside as long as both do.
 pub const twin_strips: List<Corners> = [[(72, 42), (72, 48)], [(74, 42), (74, 48)]]
@@ -47,3 +51,18 @@ pub fn longest_plan() -> Plan {
   for year in 0..10 { _ = painting.paint(edit plan, valley, year, :graze, spots) }
   plan
 }
+
+// The text of a saved plan with this work, in this order, and only in its first year. It's written
+// by hand, so it can hold what the page would never save.
+pub fn saved_with(work: [(Int, Text)]) -> Text {
+  entries = work.map(((cell, name)) => "[{cell},\"{name}\"]").join(",")
+  `{"seasons":[{"work":[` + entries + "]}" + `,{"work":[]}`.repeat(9) + "]}"
+}
+
+pub fn appraise(plan: Plan) -> List<(Item, Worth)> {
+  var appraisal = Appraisal(valley, plan), found = List<(Item, Worth)>()
+  while appraisal.next() is some(job) { found.push(job) }
+  found
+}
+
+pub fn minutes_bought(plan: Plan) -> List<Int> { appraise(plan).map(((_, worth)) => worth.minutes) }
