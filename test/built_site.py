@@ -1,5 +1,5 @@
 #!/usr/bin/env python3
-"""Tries what only the built site shows, since a page test's workers are always quick and never fail.
+"""Tries what a page test can't: its workers are always quick and never fail, and it drags with one button.
 
 It serves the site with probe.js added, opens it in Chromium, and compares what the probe reports.
 """
@@ -59,7 +59,7 @@ def run(scene):
     threading.Thread(target=server.serve_forever, daemon=True).start()
     with tempfile.TemporaryDirectory(ignore_cleanup_errors=True) as profile:
         browser = subprocess.Popen(
-            [CHROMIUM, "--headless", "--no-sandbox", "--remote-debugging-port=0",
+            [CHROMIUM, "--headless", "--no-sandbox", "--remote-debugging-port=0", "--window-size=1440,900",
              f"--user-data-dir={profile}", f"http://127.0.0.1:{server.server_port}/#{scene}"],
             stderr=subprocess.DEVNULL, start_new_session=True)
         try:
@@ -77,6 +77,8 @@ FAILED = {
     "minutes": "Not worked out",
 }
 
+UNPAINTED = {"total": "$0 for 0 jobs, treating 0.00 ha", "can_undo": False}
+
 EXPECTED = {
     "no_worker": FAILED,
     "broken_worker": FAILED,
@@ -91,6 +93,11 @@ EXPECTED = {
                 "The plan changed during the trim, so it dropped nothing.",
         "total": "$720,000 for 2,880 jobs, treating 720.00 ha",
         "focus": "Open job 2880",
+    },
+    "other_buttons": {
+        "right": UNPAINTED,
+        "middle": UNPAINTED,
+        "main": {"total": "$14,000 for 1 job, treating 1.75 ha", "can_undo": True},
     },
 }
 

@@ -58,6 +58,14 @@ test "a strip across a corner of the map holds" {
   expect tab.count(css(".past-break")) == 0
 }
 
+test "a break that shelters nothing has no time, and no route past it" {
+  tab = open_empty(:laptop)
+  draw(tab, [(95, 63)])
+  tab.click("Breaks (1)")
+  expect tab.texts(cards) == ["A · Shelters nothing by itself 1,300 m southeast of Lakeside"]
+  expect tab.count(css(".past-break")) == 0
+}
+
 test "a ring round a neighborhood shuts every fire out, and has a time only for its far side" {
   set_time_limit(120s)
   tab = open_empty()

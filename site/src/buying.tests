@@ -114,14 +114,20 @@ test "a tab that missed another's save doesn't download or print the old plan's 
 }
 
 const figures = css(".figure-table tbody tr")
+const verdict = css(".job-figures .verdict")
+
+// An open job's rows, without those that are all zeros.
+fn figures_bought(tab: BrowserTab) -> List<Text> {
+  tab.texts(figures).filter(row => not row.ends_with(" 0".repeat(10)))
+}
 
 test "opening a job shows what it buys by place and year" {
   set_time_limit(120s)
   tab = open_tab("/")
   tab.click("Open job 6")
-  expect tab.texts(css(".job-figures .verdict")) == ["Working out what it buys…"]
+  expect tab.texts(verdict) == ["Working out what it buys…"]
   wait_for_figures(tab)
-  expect tab.texts(css(".job-figures .verdict")) == ["Buys 62 minutes, at $315 a minute."]
+  expect tab.texts(verdict) == ["Buys 62 minutes, at $315 a minute."]
   expect tab.texts(css(".figure-table th"))
     == [Text("Place")] + List.filled_by(10, i => "Year {i + 1}")
   expect tab.texts(figures) == [
@@ -136,10 +142,23 @@ test "opening a job shows what it buys by place and year" {
 
   tab.press("escape")
   tab.press_in("Open job 17", "enter")
-  expect tab.texts(figures).filter(row => not row.ends_with(" 0".repeat(10)))
+  expect figures_bought(tab)
     == ["Alder Flat 0 0 0 0 9 3 0 0 0 0", "Valley Road 0 0 0 0 9 5 0 0 0 0"]
   tab.click("Close")
   expect tab.count(role(:dialog)) == 0 and tab.is_focused("Open job 17")
+}
+
+test "an open job says so when it buys nothing, or just one minute" {
+  set_time_limit(120s)
+  tab = open_page(:laptop)
+  wait_for_figures(tab)
+  tab.click("Open job 14")
+  expect tab.texts(verdict) == ["Buys nothing."]
+  expect tab.count(figures) == 7 and figures_bought(tab) == []
+  tab.click("Close")
+  tab.click("Open job 7")
+  expect tab.texts(verdict) == ["Buys 1 minute, at $20,750 a minute."]
+  expect figures_bought(tab) == ["Alder Flat 0 1 0 0 0 0 0 0 0 0"]
 }
 
 test "an open job says where it holds fire off, and follows another tab's changes" {
@@ -147,7 +166,7 @@ test "an open job says where it holds fire off, and follows another tab's change
   tab = open_page(saved: saved)
   wait_for_figures(tab)
   tab.click("Open job 1")
-  expect tab.texts(figures).filter(row => not row.ends_with(" 0".repeat(10)))
+  expect figures_bought(tab)
     == ["Alder Flat 0 0 0 0 0 0 0 0 0 1,392 Held off", "Valley Road 0 0 0 0 0 0 0 0 0 1"]
 
   save_elsewhere(tab, json.encode(plan_of_strips([twin_strips[0], ring])))

@@ -2,8 +2,8 @@ import json
 import random
 import test_tabs { BrowserTab, css, role, wait }
 import ./test_helpers/browsing {
-  Screen, Spot, click_at, draw, example_total, middle_of, notice, open_page, place_of,
-  save_elsewhere, saved_text, surface, total_of,
+  Screen, Spot, cleared, click_at, draw, example_total, middle_of, notice, open_empty, open_page,
+  place_of, point_to, save_elsewhere, saved_text, surface, total_of,
 }
 import ./test_helpers/plans { plan_of_strips }
 
@@ -144,4 +144,23 @@ test "a click that's later, further off, or after another on the map still paint
   expect total_of(tab) == "$283,250 for 20 jobs"
   click_at(tab, :mouse, (x, y - slip - 30.0))
   expect total_of(tab) == "$285,250 for 21 jobs"
+}
+
+test "a double click on the map paints once with a brush in hand, and zooms in with Look" {
+  tab = open_empty(:laptop)
+  whole = tab.bounding_box(surface)
+  point_to(tab, 38, 28)
+  tab.double_click(surface)
+  wait(1s)
+  expect cleared(tab) == [(38, 28)] and total_of(tab) == "$2,000 for 1 job"
+  expect tab.bounding_box(surface) == whole
+  tab.click("Undo")
+  expect cleared(tab) == [] and tab.is_disabled("Undo")
+
+  tab.click("Look")
+  point_to(tab, 38, 28)
+  tab.double_click(surface)
+  wait(1s)
+  expect tab.bounding_box(surface).width > 1.5 * whole.width
+  expect cleared(tab) == [] and tab.is_disabled("Undo")
 }

@@ -1,22 +1,16 @@
 import json
-import test_tabs { BrowserTab, css, open_tab, role, wait }
+import test_tabs { css, open_tab, role, wait }
 import ./model/example { example }
 import ./model/plan { Plan }
 import ./test_helpers/browsing {
-  all_headlines, draw, go_to_year, listed_under, news, open_empty, open_plan, rows, save_elsewhere,
-  saved_text, surface, total_line, wait_for_figures,
+  all_headlines, draw, go_to_year, listed_under, move_job, news, open_empty, open_plan, rows,
+  save_elsewhere, saved_text, surface, total_line, wait_for_figures,
 }
 import ./test_helpers/plans { longest_plan, plan_of_strips, ring, twin_strips }
 
 with test_tabs
 
 const refusal = css(".job-figures [role=alert]")
-
-fn move(tab: BrowserTab, job: Int, year: Int) {
-  tab.click("Open job {job}")
-  tab.type("Move to", "Year {year}")
-  tab.click("Move job")
-}
 
 // One place's minutes in each year, from what `all_headlines` found.
 fn minutes_at(headlines: [List<Text>], place: Int) -> Text {
@@ -32,7 +26,7 @@ test "putting a job off moves its cost and its minutes, and leaves the slider an
   tab.type("Minutes after the strike", "35")
   front = tab.attribute(css(".front"), "d")
 
-  move(tab, 6, 6)
+  move_job(tab, 6, 6)
   expect tab.texts(news) == ["Moved job 6 from Year 2 to Year 6. It's now job 19."]
   expect tab.count(role(:dialog)) == 0 and tab.is_focused("Open job 19")
   expect tab.texts(css(".years h2")) == ["Year 1"] and tab.texts(css(".minute")) == ["35 min"]
@@ -85,7 +79,7 @@ test "closing a job moves nothing, and a move is one step to undo, which is save
   expect tab.is_disabled("Move job")
   tab.press("escape")
 
-  move(tab, 6, 6)
+  move_job(tab, 6, 6)
   moved = saved_text(tab)
   tab.click("Undo")
   expect saved_text(tab) == json.encode(example) and tab.is_disabled("Undo")
@@ -99,7 +93,7 @@ test "closing a job moves nothing, and a move is one step to undo, which is save
 test "a strip stops fire in its new year, and grows back from then" {
   set_time_limit(120s)
   tab = open_plan(plan_of_strips([ring]))
-  move(tab, 1, 1)
+  move_job(tab, 1, 1)
   expect tab.is_visible("Year 1: $64,000") and tab.is_visible("Year 10: $0")
   expect minutes_at(all_headlines(tab), 0) == "Not reached 55 52 50 48 48 48 48 48 48"
   wait_for_figures(tab)
@@ -113,7 +107,7 @@ test "two jobs that come to touch are one, until that's undone" {
   draw(tab, [(72, 42), (72, 45)])
   go_to_year(tab, 10)
   draw(tab, [(72, 46), (72, 48)])
-  move(tab, 1, 10)
+  move_job(tab, 1, 10)
   expect tab.texts(news) == ["Moved job 1 from Year 9 to Year 10. It's now job 1."]
   expect tab.texts(total_line) == ["$14,000 for 1 job, treating 1.75 ha"]
     and tab.is_focused("Open job 1")
@@ -129,7 +123,7 @@ test "a move overtakes a trim, and the line tells of both" {
   plan.seasons[9] = Plan.empty().seasons[9]
   tab = open_plan(plan)
   tab.click("Trim")
-  move(tab, 1, 10)
+  move_job(tab, 1, 10)
   wait(100ms)
   expect tab.texts(news) == [
     "Moved job 1 from Year 1 to Year 10. It's now job 2880. The plan changed during the trim, so it dropped nothing.",
@@ -142,13 +136,13 @@ test "a move overtakes a trim, and the line tells of both" {
 test "a move that can't be made changes nothing, says why, and lets another year be tried" {
   set_time_limit(120s)
   tab = open_tab("/")
-  move(tab, 6, 1)
+  move_job(tab, 6, 1)
   expect tab.texts(refusal)
     == ["Nothing was moved. Year 1 would be $5,500 over its budget of $80,000."]
   tab.click("Close")
 
   // Job 12 shares two cells with Year 1's thinning.
-  move(tab, 12, 1)
+  move_job(tab, 12, 1)
   expect tab.texts(refusal) == [
     "Nothing was moved. Year 1 already has a stronger treatment on this job's ground, so the job can't go there whole.",
   ]
@@ -166,7 +160,7 @@ test "a job that lands on other work says what it replaced, and Undo brings that
   tab = open_tab("/")
 
   // The strip only fits Year 2's budget because its 14 cells needn't then be grazed.
-  move(tab, 1, 2)
+  move_job(tab, 1, 2)
   expect tab.texts(news) == [
     "Moved job 1 from Year 1 to Year 2. It's now job 5. It takes the place of $3,500 of that year's work on the same ground.",
   ]
@@ -187,13 +181,23 @@ test "a job that another tab has changed or dropped unheard isn't moved" {
   expect tab.count(css(".work-table:focus-within")) == 1
 }
 
+test "a move from a list that's out of date is said to be so, even if it would have been refused" {
+  tab = open_tab("/")
+  tab.click("Open job 6")
+  tab.type("Move to", "Year 1")
+  save_elsewhere(tab, json.encode(example.without(4, [96 * 42 + 72])), is_heard: false)
+  tab.click("Move job")
+  expect tab.texts(news) == ["The plan had just changed, so nothing was moved."]
+  expect tab.count(role(:dialog)) == 0
+}
+
 test "two tabs that each have a job open both get their moves" {
   set_time_limit(120s)
   first = open_plan(plan_of_strips(twin_strips))
   second = open_tab("/")
   second.click("Open job 1")
   second.type("Move to", "Year 3")
-  move(first, 2, 2)
+  move_job(first, 2, 2)
   second.click("Move job")
   expect second.texts(news) == ["Moved job 2 from Year 10 to Year 3. It's now job 2."]
   expect first.is_visible("Year 2: $14,000") and first.is_visible("Year 3: $14,000")
@@ -204,11 +208,11 @@ test "a refused move leaves a trim running, and the line goes on to whatever com
   set_time_limit(120s)
   tab = open_tab("/")
   tab.click("Trim")
-  move(tab, 6, 1)
+  move_job(tab, 6, 1)
   wait(100ms)
   tab.click("Close")
   expect tab.texts(news) == ["The trim dropped 1 job and saved $19,500. No headline changed."]
-  move(tab, 6, 6)
+  move_job(tab, 6, 6)
   expect tab.texts(news) == ["Moved job 6 from Year 2 to Year 6. It's now job 18."]
   tab.click("Trim")
   tab.press("enter")
@@ -220,7 +224,7 @@ test "the focus stays in a list that's sorted by its figures, or has the new yea
   tab = open_tab("/")
   is_folded = each(false, true)
   tab.click(if is_folded { "Year 2" } else { "Minutes bought" })
-  move(tab, 11, 2)
+  move_job(tab, 11, 2)
   wait_for_figures(tab)
   expect tab.is_focused(if is_folded { css(".work-table") } else { "Open job 9" })
 }
@@ -272,7 +276,7 @@ test "a job that moves up the list isn't hidden under the line that tells of it"
   set_time_limit(120s)
   tab = open_tab("/")
   tab.resize(each(360, 1280), 600)
-  move(tab, 18, 1)
+  move_job(tab, 18, 1)
   wait_for_figures(tab)
   line = tab.bounding_box(css(".goings-on"))
   expect 0.0 <= line.y and line.y + line.height <= tab.bounding_box("Open job 4").y < 570.0

@@ -1,3 +1,4 @@
+import test_tabs { BrowserTab }
 import test_tabs
 import ./test_helpers/browsing { draw, go_to_year, listed_under, open_empty, open_page, total_of }
 import ./test_helpers/plans { saved_with }
@@ -27,6 +28,16 @@ test "a dab inside a job renumbers no other, in the list, in the CSV or after a 
 // A tool, and the row and the columns that it's dragged along.
 type Drag = (Text, Int, Int, Int)
 
+// Makes each drag with the 50 m brush, and gives the jobs' costs in the list's order.
+fn costs_after(tab: BrowserTab, drags: [Drag]) -> Text {
+  for (tool, row, from, to) in drags {
+    for button in [tool, "50 m"] { tab.click(button) }
+    draw(tab, [(from, row), (to, row)])
+  }
+
+  listed_under(tab, "Cost").join(" ")
+}
+
 test "a job that's split, erased, shrunk or grown leaves the others in order" {
   set_time_limit(180s)
   tab = open_empty()
@@ -44,16 +55,27 @@ test "a job that's split, erased, shrunk or grown leaves the others in order" {
     ([("Clear", 28, 37, 39)], "$14,000 $16,000 $4,000 $750"),
   ]
   for i, (drags, costs) in cases {
-    for (tool, row, from, to) in drags {
-      for button in [tool, "50 m"] { tab.click(button) }
-      draw(tab, [(from, row), (to, row)])
-    }
-
-    expect listed_under(tab, "Cost").join(" ") == costs
+    expect costs_after(tab, drags) == costs
     if i > 0 {
       for _ in drags { tab.click("Undo") }
     }
   }
+}
+
+test "jobs that are joined take the earliest one's place, and one that replaces work comes last" {
+  set_time_limit(120s)
+  tab = open_empty(:laptop)
+  start: List<Drag> = [
+    ("Graze", 28, 32, 33),
+    ("Clear", 26, 32, 34),
+    ("Clear", 30, 32, 33),
+    ("Clear", 26, 36, 39),
+  ]
+  expect costs_after(tab, start) == "$6,000 $4,000 $8,000 $500"
+  expect costs_after(tab, [("Clear", 26, 35, 35)]) == "$16,000 $4,000 $500"
+  expect costs_after(tab, [("Clear", 28, 32, 32)]) == "$16,000 $4,000 $2,000 $250"
+  tab.reload()
+  expect listed_under(tab, "Cost") == ["$16,000", "$4,000", "$2,000", "$250"]
 }
 
 test "a plan that an earlier version saved opens with the numbers that it had" {

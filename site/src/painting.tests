@@ -5,7 +5,7 @@ import ./model/line { line }
 import ./model/places { is_roadless }
 import ./model/valley { valley }
 import ./test_helpers/browsing {
-  bounds_of, cells_in, cleared, draw, go_to_year, notice, open_empty, point_to, surface,
+  bounds_of, cells_in, cleared, draw, go_to_year, notice, open_empty, point_to, surface, total_of,
 }
 
 with test_tabs
@@ -95,6 +95,18 @@ test "the keyboard can paint" {
   tab.focus(surface)
   for key in ["shift+down", "space", "left", "left", "space", "left"] { tab.press(key) }
   expect cleared(tab) == [(46, 37), (47, 37), (48, 37)]
+}
+
+test "Enter paints as Space does, even if it's held until it repeats" {
+  tab = open_empty(:laptop)
+  tab.press_in(surface, "shift+down")
+  tab.key_down("enter")
+  for _ in 0..each(0, 1, 2) { tab.key_repeat("enter") }
+  tab.key_up("enter")
+  for key in ["left", "left", "enter", "left"] { tab.press(key) }
+  expect cleared(tab) == [(46, 37), (47, 37), (48, 37)] and total_of(tab) == "$6,000 for 1 job"
+  tab.click("Undo")
+  expect cleared(tab) == [] and tab.is_disabled("Undo")
 }
 
 test "a strip drawn by keyboard is still there after a look at the next year" {

@@ -4,11 +4,14 @@ import test_tabs { BrowserTab, css, open_tab, wait }
 import ./model/example { example }
 import ./model/plan { Plan }
 import ./test_helpers/browsing {
-  draw, news, notice, open_page, open_plan, save_elsewhere, saved_text, surface, total_of,
+  draw, example_total, go_to_year, move_job, news, notice, open_empty, open_page, open_plan,
+  point_to, save_elsewhere, saved_text, surface, total_of,
 }
 import ./test_helpers/plans { plan_of_strips, twin_strips }
 
 with test_tabs
+
+fn lines(tab: BrowserTab) -> Text { tab.texts(css(".news, .notice")).join("") }
 
 test "a drop's line doesn't come back when a later stroke is erased" {
   set_time_limit(120s)
@@ -31,7 +34,47 @@ test "the line about starting over goes once another tab paints" {
   expect total_of(first) == "$2,000 for 1 job" and first.count(notice) == 0
 }
 
-fn lines(tab: BrowserTab) -> Text { tab.texts(css(".news, .notice")).join("") }
+test "a drop's line outlasts a change of tool or year, but the line above the map doesn't" {
+  set_time_limit(120s)
+  tab = open_page(:laptop)
+  tab.click("Drop job 6")
+  tab.click("Graze")
+  go_to_year(tab, 4)
+  expect tab.texts(news) == ["Dropped job 6, which saves $19,500. Undo brings it back."]
+  tab.click("Undo")
+  expect total_of(tab) == example_total and tab.texts(css(".years h2")) == ["Year 2"]
+  expect lines(tab) == ""
+
+  for button in ["Start over", "Erase it"] { tab.click(button) }
+  expect tab.count(notice) == 1
+  tab.click("Thin")
+  expect tab.count(notice) == 0
+  tab.click("Undo")
+  expect total_of(tab) == example_total and tab.is_disabled("Example plan")
+}
+
+test "a move's line outlasts a stroke that's dropped, but not one that's kept" {
+  set_time_limit(120s)
+  tab = open_page(:laptop)
+  move_job(tab, 6, 6)
+  wait(1s)
+  point_to(tab, 38, 28)
+  tab.pointer_down()
+  expect tab.is_visible("Year 1: $68,000")
+  tab.press("escape")
+  tab.pointer_up()
+  expect tab.texts(news) == ["Moved job 6 from Year 2 to Year 6. It's now job 19."]
+  draw(tab, [(38, 28)])
+  expect lines(tab) == "" and total_of(tab) == "$283,250 for 20 jobs"
+}
+
+test "a stroke that the next one cuts short still has its line" {
+  tab = open_empty()
+  for key in ["space", "up", "up", "up"] { tab.press_in(surface, key) }
+  point_to(tab, 51, 29)
+  tab.pointer_down()
+  expect tab.texts(notice) == ["Homes and water can't be cleared, so they were skipped."]
+}
 
 // Each change that the page has a line about.
 type Change = dropped | started_over | took_example | trimmed | moved | painted_over_homes

@@ -4,8 +4,8 @@ import ./model/grid
 import ./model/painting { can_treat }
 import ./model/valley { valley }
 import ./test_helpers/browsing {
-  cleared, draw, go_to_year, open_empty, rows, save_elsewhere, surface, total_line,
-  wait_for_figures,
+  cleared, draw, example_total, go_to_year, listed_under, open_empty, open_page, rows,
+  save_elsewhere, surface, total_line, total_of, wait_for_figures,
 }
 
 with test_tabs
@@ -76,6 +76,20 @@ test "sorting the list by cost leaves each subtotal with its own year" {
     "Year 10 0.75 $6,000",
     "3 Cleared strip 400 m northeast of Alder Flat 0.75 $6,000 Buys nothing",
   ]
+}
+
+test "a folded year prints as its subtotal, and is still in the total and the download" {
+  set_time_limit(120s)
+  tab = open_page(:laptop)
+  tab.click("Year 1")
+  tab.click("Download CSV")
+  expect csv.rows(tab.downloads()[0].text(), ',')[1..].map(line => line[0])
+    == List.filled_by(19, i => "{i + 1}")
+
+  tab.set_printing(true)
+  expect tab.texts(rows)[0] == "Year 1 37.00 $66,000"
+  expect listed_under(tab, "Job") == List.filled_by(14, i => "{i + 6}")
+  expect total_of(tab) == example_total
 }
 
 // In each of the ten years, thirty cells are cleared, and none of them touches another.

@@ -65,6 +65,24 @@ async function moveDuringTrim() {
   return { news: text(".news"), total: text(".total"), focus: document.activeElement.ariaLabel };
 }
 
+// Drags from 32,26 to 38,26. The main button goes last, to show that these events can paint.
+async function otherButtons() {
+  await openWithFullYears(0);
+  const map = document.querySelector(".surface"), box = map.getBoundingClientRect(), report = {};
+  for (const [name, button, buttons] of [["right", 2, 2], ["middle", 1, 4], ["main", 0, 1]]) {
+    const send = (type, column, state) => map.dispatchEvent(new PointerEvent(type, {
+      bubbles: true, pointerId: 1, pointerType: "mouse", isPrimary: true, ...state,
+      clientX: box.x + box.width * (column + 0.5) / 96, clientY: box.y + box.height * 26.5 / 64,
+    }));
+    send("pointerdown", 32, { button, buttons });
+    send("pointermove", 38, { button: -1, buttons });
+    send("pointerup", 38, { button, buttons: 0 });
+    await new Promise(requestAnimationFrame);
+    report[name] = { total: text(".total"), can_undo: !document.querySelector("[aria-label=Undo]").disabled };
+  }
+  return report;
+}
+
 async function withoutWorkers() {
   if (scene == "broken_worker") Worker.prototype.postMessage = () => { throw Error("broken"); };
   await until(() => text(".progress")?.includes("couldn't"));
@@ -77,6 +95,14 @@ async function withoutWorkers() {
   };
 }
 
-({ longest_plan: longestPlan, move_during_trim: moveDuringTrim }[scene] ?? withoutWorkers)()
+const scenes = {
+  no_worker: withoutWorkers,
+  broken_worker: withoutWorkers,
+  longest_plan: longestPlan,
+  move_during_trim: moveDuringTrim,
+  other_buttons: otherButtons,
+};
+
+scenes[scene]()
   .catch(error => `${error}`)
   .then(report => fetch("/report", { method: "POST", body: JSON.stringify(report) }));

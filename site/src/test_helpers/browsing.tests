@@ -163,3 +163,9 @@ pub const example_total = "$281,250 for 19 jobs"
 
 // The link under "Where" in a job's row.
 pub fn place_of(job: Int) -> Text { css("tr:has([aria-label='Open job {job}']) .link") }
+
+pub fn move_job(tab: BrowserTab, job: Int, year: Int) {
+  tab.click("Open job {job}")
+  tab.type("Move to", "Year {year}")
+  tab.click("Move job")
+}
