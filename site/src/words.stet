@@ -1,4 +1,4 @@
-// How the page writes its figures.
+// How the page writes its figures, and what it says about a change.
 import ./model/forecast { Delay, Scenario, minutes }
 import ./model/step { Seconds, unreached }
 import ./model/grid { Cell }
@@ -29,29 +29,6 @@ pub fn scenario(shown: Scenario) -> Text {
 
 pub fn places(named: [Place]) -> Text { named.map(place => place.label).join(", ") }
 
-pub fn trimmed(jobs: Int, saved: Int) -> Text {
-  if jobs == 0 {
-    return "There's nothing to trim, since every job buys some time."
-  }
-
-  "The trim dropped {jobs.with_noun("job", "jobs")} and saved {dollars(saved)}. No headline changed."
-}
-
-// A move only saves money where the job lands on work that its new year already had.
-pub fn moved(job: Item, now: Item, saved: Int) -> Text {
-  news =
-    "Moved job {job.number} from {job.year_name} to {now.year_name}. It's now job {now.number}."
-  if saved == 0 { return news }
-  "{news} It takes the place of {dollars(saved)} of that year's work on the same ground."
-}
-
-pub fn not_moved(refusal: Refusal, year: Year) -> Text {
-  match refusal {
-    :stronger_work => "Nothing was moved. {year_name(year)} already has a stronger treatment on this job's ground, so the job can't go there whole."
-    :over_budget(excess) => "Nothing was moved. {year_name(year)} would be {dollars(excess)} over its budget of {dollars(yearly_budget)}."
-  }
-}
-
 // Breaks are lettered as a spreadsheet's columns are.
 pub fn letter(index: Int) -> Text {
   last = "{Char(u8(65 + index % 26))}"
@@ -78,3 +55,52 @@ table why_skipped(obstacle: Obstacle, treatment: Treatment) -> Str {
   :unsuited    | :thin  => "Only brush and timber can be thinned, so the rest was skipped."
   :unsuited    | :clear => "Homes and water can't be cleared, so they were skipped."
 }
+
+pub fn nothing_to_erase(year: Year) -> Text {
+  "There's no {year_name(year)} work there. Each year's work is erased in its own year."
+}
+
+pub const repeated_in_part = "This year's budget only covered some of last year's work."
+
+pub fn started_over(can_undo: Bool) -> Text {
+  "All ten years are empty now." + if can_undo { " Undo brings the plan back." } else { "" }
+}
+
+pub fn took_example(can_undo: Bool) -> Text {
+  "This is the example plan." + if can_undo { " Undo brings yours back." } else { "" }
+}
+
+pub fn dropped(job: Item) -> Text {
+  "Dropped job {job.number}, which saves {dollars(job.cost)}. Undo brings it back."
+}
+
+pub const too_late_to_drop = "The plan had just changed, so nothing was dropped."
+
+pub fn trimmed(jobs: Int, saved: Int) -> Text {
+  if jobs == 0 {
+    return "There's nothing to trim, since every job buys some time."
+  }
+
+  "The trim dropped {jobs.with_noun("job", "jobs")} and saved {dollars(saved)}. No headline changed."
+}
+
+pub const trim_overtaken = "The plan changed during the trim, so it dropped nothing."
+pub const trim_stopped = "The trim was stopped, so it dropped nothing."
+pub const trim_failed = "The trim couldn't be worked out, so it dropped nothing."
+
+// A move only saves money where the job lands on work that its new year already had.
+pub fn moved(job: Item, now: Item, saved: Int) -> Text {
+  news =
+    "Moved job {job.number} from {job.year_name} to {now.year_name}. It's now job {now.number}."
+  if saved == 0 { return news }
+  "{news} It takes the place of {dollars(saved)} of that year's work on the same ground."
+}
+
+pub fn not_moved(refusal: Refusal, year: Year) -> Text {
+  match refusal {
+    :stronger_work => "Nothing was moved. {year_name(year)} already has a stronger treatment on this job's ground, so the job can't go there whole."
+    :over_budget(excess) => "Nothing was moved. {year_name(year)} would be {dollars(excess)} over its budget of {dollars(yearly_budget)}."
+  }
+}
+
+pub const too_late_to_move = "The plan had just changed, so nothing was moved."

@@ -4,6 +4,7 @@ import ../model/grid { cells_a_hectare }
 import ../model/stroke { Width }
 import ../state/document
 import ../state/editing { Tool }
+import ../state/lines
 import ../words
 
 table advice(tool: Tool) -> Str {
@@ -52,8 +53,8 @@ pub view Toolbar() {
     </div>
   </div>
   <p class="advice" role="status">
-    <span class.covered={editing.notice is not none}>{advice(editing.tool)}</span>
-    if editing.notice is some(notice) { <span class="notice">{notice}</span> }
+    <span class.covered={lines.notice is not none}>{advice(editing.tool)}</span>
+    if lines.notice is some(notice) { <span class="notice">{notice}</span> }
   </p>
 }
 

@@ -9,6 +9,7 @@ import ../state/buying
 import ../state/document
 import ../state/dropping
 import ../state/editing
+import ../state/lines
 import ../state/viewing
 import ../words
 import ./job_figures { JobFigures }
@@ -116,7 +117,9 @@ pub view WorkTable() {
     </span>
   </p>
   <div class="goings-on">
-    <p class="news" role="status">{dropping.news}</p>
+    <p class="news" role="status">
+      {if dropping.run_trim.running { "Trimming…" } else { lines.news }}
+    </p>
     <Progress rows_left={@rows.count(row => row.minutes is none)}/>
   </div>
   <data_table.GroupedTable

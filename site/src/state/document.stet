@@ -5,26 +5,23 @@ import ../model/example { example }
 import ../model/plan { Plan }
 import ../model/valley { valley }
 import ../model/workable { workable_part }
+import ./lines
 
 const key = "fuel-break-plan"
 
 var history = undo.History<Plan>.new(max_steps: 200)
-
-// This goes up at each change, Undo and Redo, in any tab, even if the plan is one that it was
-// before.
-var revision = 0
 
 live saved = storage.slot(key, example, on.outside_change: hear_other_tab())
 
 // After another tab has changed the plan, Undo would erase that tab's work.
 fn hear_other_tab() {
   @history.clear()
-  @revision += 1
+  lines.hear(:plan_changed)
 }
 
 fn save(plan: Plan) {
   @saved.set(plan)
-  @revision += 1
+  lines.hear(:plan_changed)
 }
 
 // Everything that's drawn, costed or changed starts from this, and never from what's saved.
@@ -86,13 +83,4 @@ pub fn undo_step() {
 pub fn redo_step() {
   var restored = newest_plan()
   if @history.redo(edit restored) { save(restored) }
-}
-
-// A line about the latest change. Its text can only be read until the next.
-pub type Remark { text: Text, revision: Int }
-
-pub fn remark(text: Str) -> Remark { Remark { text, revision: @revision } }
-
-pub fn text_of(said: Remark?) -> Text? {
-  if said is some(it) and it.revision == @revision { it.text } else { none }
 }

@@ -6,55 +6,20 @@ import ../model/valley { valley }
 import ../trim { Trimmed, trim }
 import ../words
 import ../work_list { Item }
-import ./document { Remark }
+import ./document
 import ./editing
-
-// A word about the last try. That a trim was overtaken stays true whatever happens next.
-type News = plain(Remark) | promising_undo(Remark) | trim_overtaken
-
-var latest: News? = none
-
-// A move shares the line. Its word is kept apart, so that a trim which it overtakes can't replace
-// it.
-var about_move: Remark? = none
-
-pub live news = if run_trim.running {
-  "Trimming…"
-} else {
-  [document.text_of(@about_move), text_of(@latest)].filter_map(it => it).join(" ")
-}
-
-fn text_of(news: News?) -> Text? {
-  match try news {
-    :plain(remark) | :promising_undo(remark) => document.text_of(remark)
-    :trim_overtaken => "The plan changed during the trim, so it dropped nothing."
-  }
-}
-
-fn say(text: Str) {
-  (@about_move, @latest) = (none, :plain(document.remark(text)))
-}
-
-pub fn say_of_move(text: Str) { (@about_move, @latest) = (document.remark(text), none) }
-
-// Once a stroke has begun, Undo would take that back instead.
-task withdraw_promise {
-  run while editing.stroke is not none
-
-  if @latest is some(:promising_undo(_)) { @latest = none }
-}
+import ./lines
 
 // Returns false if the list was out of date, since the job may then buy more than its row said.
 pub fn drop(job: Item) -> Bool {
   listed = copy document.plan
   editing.move_on()
   if not document.replace_if_still(listed, listed.without(job.year, job.cells)) {
-    say("The plan had just changed, so nothing was dropped.")
+    lines.say(:failed_drop, words.too_late_to_drop)
     return false
   }
 
-  text = "Dropped job {job.number}, which saves {words.dollars(job.cost)}. Undo brings it back."
-  (@about_move, @latest) = (none, :promising_undo(document.remark(text)))
+  lines.say(:drop, words.dropped(job))
   true
 }
 
@@ -67,11 +32,9 @@ pub action run_trim() {
   plan = document.newest_plan()
   match await race(() => await trim_in_worker(plan), () => await change_from(plan)) {
     :finished(trimmed) if document.replace_if_still(plan, trimmed.plan) =>
-      say(words.trimmed(trimmed.dropped.size, plan.cost() - trimmed.plan.cost()))
-
-    // Whoever changed the plan may make several more strokes before they look here.
-    :finished(_) | :overtaken => @latest = :trim_overtaken
-    :failed => say("The trim couldn't be worked out, so it dropped nothing.")
+      lines.say(:trim, words.trimmed(trimmed.dropped.size, plan.cost() - trimmed.plan.cost()))
+    :finished(_) | :overtaken => lines.say(:overtaken_trim, words.trim_overtaken)
+    :failed => lines.say(:trim, words.trim_failed)
   }
 }
 
@@ -91,5 +54,5 @@ fn change_from(plan: Plan) -> Ending {
 
 pub fn stop_trim() {
   run_trim.stop()
-  say("The trim was stopped, so it dropped nothing.")
+  lines.say(:trim, words.trim_stopped)
 }

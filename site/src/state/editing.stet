@@ -6,7 +6,8 @@ import ../model/plan { Plan, Year, year_count }
 import ../model/stroke { Ink, Stroke, Width }
 import ../model/valley { valley }
 import ../words
-import ./document { Remark }
+import ./document
+import ./lines
 
 pub table Tool | label: Str | ink: Ink?      | usual_width: Width {
   look         | "Look"     | none           | :narrow
@@ -32,15 +33,9 @@ pub live draft = if @stroke is some(stroke) {
   document.plan
 }
 
-// A word about the last change, such as why some of a stroke was skipped.
-var remark: Remark? = none
-pub live notice = document.text_of(@remark)
-
-fn say(text: Str) { @remark = document.remark(text) }
-
 // A stroke that's under way already looks like part of the plan, so doing something else keeps it.
 pub fn move_on() {
-  @remark = none
+  lines.hear(:moved_on)
   finish_stroke()
 }
 
@@ -66,6 +61,7 @@ pub fn move_cursor(to: Cell?) {
 
 pub fn begin_stroke(at: Cell) {
   ink = @tool.ink else return
+  lines.hear(:stroke_begun)
   move_on()
   @stroke = Stroke(ink, @year, @width, at)
   @cursor = at
@@ -73,7 +69,7 @@ pub fn begin_stroke(at: Cell) {
 
 pub fn abandon_stroke() {
   @stroke = none
-  @remark = none
+  lines.hear(:moved_on)
 }
 
 pub fn finish_stroke() {
@@ -83,14 +79,14 @@ pub fn finish_stroke() {
     outcome = finished.applied_to(plan, valley)
     complaint = match finished.ink {
       :treat(treatment) => words.skipped(outcome.obstacles, treatment)
-      :erase if outcome.plan == plan => "There's no {words.year_name(@year)} work there. Each year's work is erased in its own year."
+      :erase if outcome.plan == plan => words.nothing_to_erase(@year)
       :erase => none
     }
 
     plan = outcome.plan
   })
 
-  if complaint is some(text) { say(text) }
+  if complaint is some(text) { lines.say(:editing, text) }
 }
 
 // In the middle of a stroke, that's the step to take back.
@@ -111,18 +107,15 @@ fn step_through_history(take_step: fn()) {
   if not changed.has(@year) { @year = changed.first() else @year }
 }
 
-pub fn start_over() {
-  replace_plan(Plan.empty(), "All ten years are empty now.", "Undo brings the plan back.")
-}
+pub fn start_over() { replace_plan(Plan.empty(), words.started_over) }
 
-pub fn load_example() {
-  replace_plan(example, "This is the example plan.", "Undo brings yours back.")
-}
+pub fn load_example() { replace_plan(example, words.took_example) }
 
 // There's no step to undo if another tab has done the same while the planner was being asked.
-fn replace_plan(next: Plan, news: Str, promise: Str) {
+fn replace_plan(next: Plan, sentence: fn(Bool) -> Text) {
   choose_year(0)
-  say(if document.change(it => it = next) { "{news} {promise}" } else { news })
+  can_undo = document.change(it => it = next)
+  lines.say(:editing, sentence(can_undo))
 }
 
 pub live can_repeat = @year > 0 and not document.plan.seasons[@year - 1].work.is_empty()
@@ -134,7 +127,5 @@ pub fn repeat_last_year() {
     ran_out = painting.repeat_last_year(edit plan, valley, @year).has(:over_budget)
   })
 
-  if ran_out {
-    say("This year's budget only covered some of last year's work.")
-  }
+  if ran_out { lines.say(:editing, words.repeated_in_part) }
 }

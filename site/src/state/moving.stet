@@ -4,8 +4,8 @@ import ../move { Refusal, with_job_moved }
 import ../words
 import ../work_list { Item, work_list }
 import ./document
-import ./dropping
 import ./editing
+import ./lines
 
 pub type Ending = moved(now: Item) | refused(Refusal) | out_of_date
 
@@ -28,8 +28,8 @@ pub fn move(job: Item, year: Year) -> Ending {
   })
 
   match ending {
-    :moved(now) => dropping.say_of_move(words.moved(job, now, listed.cost() - document.plan.cost()))
-    :out_of_date => dropping.say_of_move("The plan had just changed, so nothing was moved.")
+    :moved(now) => lines.say(:move, words.moved(job, now, listed.cost() - document.plan.cost()))
+    :out_of_date => lines.say(:move, words.too_late_to_move)
     :refused(_) => {}
   }
 
