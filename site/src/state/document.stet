@@ -54,8 +54,8 @@ task look_before_showing {
 }
 
 // Saves a change as one step to undo. Returns false, and adds no step, if the plan comes out the
-// same.
-pub fn change(make_change: fn(edit Plan)) -> ignorable Bool {
+// same. If `make_change` fails, nothing is saved.
+pub fn change<E>(make_change: fn(edit Plan) fails E) -> ignorable Bool {
   var next = newest_plan()
   make_change(edit next)
   if next == @plan { return false }
@@ -65,11 +65,11 @@ pub fn change(make_change: fn(edit Plan)) -> ignorable Bool {
 }
 
 // For a change that only makes sense for one plan. Returns false if that's no longer the newest.
-pub fn replace_if_still(expected: Plan, next: Plan) -> Bool {
+pub fn change_if_still<E>(expected: Plan, make_change: fn(edit Plan) fails E) -> Bool {
   var is_expected = false
   change(newest => {
     is_expected = newest == expected
-    if is_expected { newest = next }
+    if is_expected { make_change(edit newest) }
   })
 
   is_expected

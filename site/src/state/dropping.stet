@@ -10,11 +10,10 @@ import ./document
 import ./editing
 import ./lines
 
-// Returns false if the list was out of date, since the job may then buy more than its row said.
+// Returns false if the list was out of date.
 pub fn drop(job: Item) -> Bool {
-  listed = copy document.plan
-  editing.move_on()
-  if not document.replace_if_still(listed, listed.without(job.year, job.cells)) {
+  rest = document.plan.without(job.year, job.cells)
+  if not editing.change_as_listed(it => it = rest) {
     lines.say(:failed_drop, words.too_late_to_drop)
     return false
   }
@@ -31,7 +30,7 @@ pub action run_trim() {
   editing.move_on()
   plan = document.newest_plan()
   match await race(() => await trim_in_worker(plan), () => await change_from(plan)) {
-    :finished(trimmed) if document.replace_if_still(plan, trimmed.plan) =>
+    :finished(trimmed) if document.change_if_still(plan, it => it = trimmed.plan) =>
       lines.say(:trim, words.trimmed(trimmed.dropped.size, plan.cost() - trimmed.plan.cost()))
     :finished(_) | :overtaken => lines.say(:overtaken_trim, words.trim_overtaken)
     :failed => lines.say(:trim, words.trim_failed)

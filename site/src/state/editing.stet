@@ -39,6 +39,15 @@ pub fn move_on() {
   finish_stroke()
 }
 
+// For a change to a job in the work list. Returns false, and does nothing, if a stroke that was
+// under way or another tab has left the list behind. The job may then have other cells, buy more
+// than its row said, or be gone.
+pub fn change_as_listed<E>(make_change: fn(edit Plan) fails E) -> Bool {
+  listed = copy document.plan
+  move_on()
+  document.change_if_still(listed, make_change)
+}
+
 pub fn choose_year(chosen: Year) {
   move_on()
   @year = chosen

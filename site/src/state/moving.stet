@@ -10,28 +10,18 @@ import ./lines
 pub type Ending = moved(now: Item) | refused(Refusal) | out_of_date
 
 pub fn move(job: Item, year: Year) -> Ending {
-  listed = copy document.plan
-  editing.move_on()
-
-  // In a newer plan the job may have other cells, or be gone.
-  var ending = Ending.out_of_date
-  document.change(plan => {
-    if plan != listed { return }
-    plan = with_job_moved(plan, job, year) catch refusal {
-      ending = :refused(refusal)
-      return
-    }
-
-    now = work_list(plan).first_where(it => it.year == year and it.cells.has(job.middle))
-      else panic("a moved job is in its new year")
-    ending = :moved(now)
-  })
-
-  match ending {
-    :moved(now) => lines.say(:move, words.moved(job, now, listed.cost() - document.plan.cost()))
-    :out_of_date => lines.say(:move, words.too_late_to_move)
-    :refused(_) => {}
+  old_cost = document.plan.cost()
+  is_moved = editing.change_as_listed(it => it = with_job_moved(it, job, year)) catch refusal {
+    return :refused(refusal)
   }
 
-  ending
+  if not is_moved {
+    lines.say(:move, words.too_late_to_move)
+    return :out_of_date
+  }
+
+  now = work_list(document.plan).first_where(it => it.year == year and it.cells.has(job.middle))
+    else panic("a moved job is in its new year")
+  lines.say(:move, words.moved(job, now, old_cost - document.plan.cost()))
+  :moved(now)
 }
