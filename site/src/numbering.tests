@@ -79,8 +79,8 @@ test "jobs that are joined take the earliest one's place, and one that replaces 
 }
 
 test "a plan that an earlier version saved opens with the numbers that it had" {
-  // The first job was grown after the second was painted. The lake's cell is left out, and the
-  // last one has always taken its place.
+  // The first job was grown after the second was painted. The lake's cell, 3428, is left out, and
+  // `workable_part` puts the last one in its place.
   cells: List<Int> =
     each([2528, 2720, 2529, 2912, 2913, 2914], [3428, 2720, 2912, 2913, 2914, 2528, 2529])
   tab = open_page(saved: saved_with(cells.map(cell => (cell, Text("clear")))))

@@ -16,6 +16,8 @@ pub spec fn charge_for(job: Job, cell: Cell) -> Int {
   job.treatment.price * times_in(job.cells, cell)
 }
 
+// The jobs come in the order that they're numbered: strips, thinning and then grazing, and each of
+// those by where their first cells are in `season.work`.
 pub fn jobs_in(season: Season) -> List<Job> {
   // The jobs charge for each treated cell exactly once, at its own price, and for no other cell.
   claim every cell: Cell {
@@ -29,9 +31,9 @@ pub fn jobs_in(season: Season) -> List<Job> {
   jobs_with(season, :clear) + jobs_with(season, :thin) + jobs_with(season, :graze)
 }
 
-// Jobs are numbered by their first cells, so one that loses a cell could fall behind newer ones,
-// and work that takes a cell over could come ahead of older ones. This gives each job the place of
-// the earliest that it carries on from `before`, and puts new ones last.
+// A job that loses its first cell could fall behind newer ones, and work that takes a cell over
+// could come ahead of older ones. This gives each job the place of the earliest that it carries on
+// from `before`, and puts new ones last.
 pub fn keep_jobs_in_order(edit season: Season, before: Season) {
   claim every cell: Cell { season.work.get(cell) == (old season).work.get(cell) }
   claim season.cost() == (old season).cost()

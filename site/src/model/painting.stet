@@ -162,15 +162,3 @@ pub fn repeat_last_year(edit plan: Plan, land: Land, year: Year) -> Set<Obstacle
   keep_jobs_in_order(edit plan.seasons[year], untouched)
   obstacles
 }
-
-pub fn erase(edit plan: Plan, year: Year, cells: [Cell]) {
-  claim plan.differs_only_in(year, old plan)
-  claim is_erased(plan.seasons[year], (old plan).seasons[year], cells)
-
-  edit season = plan.seasons[year]
-  for done, cell in cells {
-    invariant is_erased(season, (old plan).seasons[year], cells[..done])
-
-    season.erase(cell)
-  }
-}

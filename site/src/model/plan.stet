@@ -10,6 +10,11 @@ pub const yearly_budget = 80_000
 pub type Year = Int where 0 <= it < year_count
 
 // One year's work. A cell has at most one entry in the map, so it can only be charged once.
+//
+// The map's order matters, though `==` ignores it, and it's saved with the plan. The jobs of each
+// treatment are numbered in the order of their first cells here. A new cell goes last, and no
+// method but `put_first` and `swap_out` moves another. So taking out a whole job leaves the rest in
+// order, and any other change has to end with `jobs.keep_jobs_in_order`.
 pub type Season { pub readonly work: Map<Cell, Treatment> = Map() }
   claim @work.values().sum(treatment => treatment.price) <= yearly_budget
 
@@ -64,16 +69,27 @@ pub fn Season.treat(edit self, cell: Cell, treatment: Treatment) -> Bool {
   true
 }
 
-pub fn Season.erase(edit self, cell: Cell) {
+// The rest stay in order.
+pub fn Season.erase(edit self, cells: [Cell]) {
+  claim every cell: Cell {
+    @work.get(cell) == if cells.has(cell) { none } else { (old @work).get(cell) }
+  }
+
+  // A stroke can sweep thousands of cells that have no work, and those needn't be searched.
+  treated = cells.filter(cell => @work.has(cell))
+  @work.retain((cell, _) => not treated.has(cell))
+}
+
+// Erases a cell, and puts the last one in its place, which can renumber the jobs. It's only for
+// `workable_part`, which says why.
+pub fn Season.swap_out(edit self, cell: Cell) {
   claim not @work.has(cell) and @cost() == old @cost() - old @price_of(cell)
   claim every other: Cell { other == cell or @work.get(other) == (old @work).get(other) }
 
   @work.swap_remove(cell)
 }
 
-fn Season.erase_all(edit self, cells: [Cell]) { @work.retain((cell, _) => not cells.has(cell)) }
-
-// Changes only the order of the work, which is what numbers the jobs.
+// Changes only the order of the work.
 pub fn Season.put_first(edit self, cells: [Cell]) {
   claim every cell: Cell { @work.get(cell) == (old @work).get(cell) }
   claim @cost() == old @cost()
@@ -107,7 +123,7 @@ pub fn Plan.is_empty(self) -> Bool { @seasons.all(season => season.work.is_empty
 
 pub fn Plan.cost(self) -> Int { @seasons.sum(season => season.cost()) }
 
-// Takes some cells out of one year. The rest stay in order, since that's what numbers the jobs.
+// A copy of the plan, with some cells erased from one year.
 pub fn Plan.without(self, year: Year, cells: [Cell]) -> Plan {
   claim result.differs_only_in(year, self) and @includes(result)
   claim every cell: Cell {
@@ -116,7 +132,7 @@ pub fn Plan.without(self, year: Year, cells: [Cell]) -> Plan {
   }
 
   var rest = copy self
-  rest.seasons[year].erase_all(cells)
+  rest.seasons[year].erase(cells)
   rest
 }
 

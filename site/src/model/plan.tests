@@ -2,7 +2,7 @@ test "a cell that's treated again in the same year is charged once, for its stro
   var season = Season {}
   for treatment in [Treatment.graze, :graze, :thin, :graze] { expect season.treat(7, treatment) }
   expect season.cost() == 500 and season.work.get(7) == :thin
-  season.erase(7)
+  season.erase([7])
   expect season.cost() == 0
 }
 

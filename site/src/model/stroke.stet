@@ -104,7 +104,7 @@ pub fn Stroke.applied_to(self, take plan: Plan, land: Land) -> Outcome {
   match @ink {
     :treat(treatment) =>
       outcome.obstacles = painting.paint(edit outcome.plan, land, @year, treatment, cells)
-    :erase => painting.erase(edit outcome.plan, @year, cells)
+    :erase => outcome.plan.seasons[@year].erase(cells)
   }
 
   keep_jobs_in_order(edit outcome.plan.seasons[@year], untouched)

@@ -2,7 +2,7 @@
 // been edited by hand, or made for another version of the valley.
 import ./grid { Cell, cell_meters, squared_distance }
 import ./land { Land }
-import ./painting { can_treat }
+import ./painting { can_treat, is_erased }
 import ./places { Strike }
 import ./plan { Plan, Season, Year, year_count }
 import ./treatment { Treatment }
@@ -34,10 +34,25 @@ pub fn workable_part(take plan: Plan, land: Land) -> Plan {
       }
     }
 
-    painting.erase(edit plan, year, unworkable_cells(plan.seasons[year], land))
+    leave_out(edit plan, year, unworkable_cells(plan.seasons[year], land))
   }
 
   plan
+}
+
+// This is the one removal that doesn't keep the jobs in order: the year's last cell takes the place
+// of each that goes. A saved plan has always been read that way, and is read afresh at each visit,
+// so `Season.erase` here would change job numbers that a planner may already have printed.
+fn leave_out(edit plan: Plan, year: Year, cells: [Cell]) {
+  claim plan.differs_only_in(year, old plan)
+  claim is_erased(plan.seasons[year], (old plan).seasons[year], cells)
+
+  edit season = plan.seasons[year]
+  for done, cell in cells {
+    invariant is_erased(season, (old plan).seasons[year], cells[..done])
+
+    season.swap_out(cell)
+  }
 }
 
 spec fn workable_at(season: Season, land: Land, cell: Cell) -> Treatment? {
