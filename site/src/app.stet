@@ -13,6 +13,7 @@ import ./panels/saved_plan { SavedPlanAlert }
 import ./panels/years { Years }
 import ./panels/toolbar { Toolbar }
 import ./commands
+import ./double_clicks
 import ./map/map { ValleyMap }
 import ./panels/fire_controls { FireControls }
 
@@ -35,6 +36,7 @@ view Page() {
         <Guide/>
       </div>
     </main>
+    <double_clicks.Shield/>
     <dialog.ConfirmDialog/>
     <tooltips.Tooltips/>
   </div>

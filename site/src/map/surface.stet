@@ -4,9 +4,10 @@ import page
 import extra/gestures
 import extra/zoomable { Zoom }
 import extra/zoomable/zoom { Extent }
+import ../double_clicks
 import ../model/grid { Cell, cell_at, columns, rows, shifted }
 import ../state/editing
-import ./double_clicks
+import ../state/viewing
 import ./framing { showing }
 import ./paths
 
@@ -121,7 +122,7 @@ pub view Surface(edit zoom: Zoom, children: view()) {
   }
 
   <svg
-    id="valley-map"
+    id={viewing.map_id}
     class="surface"
     class.painting={editing.tool != :look}
     class.pinching={@is_pinching}

@@ -1,6 +1,7 @@
 // A row about a place or a break, with when fire gets there. `untreated` introduces the time that
 // the gain is measured from.
 import ../model/forecast { Delay }
+import ../state/viewing
 import ../words
 
 pub view Card(
@@ -16,7 +17,7 @@ pub view Card(
   // On a phone, the map that a card changes is out of sight above it.
   fn choose() {
     on.choose()
-    Window.scroll_into_view("valley-map")
+    Window.scroll_into_view(viewing.map_id)
   }
 
   <li ...>

@@ -1,4 +1,5 @@
 // Picks another year for an open job, and moves it there.
+import ../double_clicks
 import ../model/plan { Year, year_count }
 import ../state/document
 import ../state/moving
@@ -37,33 +38,10 @@ pub view MoveForm(job: Item, on.done: Item) {
     </label>
     <button
       disabled={@picked is none}
-      on.click={if event.click_count > 0 { shield(event.client_x, event.client_y) }}
+      on.click={if event.click_count > 0 { double_clicks.shield(event.client_x, event.client_y) }}
     >
       "Move job"
     </button>
     if @why_not != "" { <p class="refusal danger" role="alert">{@why_not}</p> }
   </form>
-}
-
-var shielded: (F64, F64)? = none
-
-action shield(x: F64, y: F64) {
-  restart if running
-
-  @shielded = (x, y)
-  await sleep(500ms)
-  @shielded = none
-}
-
-// The job closes at the first half of a double click. This takes the second half, which would
-// otherwise take the focus from the job's number.
-pub view DoubleClickShield() {
-  if @shielded is some((x, y)) {
-    <div
-      class="shield"
-      style.left="{x}px"
-      style.top="{y}px"
-      on.mousedown={event.prevent_default()}
-    ></div>
-  }
 }

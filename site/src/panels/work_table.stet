@@ -13,7 +13,6 @@ import ../state/lines
 import ../state/viewing
 import ../words
 import ./job_figures { JobFigures }
-import ./move_form { DoubleClickShield }
 import ../work_list { Item, Worths, as_csv, subtotal, total, work_list }
 
 // The two numbers are what the table sorts by. They're none until the job has been worked out.
@@ -185,7 +184,6 @@ pub view WorkTable() {
   if @opened is some(job) {
     <JobFigures job={job} on.close={@opened_id = none} on.done={follow(value)}/>
   }
-  <DoubleClickShield/>
 }
 
 // It's one button, so that it keeps the focus. A double click would start a trim only to stop it.

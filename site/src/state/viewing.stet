@@ -32,9 +32,11 @@ pub fn show_break(cell: Cell, delay: Delay?) {
 
 fn show_arrival(delay: Delay) { set_clock(min(minutes(delay.planned) + 1, last_minute)) }
 
+pub const map_id: Literal = "valley-map"
+
 // The tables are below the map, so after one of them changes it, it has to be brought into view.
 pub fn return_to_map() {
-  Window.focus("valley-map")
+  Window.focus(map_id)
   Window.scroll_to("top")
 }
 
