@@ -1,7 +1,14 @@
 // Which part of the map to show, so that some cells are in sight.
 import extra/zoomable { Zoom }
-import ../model/grid { Cell, column_of, columns, row_of, rows }
+import ../model/grid { Cell, cell_at, column_of, columns, row_of, rows }
 import ../model/places { Area }
+
+// `x` and `y` go from 0 to 1 across the map.
+pub fn cell_near(x: F64, y: F64) -> Cell {
+  column = (x * columns).floor().to_int_clamped(0, columns - 1)
+  row = (y * rows).floor().to_int_clamped(0, rows - 1)
+  cell_at(column, row)
+}
 
 // This many cells are kept in sight around them, which fits the widest brush.
 const margin = 3

@@ -1,27 +1,21 @@
 // The map, with all of its layers.
-import extra/zoomable { Zoom, Zoomable }
-import ../model/places { Area }
 import ../state/results
 import ./burn { Burn, WildFront }
-import ./framing { showing_all }
+import ./frame { Frame }
 import ./markers { ScaleBar, Strikes, WindVane }
 import ./labels { Labels }
 import ./readout { Readout }
 import ./routes { Routes }
-import ./surface { Surface, closest_zoom }
+import ./surface { Surface }
 import ./terrain { Settlements, Terrain }
 import ./work { Brush, FreshWork, Hatching, OldWork }
 
-var zoom = Zoom.new()
-
-pub fn bring_into_view(cells: Area) { @zoom = showing_all(@zoom, cells) }
-
 pub view ValleyMap() {
   <div class="frame">
-    <Zoomable label="Map" most={closest_zoom} zoom={edit @zoom}>
+    <Frame>
       <div class="map">
         <Terrain/>
-        <Surface zoom={edit @zoom}>
+        <Surface>
           <Hatching/>
           <Burn fire={results.fire}>
             <OldWork/>
@@ -37,7 +31,7 @@ pub view ValleyMap() {
           <Brush/>
         </Surface>
       </div>
-    </Zoomable>
+    </Frame>
     <Readout/>
   </div>
 }

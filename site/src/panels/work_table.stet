@@ -3,7 +3,7 @@ import browser
 import fields
 import icons { Icon }
 import extra/data_table
-import ../map/map { bring_into_view }
+import ../map/frame { bring_into_view }
 import ../model/plan { yearly_budget }
 import ../state/buying
 import ../state/document
