@@ -6,9 +6,9 @@ import ./model/places { Place }
 import ./model/plan { Plan, Year }
 import ./model/survey { Survey }
 import ./model/worth { Worth }
-import ./work_list { Item, work_list }
+import ./work_list { ListedJob, work_list }
 
-pub type Appraisal { survey: Survey, waiting: List<Item> }
+pub type Appraisal { survey: Survey, waiting: List<ListedJob> }
 
 pub fn Appraisal.new(land: Land, plan: Plan) -> Appraisal {
   claim result.survey.is_of(land, plan)
@@ -18,7 +18,7 @@ pub fn Appraisal.new(land: Land, plan: Plan) -> Appraisal {
 }
 
 // The next job in the list's order, with what it buys.
-pub fn Appraisal.next(edit self) -> (Item, Worth)? {
+pub fn Appraisal.next(edit self) -> (ListedJob, Worth)? {
   spec land = (old @survey).land
   spec plan = (old @survey).plan
   claim identical(@survey, old @survey)

@@ -4,24 +4,24 @@ import ./model/jobs { keep_jobs_in_order }
 import ./model/land { Land }
 import ./model/plan { Plan, Season, Year, yearly_budget }
 import ./model/workable { is_workable }
-import ./work_list { Item }
+import ./work_list { ListedJob }
 
 pub type Refusal = stronger_work | over_budget(excess: Int)
 
-spec fn has_stronger_work(season: Season, job: Item) -> Bool {
+spec fn has_stronger_work(season: Season, job: ListedJob) -> Bool {
   any cell in job.cells {
     season.work.get(cell) is some(there) and Int(there) > Int(job.treatment)
   }
 }
 
 // What a year would cost if each of the job's cells were charged at the job's price.
-spec fn cost_with(season: Season, job: Item) -> Int {
+spec fn cost_with(season: Season, job: ListedJob) -> Int {
   season.cost()
     + Set.of(job.cells).map(cell => cell).sum(cell => job.treatment.price - season.price_of(cell))
 }
 
 // As in painting, the job takes the place of weaker work, and no cell is charged twice.
-pub fn with_job_moved(plan: Plan, job: Item, year: Year) -> Plan {
+pub fn with_job_moved(plan: Plan, job: ListedJob, year: Year) -> Plan {
   require year != job.year
 
   // It's refused only for stronger work in the way, or for want of money.
@@ -63,7 +63,7 @@ pub fn with_job_moved(plan: Plan, job: Item, year: Year) -> Plan {
   moved
 }
 
-fn with_whole(season: Season, job: Item) -> Season {
+fn with_whole(season: Season, job: ListedJob) -> Season {
   claim fails == (has_stronger_work(season, job) or cost_with(season, job) > yearly_budget)
   claim if succeeds {
     every cell: Cell {

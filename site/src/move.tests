@@ -70,7 +70,7 @@ fn crowded_plan(seed: u16) -> Plan {
 }
 
 // Tries the README's rules on one move, with the work written out as plain rows.
-fn check_move(plan: Plan, job: Item, year: Year) {
+fn check_move(plan: Plan, job: ListedJob, year: Year) {
   rows_of = plan.seasons.map(season => season.work.map((cell, treatment) => (cell, treatment)))
   var expected = copy rows_of
   for changed in [job.year, year] { expected[changed].retain(row => not job.cells.has(row.0)) }

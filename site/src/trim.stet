@@ -5,12 +5,12 @@ import ./model/places { Place }
 import ./model/plan { Plan, Year }
 import ./model/survey { Survey, less_work_never_raises_a_card }
 import ./model/worth { Worth, no_minutes_means_no_figure }
-import ./work_list { Item, work_list }
+import ./work_list { ListedJob, work_list }
 
-pub data Trimmed { plan: Plan, dropped: List<Item> }
+pub data Trimmed { plan: Plan, dropped: List<ListedJob> }
 
 // All of these jobs' cells have gone from their own years, and nothing else has changed.
-spec fn lacks_just(rest: Plan, plan: Plan, jobs: [Item]) -> Bool {
+spec fn lacks_just(rest: Plan, plan: Plan, jobs: [ListedJob]) -> Bool {
   every year: Year {
     every cell: Cell {
       rest.seasons[year].work.get(cell)
@@ -38,7 +38,7 @@ spec fn has_same_headlines(land: Land, plan: Plan, other: Plan) -> Bool {
   }
 }
 
-spec fn buys_something(job: Item, land: Land, plan: Plan) -> Bool {
+spec fn buys_something(job: ListedJob, land: Land, plan: Plan) -> Bool {
   every whole: Survey {
     every rest: Survey {
       if whole.is_of(land, plan) and rest.is_of(land, plan.without(job.year, job.cells)) {
@@ -61,7 +61,7 @@ pub fn trim(land: Land, plan: Plan) -> Trimmed {
       or job.is_true_of(result.plan) and buys_something(job, land, result.plan)
   }
 
-  var survey = Survey(land, plan), dropped = List<Item>()
+  var survey = Survey(land, plan), dropped = List<ListedJob>()
   spec first = survey
   listed = work_list(plan)
   jobs = dearest_first(listed)
@@ -104,7 +104,7 @@ pub fn trim(land: Land, plan: Plan) -> Trimmed {
 }
 
 // Of jobs that cost the same, the one that's later in the list comes first.
-fn dearest_first(jobs: [Item]) -> List<Item> {
+fn dearest_first(jobs: [ListedJob]) -> List<ListedJob> {
   claim is_permutation(result, jobs)
   claim every i in 1..result.size { result[i - 1].cost >= result[i].cost }
 
@@ -112,7 +112,7 @@ fn dearest_first(jobs: [Item]) -> List<Item> {
 }
 
 // No part of the plan that lacks this job has all of the first survey's cards.
-spec fn is_needed(job: Item, plan: Plan, first: Survey) -> Bool {
+spec fn is_needed(job: ListedJob, plan: Plan, first: Survey) -> Bool {
   every less: Survey {
     if identical(less.land, first.land) and plan.without(job.year, job.cells).includes(less.plan) {
       not has_same_cards(less, first)
@@ -120,7 +120,7 @@ spec fn is_needed(job: Item, plan: Plan, first: Survey) -> Bool {
   }
 }
 
-proof fn found_needed(job: Item, survey: Survey, rest: Survey, first: Survey) {
+proof fn found_needed(job: ListedJob, survey: Survey, rest: Survey, first: Survey) {
   require identical(survey.land, first.land) and has_same_cards(survey, first)
   require rest.is_within(survey) and identical(rest.plan, survey.plan.without(job.year, job.cells))
   require not has_same_cards(rest, survey)
@@ -134,7 +134,7 @@ proof fn found_needed(job: Item, survey: Survey, rest: Survey, first: Survey) {
   }
 }
 
-proof fn still_needed(job: Item, plan: Plan, rest: Plan, first: Survey) {
+proof fn still_needed(job: ListedJob, plan: Plan, rest: Plan, first: Survey) {
   require is_needed(job, plan, first) and plan.includes(rest)
   claim is_needed(job, rest, first)
 
@@ -159,7 +159,7 @@ proof fn same_cards_same_headlines(survey: Survey, first: Survey) {
   same_plan_same_cards(first)
 }
 
-proof fn a_needed_job_buys_something(job: Item, survey: Survey, first: Survey) {
+proof fn a_needed_job_buys_something(job: ListedJob, survey: Survey, first: Survey) {
   require identical(survey.land, first.land) and has_same_cards(survey, first)
   require is_needed(job, survey.plan, first)
   claim buys_something(job, survey.land, survey.plan)
@@ -168,12 +168,18 @@ proof fn a_needed_job_buys_something(job: Item, survey: Survey, first: Survey) {
 }
 
 // A cell is only charged once a year, so no job that went had a cell of one that stayed.
-proof fn the_rest_are_whole(job: Item, dropped: [Item], listed: [Item], plan: Plan, rest: Plan) {
+proof fn the_rest_are_whole(
+  job: ListedJob,
+  dropped: [ListedJob],
+  listed: [ListedJob],
+  plan: Plan,
+  rest: Plan,
+) {
   require lacks_just(rest, plan, dropped) and listed.has(job) and not dropped.has(job)
   require (every gone in dropped { listed.has(gone) })
-    and every item in listed { item.is_true_of(plan) }
+    and every it in listed { it.is_true_of(plan) }
   require every cell: Cell {
-    listed.sum(item => item.charge_for(job.year, cell)) == plan.seasons[job.year].price_of(cell)
+    listed.sum(it => it.charge_for(job.year, cell)) == plan.seasons[job.year].price_of(cell)
   }
 
   claim job.is_true_of(rest)
@@ -185,8 +191,14 @@ proof fn the_rest_are_whole(job: Item, dropped: [Item], listed: [Item], plan: Pl
   }
 }
 
-proof fn two_charges_add_up(items: [Item], one: Item, other: Item, year: Year, cell: Cell) {
-  require items.has(one) and items.has(other) and one != other
-  claim items.sum(item => item.charge_for(year, cell))
+proof fn two_charges_add_up(
+  jobs: [ListedJob],
+  one: ListedJob,
+  other: ListedJob,
+  year: Year,
+  cell: Cell,
+) {
+  require jobs.has(one) and jobs.has(other) and one != other
+  claim jobs.sum(it => it.charge_for(year, cell))
     >= one.charge_for(year, cell) + other.charge_for(year, cell)
 }

@@ -3,7 +3,7 @@ import ./model/valley { valley }
 import ./test_helpers/plans { minutes_bought, plan_of_strips, scattered_plan, twin_strips }
 import ./test_helpers/reference
 
-fn numbers(jobs: [Item]) -> List<Text> { jobs.map(job => job.number) }
+fn numbers(jobs: [ListedJob]) -> List<Text> { jobs.map(job => job.number) }
 
 test "only job 14 goes from the example, and a second trim finds nothing" {
   set_time_limit(120s)
@@ -30,12 +30,13 @@ test "of two jobs that cover for each other, the dearer one goes" {
 
 test "job 10 counts as higher than job 9" {
   job = work_list(plan_of_strips(twin_strips))[0]
-  jobs = [("8", 500), ("9", 250), ("10", 250)].map(((number, cost)) => Item { ..job, number, cost })
+  jobs =
+    [("8", 500), ("9", 250), ("10", 250)].map(((number, cost)) => ListedJob { ..job, number, cost })
   expect numbers(dearest_first(jobs)) == ["8", "10", "9"]
 }
 
 // Picks the next job afresh each time, and runs the second model on all that would be left.
-fn slow_trim(jobs: [Item]) -> List<Item> {
+fn slow_trim(jobs: [ListedJob]) -> List<ListedJob> {
   var kept = jobs.list(), untried = jobs.list()
   while untried.max_by(job => (job.cost, job.number.size, job.number[..])) is some(found) {
     job = copy found

@@ -8,7 +8,7 @@ import ./model/places { Place }
 import ./model/plan { Year, yearly_budget }
 import ./model/treatment { Treatment }
 import ./move { Refusal }
-import ./work_list { Item }
+import ./work_list { ListedJob }
 
 pub fn dollars(amount: Int) -> Text { "${amount.with_commas()}" }
 
@@ -70,7 +70,7 @@ pub fn took_example(can_undo: Bool) -> Text {
   "This is the example plan." + if can_undo { " Undo brings yours back." } else { "" }
 }
 
-pub fn dropped(job: Item) -> Text {
+pub fn dropped(job: ListedJob) -> Text {
   "Dropped job {job.number}, which saves {dollars(job.cost)}. Undo brings it back."
 }
 
@@ -89,7 +89,7 @@ pub const trim_stopped = "The trim was stopped, so it dropped nothing."
 pub const trim_failed = "The trim couldn't be worked out, so it dropped nothing."
 
 // A move only saves money where the job lands on work that its new year already had.
-pub fn moved(job: Item, now: Item, saved: Int) -> Text {
+pub fn moved(job: ListedJob, now: ListedJob, saved: Int) -> Text {
   news =
     "Moved job {job.number} from {job.year_name} to {now.year_name}. It's now job {now.number}."
   if saved == 0 { return news }

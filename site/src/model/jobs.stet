@@ -5,6 +5,7 @@ import ./places { Area }
 import ./plan { Season }
 import ./treatment { Treatment }
 
+// The work list gives each of these a year and a number, as a `ListedJob`.
 pub type Job { pub readonly treatment: Treatment, pub readonly cells: Area, pub readonly cost: Int }
   claim @cost == @treatment.price * @cells.size
 

@@ -7,10 +7,10 @@ import ../model/plan { Year, year_count }
 import ../model/worth { Figure, Worth }
 import ../state/buying
 import ../words
-import ../work_list { Item }
+import ../work_list { ListedJob }
 import ./move_form { MoveForm }
 
-pub view JobFigures(job: Item, on.close, on.done: Item) {
+pub view JobFigures(job: ListedJob, on.close, on.done: ListedJob) {
   <dialog.Dialog class="job-figures" aria-label="Job {job.number}" on.close={on.close()}>
     <h2>"Job {job.number}"</h2>
     <p>

@@ -4,10 +4,10 @@ import ../model/plan { Year, year_count }
 import ../state/document
 import ../state/moving
 import ../words
-import ../work_list { Item }
+import ../work_list { ListedJob }
 
 // `on.done` is sent the job as it's now listed, or as it was if the list had fallen behind.
-pub view MoveForm(job: Item, on.done: Item) {
+pub view MoveForm(job: ListedJob, on.done: ListedJob) {
   var picked: Year? = none
   var why_not = ""
 

@@ -13,58 +13,58 @@ import ../state/lines
 import ../state/viewing
 import ../words
 import ./job_figures { JobFigures }
-import ../work_list { Item, Worths, as_csv, subtotal, total, work_list }
+import ../work_list { ListedJob, Worths, as_csv, subtotal, total, work_list }
 
 // The two numbers are what the table sorts by. They're none until the job has been worked out.
-data Row { item: Item, minutes: Int?, dearness: Int? }
+data Row { job: ListedJob, minutes: Int?, dearness: Int? }
 Row is fields.Fields
 
 // No job costs more than a year's budget, so one that buys nothing comes out the dearest.
-fn row_for(item: Item, worths: Worths) -> Row {
-  worth = worths.get(item.id()) else return Row { item, minutes: none, dearness: none }
+fn row_for(job: ListedJob, worths: Worths) -> Row {
+  worth = worths.get(job.id()) else return Row { job, minutes: none, dearness: none }
   Row {
-    item,
+    job,
     minutes: worth.minutes,
-    dearness: worth.cost_per_minute(item.cost) else yearly_budget + 1,
+    dearness: worth.cost_per_minute(job.cost) else yearly_budget + 1,
   }
 }
 
-fn show_on_map(item: Item) {
-  editing.choose_year(item.year)
-  viewing.show_break(item.middle, none)
-  bring_into_view(item.cells)
+fn show_on_map(job: ListedJob) {
+  editing.choose_year(job.year)
+  viewing.show_break(job.middle, none)
+  bring_into_view(job.cells)
   viewing.return_to_map()
 }
 
 fn download() {
-  items = work_list(document.newest_plan())
-  Files.download(File([as_csv(items, buying.worths)], "work-list.csv"))
+  jobs = work_list(document.newest_plan())
+  Files.download(File([as_csv(jobs, buying.worths)], "work-list.csv"))
 }
 
 pub view WorkTable() {
   var opened_id: Int? = none
 
-  live items = work_list(document.plan)
-  live whole = total(@items)
+  live jobs = work_list(document.plan)
+  live whole = total(@jobs)
   live rows = {
     worths = buying.worths
-    @items.map(item => row_for(item, worths))
+    @jobs.map(job => row_for(job, worths))
   }
 
   live columns = [
-    data_table.column("item.number", "Job", width: 48),
-    data_table.column("item.year_name", "Year", hidden: true),
-    data_table.column("item.treatment", "Treatment", width: 110, cell_class: "card-top"),
-    data_table.column("item.location", "Where", cell_class: "wrap"),
-    data_table.column("item.hectares", "Hectares", width: 78, numeric: true),
-    data_table.column("item.cost", "Cost", width: 64, numeric: true),
+    data_table.column("job.number", "Job", width: 48),
+    data_table.column("job.year_name", "Year", hidden: true),
+    data_table.column("job.treatment", "Treatment", width: 110, cell_class: "card-top"),
+    data_table.column("job.location", "Where", cell_class: "wrap"),
+    data_table.column("job.hectares", "Hectares", width: 78, numeric: true),
+    data_table.column("job.cost", "Cost", width: 64, numeric: true),
     data_table.column("minutes", "Minutes bought", width: 94, numeric: true),
     data_table.column("dearness", "Cost per minute", width: 78, numeric: true),
     data_table.column("helps", "Helps", cell_class: "wrap", has_data: false),
     data_table.actions_column("Drop", width: 48),
   ]
-  live table = data_table.table(@rows, row => "{row.item.id()}", @columns, is_paged: false)
-  live opened = @items.first_where(item => item.id() == @opened_id)
+  live table = data_table.table(@rows, row => "{row.job.id()}", @columns, is_paged: false)
+  live opened = @jobs.first_where(job => job.id() == @opened_id)
 
   // If another tab takes the open job away, it shouldn't spring open when it comes back.
   task forget_opened {
@@ -74,8 +74,8 @@ pub view WorkTable() {
   }
 
   // The keyboard goes on to the year's next job, or else to the one before.
-  fn drop(job: Item) {
-    ids = @table.matching_rows().filter(row => row.item.year == job.year).map(row => row.item.id())
+  fn drop(job: ListedJob) {
+    ids = @table.matching_rows().filter(row => row.job.year == job.year).map(row => row.job.id())
     if dropping.drop(job) and ids.find(job.id()) is some(at) {
       neighbor = ids.get(at + 1) else ids[..at].last() else return
       Window.focus("drop-{neighbor}")
@@ -84,7 +84,7 @@ pub view WorkTable() {
 
   // The keyboard follows the job, or else stays on the list, as when the new year is folded. In a
   // long list, the job's row isn't drawn until it's revealed, by the key that the table gives it.
-  fn follow(job: Item) {
+  fn follow(job: ListedJob) {
     @opened_id = none
     Window.focus("work-list")
     Window.reveal_row("work-list", "row {job.id()}")
@@ -95,15 +95,15 @@ pub view WorkTable() {
   <div class="table-heading">
     <p class="total">
       <strong>{words.dollars(@whole.cost)}</strong>
-      " for {@items.size.with_noun("job", "jobs")}, treating {@whole.hectares} ha"
+      " for {@jobs.size.with_noun("job", "jobs")}, treating {@whole.hectares} ha"
     </p>
     <div class="buttons">
-      <TrimButton has_jobs={not @items.is_empty()}/>
-      <button class="small" disabled={@items.is_empty()} on.click={download()}>
+      <TrimButton has_jobs={not @jobs.is_empty()}/>
+      <button class="small" disabled={@jobs.is_empty()} on.click={download()}>
         <Icon name={icons.download}/>
         "Download CSV"
       </button>
-      <button class="small" disabled={@items.is_empty()} on.click={Window.print()}>
+      <button class="small" disabled={@jobs.is_empty()} on.click={Window.print()}>
         <Icon name={icons.printer}/>"Print"
       </button>
     </div>
@@ -125,46 +125,46 @@ pub view WorkTable() {
     table={@table}
     id="work-list"
     label="Work list"
-    group_by="item.year_name"
+    group_by="job.year_name"
     class="work-table"
     empty="There's no work yet. Whatever you paint on the map is costed here."
   >
     view cell(row, field) {
-      item = row.item
+      job = row.job
       match field {
-        "item.number" => <button
-          id="open-{item.id()}"
+        "job.number" => <button
+          id="open-{job.id()}"
           class="small open"
-          aria-label="Open job {item.number}"
+          aria-label="Open job {job.number}"
           data-tip="Open by place and year"
-          on.click={@opened_id = item.id()}
+          on.click={@opened_id = job.id()}
         >
-          {item.number}
+          {job.number}
         </button>
-        "item.treatment" => <span class="treatment">
-          <span class="swatch {item.treatment.name}"></span>{item.treatment.label}
+        "job.treatment" => <span class="treatment">
+          <span class="swatch {job.treatment.name}"></span>{job.treatment.label}
         </span>
-        "item.location" => <button
+        "job.location" => <button
           class="link"
           data-tip="Show on the map"
-          on.click={show_on_map(item)}
+          on.click={show_on_map(job)}
         >
-          {item.location}
+          {job.location}
         </button>
-        "item.cost" => "{words.dollars(item.cost)}"
+        "job.cost" => "{words.dollars(job.cost)}"
         "minutes" => <Minutes minutes={row.minutes}/>
-        "dearness" => if buying.worths.get(item.id())?.cost_per_minute(item.cost) is some(price) {
+        "dearness" => if buying.worths.get(job.id())?.cost_per_minute(job.cost) is some(price) {
           "{words.dollars(price)}"
         }
-        "helps" => if buying.worths.get(item.id()) is some(worth) {
+        "helps" => if buying.worths.get(job.id()) is some(worth) {
           "{words.places(worth.places_helped())}"
         }
         "actions" => <button
-          id="drop-{item.id()}"
+          id="drop-{job.id()}"
           class="ghost icon small"
-          aria-label="Drop job {item.number}"
+          aria-label="Drop job {job.number}"
           data-tip="Drop this job"
-          on.click={drop(item)}
+          on.click={drop(job)}
         >
           <Icon name={icons.trash_2}/>
         </button>
@@ -173,10 +173,10 @@ pub view WorkTable() {
     }
     view subtotal(group, field) {
       first = @table.rows_at(group.positions).first() else return
-      in_year = subtotal(@items, first.item.year)
+      in_year = subtotal(@jobs, first.job.year)
       match field {
-        "item.hectares" => "{in_year.hectares}"
-        "item.cost" => "{words.dollars(in_year.cost)}"
+        "job.hectares" => "{in_year.hectares}"
+        "job.cost" => "{words.dollars(in_year.cost)}"
         else => ""
       }
     }

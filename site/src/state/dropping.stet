@@ -5,13 +5,13 @@ import ../model/plan { Plan }
 import ../model/valley { valley }
 import ../trim { Trimmed, trim }
 import ../words
-import ../work_list { Item }
+import ../work_list { ListedJob }
 import ./document
 import ./editing
 import ./lines
 
 // Returns false if the list was out of date.
-pub fn drop(job: Item) -> Bool {
+pub fn drop(job: ListedJob) -> Bool {
   rest = document.plan.without(job.year, job.cells)
   if not editing.change_as_listed(it => it = rest) {
     lines.say(:failed_drop, words.too_late_to_drop)

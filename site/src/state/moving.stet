@@ -2,14 +2,14 @@
 import ../model/plan { Year }
 import ../move { Refusal, with_job_moved }
 import ../words
-import ../work_list { Item, work_list }
+import ../work_list { ListedJob, work_list }
 import ./document
 import ./editing
 import ./lines
 
-pub type Ending = moved(now: Item) | refused(Refusal) | out_of_date
+pub type Ending = moved(now: ListedJob) | refused(Refusal) | out_of_date
 
-pub fn move(job: Item, year: Year) -> Ending {
+pub fn move(job: ListedJob, year: Year) -> Ending {
   old_cost = document.plan.cost()
   is_moved = editing.change_as_listed(it => it = with_job_moved(it, job, year)) catch refusal {
     return :refused(refusal)

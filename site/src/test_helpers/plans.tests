@@ -8,7 +8,7 @@ import ../model/stroke { Stroke, Width }
 import ../model/treatment { Treatment }
 import ../model/valley { valley }
 import ../model/worth { Worth }
-import ../work_list { Item }
+import ../work_list { ListedJob }
 
 // The column and the row of each turn of a drag.
 pub type Corners = List<(Int, Int)>
@@ -59,8 +59,8 @@ pub fn saved_with(work: [(Int, Text)]) -> Text {
   `{"seasons":[{"work":[` + entries + "]}" + `,{"work":[]}`.repeat(9) + "]}"
 }
 
-pub fn appraise(plan: Plan) -> List<(Item, Worth)> {
-  var appraisal = Appraisal(valley, plan), found = List<(Item, Worth)>()
+pub fn appraise(plan: Plan) -> List<(ListedJob, Worth)> {
+  var appraisal = Appraisal(valley, plan), found = List<(ListedJob, Worth)>()
   while appraisal.next() is some(job) { found.push(job) }
   found
 }

@@ -2,7 +2,7 @@
 // and the list of jobs from the real one. Its rules and its numbers are written out again.
 import ../model/places { Place }
 import ../model/valley { valley }
-import ../work_list { Item }
+import ../work_list { ListedJob }
 
 // Some cells that were treated so many years ago.
 pub data Work { name: Text, age: Int, cells: List<(Int, Int)> }
@@ -97,7 +97,7 @@ pub fn headlines(works: [Work]) -> List<Text> {
 }
 
 // Each place's soonest arrival in each year, in whole minutes, if just these jobs are done.
-pub fn minutes_by_year(jobs: [Item]) -> List<List<Int>> {
+pub fn minutes_by_year(jobs: [ListedJob]) -> List<List<Int>> {
   wild = arrivals([])
   List.filled_by(10, year => {
     works = jobs.filter(job => job.year <= year).map(job => Work {
