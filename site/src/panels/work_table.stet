@@ -1,5 +1,4 @@
 // The work list, a year at a time.
-import browser
 import fields
 import icons { Icon }
 import extra/data_table
@@ -9,11 +8,11 @@ import ../state/buying
 import ../state/document
 import ../state/dropping
 import ../state/editing
-import ../state/lines
 import ../state/viewing
 import ../words
 import ./job_figures { JobFigures }
-import ../work_list { ListedJob, Worths, as_csv, subtotal, total, work_list }
+import ./work_heading { WorkHeading }
+import ../work_list { ListedJob, Worths, subtotal }
 
 // The two numbers are what the table sorts by. They're none until the job has been worked out.
 data Row { job: ListedJob, minutes: Int?, dearness: Int? }
@@ -36,19 +35,12 @@ fn show_on_map(job: ListedJob) {
   viewing.return_to_map()
 }
 
-fn download() {
-  jobs = work_list(document.newest_plan())
-  Files.download(File([as_csv(jobs, buying.worths)], "work-list.csv"))
-}
-
 pub view WorkTable() {
   var opened_id: Int? = none
 
-  live jobs = work_list(document.plan)
-  live whole = total(@jobs)
   live rows = {
     worths = buying.worths
-    @jobs.map(job => row_for(job, worths))
+    document.jobs.map(job => row_for(job, worths))
   }
 
   live columns = [
@@ -64,7 +56,7 @@ pub view WorkTable() {
     data_table.actions_column("Drop", width: 48),
   ]
   live table = data_table.table(@rows, row => "{row.job.id()}", @columns, is_paged: false)
-  live opened = @jobs.first_where(job => job.id() == @opened_id)
+  live opened = document.jobs.first_where(job => job.id() == @opened_id)
 
   // If another tab takes the open job away, it shouldn't spring open when it comes back.
   task forget_opened {
@@ -92,35 +84,7 @@ pub view WorkTable() {
     Window.scroll_into_view("open-{job.id()}")
   }
 
-  <div class="table-heading">
-    <p class="total">
-      <strong>{words.dollars(@whole.cost)}</strong>
-      " for {@jobs.size.with_noun("job", "jobs")}, treating {@whole.hectares} ha"
-    </p>
-    <div class="buttons">
-      <TrimButton has_jobs={not @jobs.is_empty()}/>
-      <button class="small" disabled={@jobs.is_empty()} on.click={download()}>
-        <Icon name={icons.download}/>
-        "Download CSV"
-      </button>
-      <button class="small" disabled={@jobs.is_empty()} on.click={Window.print()}>
-        <Icon name={icons.printer}/>"Print"
-      </button>
-    </div>
-  </div>
-  <p class="caption">
-    "A job's minutes are what the seven places would lose without it, over all ten years. Only their "
-    "worst cases count. Jobs lean on each other and cover for each other, so minutes have no total."
-    <span class="hint">
-      " Open a job by its number to see them by place and year, or to move it."
-    </span>
-  </p>
-  <div class="goings-on">
-    <p class="news" role="status">
-      {if dropping.run_trim.running { "Trimming…" } else { lines.news }}
-    </p>
-    <Progress rows_left={@rows.count(row => row.minutes is none)}/>
-  </div>
+  <WorkHeading/>
   <data_table.GroupedTable
     table={@table}
     id="work-list"
@@ -173,7 +137,7 @@ pub view WorkTable() {
     }
     view subtotal(group, field) {
       first = @table.rows_at(group.positions).first() else return
-      in_year = subtotal(@jobs, first.job.year)
+      in_year = subtotal(document.jobs, first.job.year)
       match field {
         "job.hectares" => "{in_year.hectares}"
         "job.cost" => "{words.dollars(in_year.cost)}"
@@ -186,25 +150,6 @@ pub view WorkTable() {
   }
 }
 
-// It's one button, so that it keeps the focus. A double click would start a trim only to stop it.
-view TrimButton(has_jobs: Bool) {
-  <button
-    class="small"
-    disabled={not has_jobs}
-    data-tip={if dropping.run_trim.running { none } else { "Drop the jobs that buy nothing" }}
-    on.click={
-      if event.click_count > 1 { return }
-      if dropping.run_trim.running { dropping.stop_trim() } else { dropping.run_trim() }
-    }
-  >
-    if dropping.run_trim.running {
-      <span class="spinner" aria-hidden="true"></span>"Stop trim"
-    } else {
-      <Icon name={icons.scissors}/>"Trim"
-    }
-  </button>
-}
-
 view Minutes(minutes: Int?) {
   match minutes {
     none => <span class="muted">
@@ -213,16 +158,4 @@ view Minutes(minutes: Int?) {
     some(0) => <strong class="buys-nothing">"Buys nothing"</strong>
     some(bought) => "{bought.with_commas()}"
   }
-}
-
-view Progress(rows_left: Int) {
-  <p class="progress">
-    if buying.has_failed {
-      <span class="danger" role="alert">
-        "The jobs' figures couldn't be worked out. Reload the page to try again."
-      </span>
-    } else if rows_left > 0 {
-      "Working out the figures: {rows_left.with_commas()} left"
-    }
-  </p>
 }

@@ -5,6 +5,7 @@ import ../model/example { example }
 import ../model/plan { Plan }
 import ../model/valley { valley }
 import ../model/workable { workable_part }
+import ../work_list { work_list }
 import ./lines
 
 const key = "fuel-break-plan"
@@ -26,6 +27,8 @@ fn save(plan: Plan) {
 
 // Everything that's drawn, costed or changed starts from this, and never from what's saved.
 pub live plan = workable_part(@saved.value, valley)
+
+pub live jobs = work_list(@plan)
 
 // What the saved plan would have spent on work that can't be done.
 pub live cost_left_out = @saved.value.cost() - @plan.cost()

@@ -2,7 +2,7 @@
 import ../model/plan { Year }
 import ../move { Refusal, with_job_moved }
 import ../words
-import ../work_list { ListedJob, work_list }
+import ../work_list { ListedJob }
 import ./document
 import ./editing
 import ./lines
@@ -20,7 +20,7 @@ pub fn move(job: ListedJob, year: Year) -> Ending {
     return :out_of_date
   }
 
-  now = work_list(document.plan).first_where(it => it.year == year and it.cells.has(job.middle))
+  now = document.jobs.first_where(it => it.year == year and it.cells.has(job.middle))
     else panic("a moved job is in its new year")
   lines.say(:move, words.moved(job, now, old_cost - document.plan.cost()))
   :moved(now)
