@@ -6,11 +6,36 @@ import ../model/places { Place }
 import ../model/plan { Year, year_count }
 import ../model/worth { Figure, Worth }
 import ../state/buying
+import ../state/document
 import ../words
 import ../work_list { ListedJob }
 import ./move_form { MoveForm }
 
-pub view JobFigures(job: ListedJob, on.close, on.done: ListedJob) {
+// `id` is that of the job that's open, if one is. It closes after a move, and `on.done` is then as
+// for `MoveForm`.
+pub view OpenJob(edit id: Int?, on.done: ListedJob) {
+  live opened = document.jobs.first_where(job => job.id() == @id)
+
+  // If another tab takes the open job away, it shouldn't spring open when it comes back.
+  task forget_opened {
+    run while @opened is none
+
+    @id = none
+  }
+
+  if @opened is some(job) {
+    <JobFigures
+      job={job}
+      on.close={@id = none}
+      on.done={
+        @id = none
+        on.done(value)
+      }
+    />
+  }
+}
+
+view JobFigures(job: ListedJob, on.close, on.done: ListedJob) {
   <dialog.Dialog class="job-figures" aria-label="Job {job.number}" on.close={on.close()}>
     <h2>"Job {job.number}"</h2>
     <p>

@@ -2,7 +2,7 @@
 import widgets/tabs
 import ../model/forecast { scenario_count }
 import ./fire_table { FireTable }
-import ./work_table { WorkTable }
+import ./work_report { WorkReport }
 
 type Report = work | fires
 
@@ -26,7 +26,7 @@ pub view Reports() {
     </tabs.Tabs>
     <tabs.Panel id="reports">
       match @report {
-        :work => <WorkTable/>
+        :work => <WorkReport/>
         :fires => <FireTable/>
       }
     </tabs.Panel>
