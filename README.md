@@ -16,8 +16,8 @@ Run this at the top of the project, and open http://127.0.0.1:8080.
     stet run --watch
 
 1. On a first visit the page has an example plan, of **$281,250 for 19 jobs**. Press "Start over"
-   and then "Erase it". With no work done, Alder Flat's card says that fire can be there in **48
-   min**.
+   and then "Erase it". With no work done, Alder Flat's card says that fire can be there in
+   **48 min**.
 2. Cut a strip to the south of Alder Flat. You'd usually drag on the map, but the keys give just
    these figures. With the pointer off the map, press Tab until you reach the Undo button, and then
    twice more to reach the map. Now press Shift+Down, Space, Shift+Right, Shift+Right and Space.

@@ -70,6 +70,8 @@ pub fn move_cursor(to: Cell?) {
 
 pub fn begin_stroke(at: Cell) {
   ink = @tool.ink else return
+
+  // This comes first, so that a stroke which `move_on` finishes keeps its line.
   lines.hear(:stroke_begun)
   move_on()
   @stroke = Stroke(ink, @year, @width, at)
